@@ -1,0 +1,145 @@
+// The researcher's description of a season: its models, their exchanges and their plausible ranges.
+import json { Json }
+import settings
+import time
+import ./times { Length }
+
+// A name goes into file names, messages and CSV cells, and needs no quoting in any of them.
+pub type Name = Text where is_name(it), "must be lower-case letters, digits and underscores"
+
+fn is_name(text: Str) -> Bool {
+  not text.is_empty() and text.bytes.all(byte => byte is 'a'..='z' | '0'..='9' | '_')
+}
+
+// Water is an amount that a step hands over. A level, such as a temperature, holds at an instant.
+pub type Kind = water | level
+
+// The range of water is an amount for each hour, so that it means the same at any step.
+pub data Output { name: Name, kind: Kind, min: F64, max: F64 }
+  where min <= max, "min is above max", kind is :level or min >= 0.0, "water can't be negative"
+
+pub data Model {
+  name: Name,
+  command: List<Text>,
+  step: Span,
+  min_step: Span = Span { seconds: 1 },
+  memory: Memory,
+  timeout: Timeout,
+  outputs: List<Output>,
+}
+  where command.size > 0, "the command is empty",
+    min_step.seconds <= step.seconds, "min_step is longer than step"
+
+pub data Exchange { from: Name, field: Name, to: Name }
+
+// The models meet at the end of each window. Within one, they run in the order of `models`.
+pub data Season {
+  length: Span,
+  window: Span,
+  checkpoint_every: Span,
+  retries: Size = 3,
+  models: List<Model>,
+  exchanges: List<Exchange>,
+}
+  where models.size > 0, "there are no models",
+    length.seconds % window.seconds == 0, "length isn't a whole number of windows",
+    checkpoint_every.seconds % window.seconds == 0,
+    "checkpoint_every isn't a whole number of windows"
+
+Season is Json
+
+// A stretch of simulated time.
+pub data Span { seconds: Length }
+
+pub Span is Shown, FromText {
+  misfit = "must be a time of whole seconds, such as 25m, 3h or 1d"
+  fn text(self) -> Text { times.show(@seconds) }
+  fn read(text: Str) -> Span? { Span { seconds: try Length.of(try times.parse(text)) } }
+}
+
+// How long a model may take over one answer, in real time.
+pub data Timeout { duration: Duration }
+
+pub Timeout is Shown, FromText {
+  misfit = "must be a time, such as 500ms or 10m"
+  fn text(self) -> Text { "{@duration}" }
+
+  fn read(text: Str) -> Timeout? {
+    duration = try time.parse_duration(text)
+    if duration > 0s { Timeout { duration } } else { none }
+  }
+}
+
+pub data Memory { bytes: Int }
+
+pub Memory is Shown, FromText {
+  misfit = "must be a size, such as 256M or 8G"
+
+  fn text(self) -> Text {
+    if @bytes % (1 << 20) == 0 { "{@bytes >> 20}M" } else { "{@bytes}" }
+  }
+
+  fn read(text: Str) -> Memory? {
+    bytes = try settings.SizeBase.binary.parse_size(text)
+    if bytes > 0 { Memory { bytes } } else { none }
+  }
+}
+
+pub data Invalid { reason: Text }
+
+pub fn parse(source: [u8]) -> Season {
+  season = json.decode_strict<Season>(source, accepts_non_finite: false) catch e {
+    fail Invalid { reason: "{e}" }
+  }
+
+  for model in season.models { season.check_model(model) }
+  for exchange in season.exchanges { season.check_exchange(exchange) }
+  season
+}
+
+fn Season.check_model(self, model: Model) {
+  if @models.count(other => other.name == model.name) > 1 {
+    fail Invalid { reason: "two models are named {model.name}" }
+  }
+
+  if model.step.seconds > @window.seconds {
+    fail Invalid { reason: "the step of {model.name} is longer than the window" }
+  }
+
+  for output in model.outputs {
+    if model.outputs.count(other => other.name == output.name) > 1 {
+      fail Invalid { reason: "{model.name} has two outputs named {output.name}" }
+    }
+
+    // With no receiver the water would vanish, and with two it would be doubled.
+    receivers = @exchanges.count(each => each.from == model.name and each.field == output.name)
+    if output.kind is :water and receivers != 1 {
+      fail Invalid {
+        reason: "{model.name}.{output.name} is water, so it must go to one model, not {receivers}",
+      }
+    }
+  }
+}
+
+fn Season.check_exchange(self, exchange: Exchange) {
+  Exchange { from, field, to } = exchange
+  for name in [from, to] {
+    if @position(name) is none { fail Invalid { reason: "no model is named {name}" } }
+  }
+
+  if from == to { fail Invalid { reason: "{from} sends {field} to itself" } }
+  if @source(exchange) is none {
+    fail Invalid { reason: "{from} has no output named {field}" }
+  }
+
+  if @exchanges.count(other => other.to == to and other.field == field) > 1 {
+    fail Invalid { reason: "{to} has two inputs named {field}" }
+  }
+}
+
+fn Season.position(self, name: Str) -> Size? { @models.find_where(model => model.name == name) }
+
+fn Season.source(self, exchange: Exchange) -> read Output? {
+  sender = try @models.first_where(model => model.name == exchange.from)
+  sender.outputs.first_where(output => output.name == exchange.field)
+}

@@ -1,0 +1,58 @@
+const example: [u8] = embed "../examples/monsoon.json"
+
+// Returns why the example is refused once `old_text` has been replaced.
+fn refusal(old_text: Str, new_text: Str) -> Text {
+  _ = parse(example.replace(old_text, new_text)) catch e { return e.reason }
+  "accepted"
+}
+
+test "the example is read" {
+  season = parse(example)
+  expect season.length.seconds == 122 * 86_400 and season.retries == 3
+  expect season.models.map(model => model.step.seconds) == [1500, 10_800, 86_400]
+  expect season.models[0].memory.bytes == 256 << 20 and season.models[0].timeout.duration == 10s
+}
+
+test "water goes to exactly one model" {
+  rain = `{ "from": "atmosphere", "field": "rain", "to": "river" },`
+  expect refusal(rain, "") == "atmosphere.rain is water, so it must go to one model, not 0"
+  expect refusal(rain, rain + rain.replace("river", "ocean"))
+    == "atmosphere.rain is water, so it must go to one model, not 2"
+}
+
+test "exchanges name models and outputs that exist" {
+  expect refusal(`"to": "river"`, `"to": "lake"`) == "no model is named lake"
+  expect refusal(`"to": "ocean"`, `"to": "river"`) == "river sends runoff to itself"
+  expect refusal(`"field": "sea_temperature"`, `"field": "salt"`)
+    == "ocean has no output named salt"
+}
+
+test "names are plain and unambiguous" {
+  warmth = `{ "from": "ocean", "field": "sea_temperature", "to": "atmosphere" }`
+  expect refusal(warmth, "{warmth},{warmth}") == "atmosphere has two inputs named sea_temperature"
+  expect refusal(`"name": "ocean"`, `"name": "river"`) == "two models are named river"
+  expect refusal("vapor", "rain") == "atmosphere has two outputs named rain"
+  expect refusal("ocean", "../ocean").contains("must be lower-case letters")
+}
+
+test "times fit the window" {
+  expect refusal(`"3h"`, `"2d"`) == "the step of river is longer than the window"
+  expect refusal(`"3h"`, `"0s"`).contains("must be a time of whole seconds")
+  expect refusal(`"10m"`, `"4h"`).contains("min_step is longer than step")
+  expect refusal(`"122d"`, `"36h"`).contains("length isn't a whole number of windows")
+  expect refusal(`"10d"`, `"36h"`).contains("checkpoint_every isn't a whole number of windows")
+}
+
+test "ranges and limits make sense" {
+  expect refusal(`"max": 35`, `"max": 15`).contains("min is above max")
+  expect refusal(`"min": 0, "max": 2e9`, `"min": -1, "max": 2e9`).contains("can't be negative")
+  expect refusal("256M", "0").contains("must be a size")
+  expect refusal("10s", "0s").contains("must be a time")
+  expect refusal("retries", "retrys") == "line 5: the name at column 3 isn't allowed here"
+}
+
+test "a damaged file is read or refused" (position: u16, byte: u8) {
+  var source = copy example
+  source[Int(position) % source.size] = byte
+  _ = parse(source) catch _ { return }
+}
