@@ -1,0 +1,88 @@
+// Checks the values that a model reports against their plausible ranges.
+import ./protocol { Values }
+import ./season { Output }
+import ./times { Length }
+import ./water { Amount }
+
+pub type Value = water(Amount) | level(F64)
+pub data Reading { name: Text, value: Value }
+
+pub Value is Shown {
+  fn text(self) -> Text {
+    match self {
+      :water(amount) => "{amount}"
+      :level(level) => "{level}"
+    }
+  }
+}
+
+pub type Rejection =
+  | missing(name: Text)
+  | undeclared(name: Text)
+  | impossible(name: Text, value: Text, expected: Text)
+
+// Returns a reading for each output, from a reply to a step of this length.
+pub fn check(outputs: [Output], values: Values, length: Length) -> List<Reading> {
+  claim if succeeds { result.size == outputs.size }
+  claim if succeeds {
+    every index, output in outputs {
+      result[index].name == output.name and is_plausible(output, result[index].value, length)
+    }
+  }
+
+  for name, _ in values {
+    if not outputs.any(output => output.name == name) { fail Rejection.undeclared(name) }
+  }
+
+  outputs.map(output => {
+    text = values.get(output.name) else fail Rejection.missing(output.name)
+    value = plausible_value(output, text, length)
+      else fail Rejection.impossible(output.name, text, expectation(output, length))
+    Reading { name: output.name, value }
+  })
+}
+
+// The same for a reply that covers no time, and so has no water.
+pub fn check_levels(outputs: [Output], values: Values) -> List<Reading> {
+  check(outputs.filter(output => output.kind is :level), values, 1)
+}
+
+spec fn is_plausible(output: Output, value: Value, length: Length) -> Bool {
+  match value {
+    :level(level) => output.kind is :level and output.min <= level <= output.max
+    :water(amount) => output.kind is :water
+      and least_water(output, length) <= F64(amount) <= most_water(output, length)
+  }
+}
+
+fn plausible_value(output: Output, text: Str, length: Length) -> Value? {
+  claim if result is some(value) { is_plausible(output, value, length) }
+
+  match output.kind {
+    :level => {
+      level = try text.to_float()
+      if output.min <= level <= output.max { :level(level) } else { none }
+    }
+    :water => {
+      amount = try Amount.of(try text.to_int())
+      fits = least_water(output, length) <= F64(amount) <= most_water(output, length)
+      if fits { :water(amount) } else { none }
+    }
+  }
+}
+
+// These two round outward, since a model can only send whole units, however short its step.
+fn least_water(output: Output, length: Length) -> F64 {
+  (output.min * F64(length) / F64(times.hour)).floor()
+}
+
+fn most_water(output: Output, length: Length) -> F64 {
+  (output.max * F64(length) / F64(times.hour)).ceil()
+}
+
+fn expectation(output: Output, length: Length) -> Text {
+  match output.kind {
+    :level => "a number from {output.min} to {output.max}"
+    :water => "a whole number from {least_water(output, length)} to {most_water(output, length)}"
+  }
+}
