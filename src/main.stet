@@ -2,13 +2,16 @@
 import cli
 import io
 import system
+import ./physics { Part }
 import ./season { Season }
+import ./toy_program
 
 // Runs separate models on one simulated clock, and rolls them back together when one goes wrong.
 data Monsoon { command: Command }
 
 type Command =
   | check(season: cli.File)  // look for mistakes in a season's description
+  | toy(model: Part)         // be one of the toy models, for a season's commands
 
 Monsoon is cli.Cli { command as "COMMAND" }
 
@@ -30,9 +33,15 @@ fn check(file: cli.File) -> u8 {
   0
 }
 
+fn toy(part: Part) -> u8 {
+  toy_program.serve(part) catch e { return io.report(1, "monsoon: {e}") }
+  0
+}
+
 fn main() -> u8 {
   options = cli.read<Monsoon>("monsoon") catch e { return cli.report(e) }
   match options.command {
     :check(file) => check(file)
+    :toy(part) => toy(part)
   }
 }
