@@ -39,3 +39,31 @@ test "a toy says why it can't obey" {
   expect river.answer(:save(60, "../x")) == :error("../x is outside the run's folder")
   expect river.answer(:restore(0, "none")) is :error(_)
 }
+
+const tag = Tag { attempt: 2, serial: 5 }
+
+fn dry_step(edit river: Toy, time: Seconds, length: times.Length) -> Action {
+  river.act(tag, :step(time, length, rain(0)))
+}
+
+test "a fault strikes only at its time, and only in a long step" {
+  mischief = Mischief { fault: :nan, at: 100, above: 50 }
+  sound = Action.say("2.5 ok runoff=0 storage=0\n")
+  var hasty = Toy.new(:river, "run", mischief), careful = Toy.new(:river, "run", mischief)
+  expect dry_step(edit hasty, 0, 100) == sound and dry_step(edit careful, 0, 100) == sound
+  expect dry_step(edit hasty, 100, 51) == :say("2.5 ok runoff=NaN storage=0\n")
+  expect dry_step(edit careful, 100, 50) == sound
+}
+
+test "a stale reply comes ahead of the right one" {
+  var river = Toy.new(:river, "run", Mischief { fault: :stale, at: 0 })
+  expect dry_step(edit river, 0, 60)
+    == :say("1.5 ok runoff=33 storage=0\n2.5 ok runoff=0 storage=0\n")
+}
+
+test "a crash in a save leaves half a file, which can't be restored" {
+  io.make_folders("run/saved")
+  var river = Toy.new(:river, "run", Mischief { fault: :crash_saving, at: 0 })
+  expect dry_step(edit river, 0, 60) is :say(_) and river.act(tag, :save(60, "saved")) == :crash
+  expect io.exists("run/saved/state.json") and river.answer(:restore(60, "saved")) is :error(_)
+}

@@ -3,22 +3,38 @@ import error
 import exec
 import net
 import settings
+import sockets
 import streams
 import system
+import tasks
 import ./physics { Part }
 import ./protocol
-import ./toy { Toy }
+import ./toy { Mischief, Toy }
 
-pub fn serve(part: Part) {
+pub fn serve(part: Part, mischief: Mischief?) {
   requests = open(settings.path("MONSOON_REQUESTS"), :reads)
   replies = open(settings.path("MONSOON_REPLIES"), :writes)
   folder = settings.path("MONSOON_FOLDER") else fail not_coupled()
-  var model = Toy.new(part, folder), lines = streams.LineReader.new(system.no_limit)
+  var model = Toy.new(part, folder, mischief), lines = streams.LineReader.new(system.no_limit)
   while requests.next_line(edit lines) {
     (tag, request) = protocol.parse_request(lines.line().utf8_lossy())
       else fail error.other("that isn't a request")
-    replies.add(protocol.reply_line(tag, model.answer(request)))
+    match model.act(tag, request) {
+      :say(text) => replies.add(text)
+      :say_when_stopped(text) => sockets.receive_signals([:term], signals => {
+        _ = signals.next()
+        replies.add(text)
+      })
+      :crash => fail error.other("crashing, as I was asked to")
+      :hang => sockets.receive_signals([:term], _ => { _ = tasks.sleep(forever) })
+      :hog => hog()
+    }
   }
+}
+
+fn hog() {
+  var blocks = List<List<u8>>()
+  loop { blocks.push(List.filled(1 << 20, u8(1))) }
 }
 
 fn open(pipe: Path?, direction: exec.Direction) -> net.Conn {
