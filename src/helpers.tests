@@ -1,0 +1,65 @@
+// The toy models behind the Models port, with no processes or pipes.
+import tasks
+import ./models { Models }
+import ./physics { Part }
+import ./protocol
+import ./season { Season }
+import ./toy { Mischief, Toy }
+
+const example: [u8] = embed "../examples/monsoon.json"
+
+// The example, cut to four days with a checkpoint every two, and with these other replacements.
+pub fn short_season(changes: [(Str, Str)] = []) -> Season {
+  var source = example.replace(`"122d"`, `"4d"`).replace(`"10d"`, `"2d"`).replace("25m", "5h")
+  for (old_text, new_text) in changes { source = source.replace(old_text, new_text) }
+  season.parse(source) catch e { panic("{e.reason}") }
+}
+
+// Unlike real pipes, these keep their lines from one attempt to the next.
+pub type FakeModels {
+  mischief: Map<Part, Mischief>,
+  running: List<Running> = [],
+  pipes: List<Deque<Text>> = List.filled(3, Deque<Text>()),
+}
+
+type Running { toy: Toy, last_action: toy.Action? = none }
+
+pub fn FakeModels.new(mischief: [(Part, Mischief)] = []) -> FakeModels {
+  FakeModels { mischief: Map.of(mischief, pair => pair) }
+}
+
+pub FakeModels is Models {
+  fn launch(edit self, _attempt: Size) -> Models.launch {
+    expect @running.is_empty()
+    @running = Part.all.map(part => Running { toy: Toy.new(part, "run", copy @mischief.get(part)) })
+    :launched
+  }
+
+  fn send(edit self, model: Size, line: Str) -> Models.send {
+    (tag, request) = protocol.parse_request(line) else panic("the coupler sent {line}")
+    action = @running[model].toy.act(tag, request)
+    if action is :say(text) {
+      for reply in text.lines() { @pipes[model].push_back(reply) }
+    }
+
+    @running[model].last_action = action
+    :sent
+  }
+
+  fn receive(edit self, model: Size) -> Models.receive {
+    if @pipes[model].pop_front() is some(line) { return :line(line) }
+    if @running[model].last_action is some(:crash) { return :exited(1) }
+    if @running[model].last_action is some(:hog) { return :killed(9) }
+    _ = tasks.sleep(forever)
+    :canceled
+  }
+
+  fn stop(edit self, _patience: Duration) -> Models.stop {
+    for index, model in @running {
+      if model.last_action is some(:say_when_stopped(line)) { @pipes[index].push_back(line) }
+    }
+
+    @running.clear()
+    :stopped
+  }
+}

@@ -1,0 +1,70 @@
+// Asking the running models, and waiting for their replies.
+import error
+import tasks
+import ./protocol { Request, Tag, Values }
+import ./season { Timeout }
+import ./trouble { Cause }
+
+// The models of one attempt. Each is known by its position in the season.
+pub port Models {
+  launch(attempt: Size) within forever -> launched | failed(reason: Text)
+  send(model: Size, line: Str) within forever -> sent
+  receive(model: Size) within forever -> line(Text) | too_long | exited(Int) | killed(Int)
+
+  // Ends every model and all that it started. Each has `patience` to exit before it's signaled.
+  stop(patience: Duration) within forever -> stopped | failed(reason: Text)
+}
+
+// The coupler was told to stop, which is no fault of a model's.
+pub data Interrupted {}
+
+pub fn send(model: Size, tag: Tag, request: Request, timeout: Timeout) {
+  line = protocol.request_line(tag, request)
+  match tasks.limit_waits(timeout.duration, () => Models.send(model, line)) {
+    :sent => {}
+    :timed_out | :canceled => give_up_waiting(timeout)
+    :malformed => fail broken_pipe()
+  }
+}
+
+// Stale lines don't extend the timeout.
+pub fn await_reply(model: Size, tag: Tag, timeout: Timeout) -> Values {
+  reply = tasks.limit_waits(timeout.duration, () => next_reply(model, tag))
+  match reply {
+    some(:ok(values)) => values
+    some(:error(reason)) => fail Cause.refused(excerpt(reason))
+    none => give_up_waiting(timeout)
+  }
+}
+
+// Returns none if the wait is cut short.
+fn next_reply(model: Size, tag: Tag) -> protocol.Reply? {
+  // A reply comes only from a line that has this request's tag.
+  claim if succeeds and result is some(reply) {
+    any protocol.hear(_, awaited) returned heard { awaited == tag and heard == :reply(reply) }
+  }
+
+  loop {
+    match Models.receive(model) {
+      :line(line) => match protocol.hear(line, tag) {
+        :reply(reply) => return reply
+        :stale => {}
+        :garbled => fail Cause.garbled(excerpt(line))
+      }
+      :too_long => fail Cause.garbled("(a line with no end)")
+      :exited(code) => fail Cause.exited(code)
+      :killed(signal) => fail Cause.killed(signal)
+      :timed_out | :canceled => return none
+      :malformed => fail broken_pipe()
+    }
+  }
+}
+
+fn give_up_waiting(timeout: Timeout) -> never {
+  if tasks.is_canceled() { fail Interrupted {} }
+  fail Cause.hung("{timeout}")
+}
+
+fn broken_pipe() -> error.Error { error.other("a model's pipe broke") }
+
+fn excerpt(line: Str) -> Text { line.first_bytes(200) }

@@ -1,0 +1,21 @@
+// What went wrong in an attempt.
+import json { Json }
+import ./protocol { Values }
+import ./readings { Rejection }
+import ./times { Length, Seconds }
+
+// `time` is where the model's own clock stood when it was asked.
+pub data Trouble { attempt: Size, model: Text, time: Seconds, task: Task, cause: Cause }
+
+pub Trouble is Json
+
+pub type Task = start | restore | step(length: Length, inputs: Values, levels_before: Values) | save
+
+pub type Cause =
+  | rejected(Rejection)
+  | changed(name: Text, was: F64, now: F64)  // A level moved, though no time had passed.
+  | refused(reason: Text)
+  | garbled(line: Text)
+  | hung(timeout: Text)
+  | exited(code: Int)
+  | killed(signal: Int)
