@@ -15,9 +15,15 @@ pub fn short_season(changes: [(Str, Str)] = []) -> Season {
   season.parse(source) catch e { panic("{e.reason}") }
 }
 
+// Adds up the values of the results' rows that have these columns.
+pub fn total(rows: Str, columns: Str) -> Int {
+  rows.lines().filter_map(row => row.cut_text(",{columns},").1?.to_int()).sum()
+}
+
 // Unlike real pipes, these keep their lines from one attempt to the next.
 pub type FakeModels {
-  mischief: Map<Part, Mischief>,
+  pub mischief: Map<Part, Mischief>,
+  pub parts: List<Part> = [:atmosphere, :river, :ocean],
   running: List<Running> = [],
   pipes: List<Deque<Text>> = List.filled(3, Deque<Text>()),
 }
@@ -31,7 +37,7 @@ pub fn FakeModels.new(mischief: [(Part, Mischief)] = []) -> FakeModels {
 pub FakeModels is Models {
   fn launch(edit self, _attempt: Size) -> Models.launch {
     expect @running.is_empty()
-    @running = Part.all.map(part => Running { toy: Toy.new(part, "run", copy @mischief.get(part)) })
+    @running = @parts.map(part => Running { toy: Toy.new(part, "run", copy @mischief.get(part)) })
     :launched
   }
 

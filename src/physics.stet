@@ -20,7 +20,7 @@ const water_per_millimeter = 1e9
 
 pub fn State.new(part: Part) -> State {
   match part {
-    :atmosphere => :atmosphere(40.0)
+    :atmosphere => :atmosphere(45.0)
     :river => :river(0)
     :ocean => :ocean(29.0, 0)
   }

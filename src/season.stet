@@ -2,7 +2,7 @@
 import json { Json }
 import settings
 import time
-import ./times { Length }
+import ./times { Length, Seconds }
 
 // A name goes into file names, messages and CSV cells, and needs no quoting in any of them.
 pub type Name = Text where is_name(it), "must be lower-case letters, digits and underscores"
@@ -135,6 +135,14 @@ fn Season.check_exchange(self, exchange: Exchange) {
   if @exchanges.count(other => other.to == to and other.field == field) > 1 {
     fail Invalid { reason: "{to} has two inputs named {field}" }
   }
+}
+
+// Water for a model that has already had its turn arrives one window later.
+pub fn Season.water_delay(self, sender: Str, field: Str) -> Seconds {
+  exchange = @exchanges.first_where(each => each.from == sender and each.field == field)
+    else panic("all water has a receiver")
+  from = @position(sender) else panic("the sender is a model")
+  if @models[..from].any(model => model.name == exchange.to) { @window.seconds } else { 0 }
 }
 
 fn Season.position(self, name: Str) -> Size? { @models.find_where(model => model.name == name) }

@@ -1,0 +1,130 @@
+// One attempt: the running models, and the clock that they share.
+import ./models
+import ./protocol { Request, Tag, Values }
+import ./readings { Reading, Rejection }
+import ./season { Model, Season }
+import ./times { Length, Seconds }
+import ./trouble { Cause, Task, Trouble }
+import ./world { Levels, World }
+
+pub const csv_header = "start,end,model,direction,field,value\n"
+
+// After a failure its models disagree about the time, so drop it.
+pub type Attempt {
+  plan: Season,
+  number: Size,
+  steps: List<Length>,
+  pub readonly world: World,
+  requests_sent: Size = 0,
+}
+
+// Sets the launched models to the start of the season. `steps` has a length for each.
+pub fn Attempt.start(plan: Season, number: Size, steps: [Length]) -> Attempt {
+  var attempt = Attempt { plan, number, steps, world: World.new(plan) }
+  tags = attempt.ask_all(:start, _ => :start)
+  for index, model in plan.models {
+    levels = attempt.await_levels(index, tags[index], :start)
+    attempt.world.levels[model.name] = levels
+  }
+
+  attempt
+}
+
+// Takes each model in turn to the end of the window. `record` gets the rows for the results.
+pub fn Attempt.run_window<E>(edit self, record: fn(Str) fails E) {
+  end = @world.time + @plan.window.seconds
+  opening_levels = copy @world.levels
+  for index in 0..@plan.models.size {
+    var time = @world.time
+    while time < end {
+      length = min(@steps[index], end - time)
+      record(@step(index, time, length, opening_levels))
+      time += length
+    }
+  }
+
+  @world.time = end
+}
+
+// Returns the step's rows.
+fn Attempt.step(
+  edit self,
+  index: Size,
+  time: Seconds,
+  length: Length,
+  opening_levels: Map<Text, Levels>,
+) -> Text {
+  tag = @next_tag()
+  model = @plan.models[index]
+  inputs = @world.draw_inputs(@plan, model, time + length, opening_levels)
+  task = Task.step(length, inputs, as_values(@world.levels[model.name]))
+  outputs = @blaming(model, time, task, () => {
+    models.send(index, tag, :step(time, length, inputs), model.timeout)
+    readings.check(model.outputs, models.await_reply(index, tag, model.timeout), length)
+  })
+
+  @world.accept_outputs(@plan, model, time, length, outputs)
+
+  prefix = "{time},{time + length},{model.name}"
+  var rows = ""
+  for name, value in inputs { rows.add("{prefix},in,{name},{value}\n") }
+  for output in outputs { rows.add("{prefix},out,{output.name},{output.value}\n") }
+  rows
+}
+
+// Sends every model its request before any reply is awaited, so that they work at the same time.
+fn Attempt.ask_all(edit self, task: Task, request: fn(Model) -> Request) -> List<Tag> {
+  tags = List.filled_by(@plan.models.size, _ => @next_tag())
+  for index, model in @plan.models {
+    @blaming(
+      model,
+      @world.time,
+      task,
+      () => models.send(index, tags[index], request(model), model.timeout),
+    )
+  }
+
+  tags
+}
+
+fn Attempt.await_levels(self, index: Size, tag: Tag, task: Task) -> Levels {
+  model = @plan.models[index]
+  found = @blaming(model, @world.time, task, () => {
+    readings.check_levels(model.outputs, models.await_reply(index, tag, model.timeout))
+  })
+
+  var levels = Levels()
+  for Reading { name, value } in found {
+    if value is :level(level) { levels[name] = level }
+  }
+
+  levels
+}
+
+fn Attempt.next_tag(edit self) -> Tag {
+  @requests_sent += 1
+  Tag { attempt: @number, serial: @requests_sent }
+}
+
+// Runs `work`, and turns what the model does wrong in it into Trouble.
+fn Attempt.blaming<T: Owned, E>(
+  self,
+  model: Model,
+  time: Seconds,
+  task: Task,
+  work: fn() -> T fails Cause | Rejection | E,
+) -> T {
+  work() catch failure {
+    cause: Cause = match failure {
+      Cause(given) => given
+      Rejection(rejection) => :rejected(rejection)
+      else => fail failure
+    }
+
+    fail Trouble { attempt: @number, model: model.name, time, task, cause }
+  }
+}
+
+fn as_values(levels: Levels) -> Values {
+  Map.of_pairs(levels.map((name, level) => (name, "{level}")))
+}

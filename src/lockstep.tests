@@ -1,0 +1,65 @@
+import system { FakeDisk }
+import ./helpers { FakeModels, short_season, total }
+import ./models { Models }
+import ./toy { Mischief }
+
+with Fs, Disk, FileInfo, FileControl = FakeDisk.new(), Models = FakeModels.new()
+
+// Returns the attempt and its rows.
+fn run_windows(plan: Season, steps: [Length], count: Int) -> (Attempt, Text) {
+  _ = Models.launch(1)
+  var attempt = Attempt.start(plan, 1, steps), rows = ""
+  for _ in 0..count { attempt.run_window(more => rows.add(more)) }
+  (attempt, rows)
+}
+
+type Step = Int where 3600 <= it <= 86_400
+
+test "whatever the steps, the water that's sent is the water that's received" (steps: [Step; 3]) {
+  (attempt, rows) = run_windows(short_season(), steps.map(step => Length(step)), 2)
+  (rain, runoff) = (total(rows, "atmosphere,out,rain"), total(rows, "river,out,runoff"))
+  expect rain > 0 and total(rows, "river,in,rain") == rain
+  expect runoff > 0 and total(rows, "ocean,in,runoff") == runoff
+
+  // The models' own books agree.
+  expect attempt.world.levels["river"]["storage"] == F64(rain - runoff)
+  expect attempt.world.levels["ocean"]["fresh_water"] == F64(runoff)
+}
+
+test "the last step of a window is cut short" {
+  (_, rows) = run_windows(short_season(), [36_000, 86_400, 86_400], 1)
+  steps = rows.lines().filter(row => row.contains(",out,rain")).map(row => row.cut_text(",atm").0)
+  expect steps == ["0,36000", "36000,72000", "72000,86400"]
+}
+
+test "a model that runs earlier gets its water a window later, and levels are the window's first" {
+  var plan = short_season()
+  plan.models.reverse()
+  Models.parts.reverse()
+  (attempt, rows) = run_windows(plan, [86_400, 43_200, 86_400], 3)
+  sent = rows.lines().filter(row => row.contains("out,rain")).map(row => total(row, "out,rain"))
+  expect total(rows, "river,in,rain") == sent[0] + sent[1]
+  expect attempt.world.channels["atmosphere.rain"].in_transit() == sent[2]
+  expect rows.lines().has("0,86400,atmosphere,in,sea_temperature,29")
+}
+
+test "an impossible value is blamed on its step, and goes no further" {
+  Models.mischief[:river] = Mischief { fault: :spike, at: 50_000 }
+  expect run_windows(short_season(), [86_400, 43_200, 86_400], 1) fails Trouble {
+    attempt: 1,
+    model: "river",
+    time: 43_200,
+    task: :step(43_200, _, _),
+    cause: :rejected(:impossible("runoff", _, _)),
+  }
+
+  expect not Models.send.calls.any(call => call.args.line.contains("runoff="))
+}
+
+test "a model that starts out of range is trouble too" {
+  expect run_windows(short_season([(`"max": 35`, `"max": 25`)]), [60, 60, 60], 1) fails Trouble {
+    model: "ocean",
+    task: :start,
+    ..,
+  }
+}
