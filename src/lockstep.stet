@@ -30,6 +30,36 @@ pub fn Attempt.start(plan: Season, number: Size, steps: [Length]) -> Attempt {
   attempt
 }
 
+// Sets the launched models to the checkpoint that `world` and `folder` are from.
+pub fn Attempt.restore(
+  plan: Season,
+  number: Size,
+  steps: [Length],
+  world: World,
+  folder: Str,
+) -> Attempt {
+  claim if succeeds {
+    every index in 0..plan.models.size { Attempt.confirm(index: index) returned _ }
+  }
+
+  var attempt = Attempt { plan, number, steps, world }
+  tags = attempt.ask_all(:restore, model => :restore(world.time, "{folder}/{model.name}"))
+  for index in 0..plan.models.size { attempt.confirm(index, tags[index], :restore) }
+  attempt
+}
+
+// Has each model save itself below `folder`.
+pub fn Attempt.save(edit self, folder: Str) {
+  // It succeeds only once every model has said that it's done, and its levels have passed.
+  claim if succeeds {
+    every index in 0..@plan.models.size { Attempt.confirm(index: index) returned _ }
+  }
+
+  time = @world.time
+  tags = @ask_all(:save, model => :save(time, "{folder}/{model.name}"))
+  for index in 0..@plan.models.size { @confirm(index, tags[index], :save) }
+}
+
 // Takes each model in turn to the end of the window. `record` gets the rows for the results.
 pub fn Attempt.run_window<E>(edit self, record: fn(Str) fails E) {
   end = @world.time + @plan.window.seconds
@@ -85,6 +115,20 @@ fn Attempt.ask_all(edit self, task: Task, request: fn(Model) -> Request) -> List
   }
 
   tags
+}
+
+// Waits for a model to show that it has the state that the coupler knows it by.
+fn Attempt.confirm(self, index: Size, tag: Tag, task: Task) {
+  claim if succeeds { Attempt.await_levels(index: index, tag: tag) returned _ }
+
+  model = @plan.models[index]
+  for name, now in @await_levels(index, tag, task) {
+    was = @world.levels[model.name][name]
+    if now != was {
+      cause = Cause.changed(name, was, now)
+      fail Trouble { attempt: @number, model: model.name, time: @world.time, task, cause }
+    }
+  }
 }
 
 fn Attempt.await_levels(self, index: Size, tag: Tag, task: Task) -> Levels {

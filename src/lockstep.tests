@@ -1,6 +1,8 @@
+import io
 import system { FakeDisk }
 import ./helpers { FakeModels, short_season, total }
 import ./models { Models }
+import ./physics
 import ./toy { Mischief }
 
 with Fs, Disk, FileInfo, FileControl = FakeDisk.new(), Models = FakeModels.new()
@@ -60,6 +62,52 @@ test "a model that starts out of range is trouble too" {
   expect run_windows(short_season([(`"max": 35`, `"max": 25`)]), [60, 60, 60], 1) fails Trouble {
     model: "ocean",
     task: :start,
+    ..,
+  }
+}
+
+const usual_steps: List<Length> = [18_000, 10_800, 86_400]
+
+fn saved_after_a_day() -> Attempt {
+  for name in Models.parts { io.make_folders("run/saved/{name.name}") }
+  var attempt = run_windows(short_season(), usual_steps, 1).0
+  attempt.save("saved")
+  attempt
+}
+
+fn restored(world: World) -> Attempt {
+  _ = Models.stop(0s)
+  _ = Models.launch(2)
+  Attempt.restore(short_season(), 2, usual_steps, world, "saved")
+}
+
+fn next_rows(edit attempt: Attempt) -> Text {
+  var rows = ""
+  attempt.run_window(more => rows.add(more))
+  rows
+}
+
+test "restored models go on exactly as the saved ones did" {
+  var first = saved_after_a_day()
+  world = copy first.world
+  expected = next_rows(edit first)
+  var second = restored(world)
+  expect next_rows(edit second) == expected
+}
+
+test "a save fails if any model's does" {
+  part = each(physics.Part.all)
+  Models.mischief[part] = Mischief { fault: each(:crash_saving, :hang_saving, :nan_saving), at: 0 }
+  expect saved_after_a_day() fails Trouble { model, task: :save, time: 86_400, .. }
+    and model == part.name
+}
+
+test "a model that comes back in another state is caught" {
+  Models.mischief[:river] = Mischief { fault: :wrong_save, at: 0 }
+  expect restored(saved_after_a_day().world) fails Trouble {
+    model: "river",
+    task: :restore,
+    cause: :changed("storage", _, _),
     ..,
   }
 }
