@@ -137,6 +137,17 @@ fn Season.check_exchange(self, exchange: Exchange) {
   }
 }
 
+// What a checkpoint depends on. The rest of a season can change from one run to the next.
+pub fn Season.layout(self) -> List<Text> {
+  var facts: List<Text> = ["window {@window}"]
+  for model in @models {
+    outputs = model.outputs.map(output => " {output.name}:{output.kind.name}").sorted()
+    facts.push("model {model.name}{outputs.join("")}")
+  }
+
+  facts + @exchanges.map(each => "exchange {each.from}.{each.field} {each.to}").sorted()
+}
+
 // Water for a model that has already had its turn arrives one window later.
 pub fn Season.water_delay(self, sender: Str, field: Str) -> Seconds {
   exchange = @exchanges.first_where(each => each.from == sender and each.field == field)

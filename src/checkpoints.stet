@@ -1,0 +1,134 @@
+// Checkpoints on disk. Each is built as a draft, and one rename makes it count.
+//
+// A checkpoint has the models' files, the coupler's World, and the rows of the results since the
+// checkpoint before it. So rows count exactly when their checkpoint does, and results.csv is only a
+// copy of them.
+import codec
+import file_details
+import io
+import json { Json }
+import sha256
+import ./lockstep
+import ./season { Season }
+import ./times { Seconds }
+import ./world { World }
+
+// `layout` is the season's, `from` is the time of the checkpoint before, and `digests` has the
+// SHA-256 of each other file.
+data Manifest { layout: List<Text>, from: Seconds, world: World, digests: Map<Text, Text> }
+
+Manifest is Json { is_saved = true }
+
+const manifest_file = "manifest.json"
+const rows_file = "rows.csv"
+const max_buffered_bytes = 1 << 16
+
+// A checkpoint that doesn't count yet. `name` is relative to the run's folder.
+pub type Draft { name: Text, path: Path, rows: io.File, buffered: Text = "" }
+
+pub fn Draft.create(top: Path, plan: Season, attempt: Size, time: Seconds) -> Draft {
+  name = "scratch/{attempt}/{times.show(time)}"
+  path = below(top, name)
+  for model in plan.models {
+    io.make_folders("{path}/models/{model.name}", durable: false)
+  }
+
+  Draft { name, path, rows: io.create_new("{path}/{rows_file}", none) }
+}
+
+pub fn Draft.models_folder(self) -> Text { "{@name}/models" }
+
+pub fn Draft.record(edit self, rows: Str) {
+  @buffered.add(rows)
+  if @buffered.size >= max_buffered_bytes { @flush() }
+}
+
+fn Draft.flush(edit self) {
+  @rows.add(@buffered)
+  @buffered.clear()
+}
+
+// A model said that it had saved, but its files can't be a checkpoint.
+pub data BadSave { model: Text, reason: Text }
+
+// Makes the draft whole and durable.
+fn Draft.seal(edit self, plan: Season, from: Seconds, world: World) {
+  @flush()
+  var digests = Map<Text, Text>()
+  digests[rows_file] = digest("{@path}/{rows_file}")
+  for model in plan.models {
+    for name in saved_files(@path, model.name) { digests[name] = digest(below(@path, name)) }
+  }
+
+  manifest = Manifest { layout: plan.layout(), from, world, digests }
+  io.save("{@path}/{manifest_file}", json.pretty(json.encode(manifest)), durable: false)
+  io.sync_tree(@path)
+}
+
+// Returns their names below the draft.
+fn saved_files(draft: Path, model: Str) -> List<Text> {
+  entries = io.walk("{draft}/models/{model}", _ => true) catch io.Error { reason: :missing, .. } {
+    []
+  }
+
+  files = entries.filter(entry => entry.stat.kind is not :folder)
+  if files.is_empty() { fail BadSave { model, reason: "it wrote no files" } }
+
+  // What a link leads to could change after the checkpoint was made.
+  if files.first_where(file => file.stat.kind is not :file) is some(other) {
+    fail BadSave { model, reason: "{other.name} isn't a plain file" }
+  }
+
+  files.map(file => "models/{model}/{file.name}")
+}
+
+// The checkpoints that count, which follow each other from the start of the season.
+pub type Checkpoints { top: Path, plan: Season, chain: List<Seconds> }
+
+pub fn Checkpoints.create(top: Path, plan: Season) -> Checkpoints {
+  io.make_folders("{top}/checkpoints")
+  checkpoints = Checkpoints { top, plan, chain: [] }
+  checkpoints.rewrite_results()
+  checkpoints
+}
+
+// The time of the latest checkpoint, or 0 if there's none.
+pub fn Checkpoints.time(self) -> Seconds { @chain.last() else 0 }
+
+pub fn Checkpoints.commit(edit self, take draft: Draft, world: World) {
+  // The draft gets its name only once it's durable, and the results get its rows only after that.
+  claim before io.rename(_, _, _) { Draft.seal returned _ }
+  claim before Checkpoints.append_results(_, _) { io.rename returned _ }
+
+  draft.seal(@plan, @time(), world)
+  io.rename(draft.path, @path(world.time))
+  @chain.push(world.time)
+  @append_results(world.time)
+}
+
+fn Checkpoints.append_results(self, time: Seconds) {
+  results = io.open_to_write("{@top}/results.csv", create: false)
+  io.open("{@path(time)}/{rows_file}").read_with(rows => results.add(rows))
+  results.sync()
+}
+
+fn Checkpoints.rewrite_results(self) {
+  io.save_with("{@top}/results.csv", add => {
+    add(lockstep.csv_header)
+    for time in @chain {
+      io.open("{@path(time)}/{rows_file}").read_with(rows => add(rows))
+    }
+  })
+}
+
+fn Checkpoints.path(self, time: Seconds) -> Path { "{@top}/checkpoints/{times.show(time)}" }
+
+fn below(folder: Path, name: Str) -> Path {
+  folder.inside(name) else fail io.error(folder, :invalid)
+}
+
+fn digest(file: Path) -> Text {
+  var hash = sha256.Sha256.new()
+  file_details.open_regular_file(file).read_with(bytes => hash.add(bytes))
+  codec.hex(hash.digest())
+}
