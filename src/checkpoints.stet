@@ -15,9 +15,19 @@ import ./world { World }
 
 // `layout` is the season's, `from` is the time of the checkpoint before, and `digests` has the
 // SHA-256 of each other file.
-data Manifest { layout: List<Text>, from: Seconds, world: World, digests: Map<Text, Text> }
+data Manifest {
+  layout: List<Text>,
+  from: Seconds,
+  world: World,
+  digests: Map<Text, Text>,
+  checksum: Text,
+}
 
 Manifest is Json { is_saved = true }
+
+fn Manifest.contents_checksum(self) -> Text {
+  codec.hex(sha256.sha256(json.encode(Manifest { ..self, checksum: "" })))
+}
 
 const manifest_file = "manifest.json"
 const rows_file = "rows.csv"
@@ -60,7 +70,8 @@ fn Draft.seal(edit self, plan: Season, from: Seconds, world: World) {
     for name in saved_files(@path, model.name) { digests[name] = digest(below(@path, name)) }
   }
 
-  manifest = Manifest { layout: plan.layout(), from, world, digests }
+  var manifest = Manifest { layout: plan.layout(), from, world, digests, checksum: "" }
+  manifest.checksum = manifest.contents_checksum()
   io.save("{@path}/{manifest_file}", json.pretty(json.encode(manifest)), durable: false)
   io.sync_tree(@path)
 }
@@ -85,11 +96,97 @@ fn saved_files(draft: Path, model: Str) -> List<Text> {
 // The checkpoints that count, which follow each other from the start of the season.
 pub type Checkpoints { top: Path, plan: Season, chain: List<Seconds> }
 
-pub fn Checkpoints.create(top: Path, plan: Season) -> Checkpoints {
+// The folder's checkpoints were made with other models, outputs, exchanges or windows.
+pub data OtherSeason {}
+
+// Finds what earlier runs committed, and brings results.csv in line with it.
+pub fn Checkpoints.open(top: Path, plan: Season) -> Checkpoints {
   io.make_folders("{top}/checkpoints")
-  checkpoints = Checkpoints { top, plan, chain: [] }
+  found = io.list_names("{top}/checkpoints").filter_map(name => time_of(name)).sorted()
+  var checkpoints = Checkpoints { top, plan, chain: [] }
+  for time in found {
+    manifest = checkpoints.read_manifest(time) else break
+    if manifest.layout != plan.layout() { fail OtherSeason {} }
+    if manifest.from != checkpoints.time() or not checkpoints.is_intact(manifest, rows_file) {
+      break
+    }
+
+    checkpoints.chain.push(time)
+  }
+
   checkpoints.rewrite_results()
+  for time in reverse found[checkpoints.chain.size..] {
+    checkpoints.set_aside(time, "the results up to it are damaged or missing")
+  }
+
   checkpoints
+}
+
+fn time_of(name: Str) -> Seconds? {
+  time = try times.parse(name)
+  if times.show(time) == name { time } else { none }
+}
+
+// `models_folder` is relative to the run's folder.
+pub data Checkpoint { world: World, models_folder: Text }
+
+// Returns the latest checkpoint whose files are as they were saved, and withdraws any after it.
+pub fn Checkpoints.latest_sound(edit self) -> Checkpoint? {
+  while @chain.last() is some(time) {
+    if @read_manifest(time) is some(manifest)
+        and manifest.digests.all((name, _) => @is_intact(manifest, name)) {
+      return Checkpoint {
+        world: manifest.world,
+        models_folder: "checkpoints/{times.show(time)}/models",
+      }
+    }
+
+    @withdraw_latest("its files have changed since it was saved")
+  }
+
+  none
+}
+
+// Makes the latest checkpoint and its rows stop counting.
+pub fn Checkpoints.withdraw_latest(edit self, reason: LogLine) {
+  time = @chain.pop() else panic("there's a checkpoint to withdraw")
+  @rewrite_results()
+  @set_aside(time, reason)
+}
+
+// It may hold days of computing, so it's kept for the researcher to look at.
+fn Checkpoints.set_aside(self, time: Seconds, reason: LogLine) {
+  folder: Path = "{@top}/set-aside"
+  io.make_folders(folder)
+  var copy_number = 1
+  while io.exists("{folder}/{times.show(time)}.{copy_number}") { copy_number += 1 }
+  io.rename(@path(time), "{folder}/{times.show(time)}.{copy_number}")
+  Log.line("set aside the checkpoint at {times.show(time)}: {reason}")
+}
+
+// Returns none if it's missing or damaged.
+fn Checkpoints.read_manifest(self, time: Seconds) -> Manifest? {
+  source = io.read("{@path(time)}/{manifest_file}") catch io.Error { reason: :missing, .. } {
+    return none
+  }
+
+  manifest = json.decode_saved<Manifest>(source) catch _ { return none }
+  if manifest.world.time == time and manifest.checksum == manifest.contents_checksum() {
+    manifest
+  } else {
+    none
+  }
+}
+
+fn Checkpoints.is_intact(self, manifest: Manifest, name: Str) -> Bool {
+  found = digest(below(@path(manifest.world.time), name)) catch io.Error {
+    reason: :missing | :not_file | :is_folder | :not_folder,
+    ..,
+  } {
+    return false
+  }
+
+  manifest.digests.get(name) == found
 }
 
 // The time of the latest checkpoint, or 0 if there's none.

@@ -14,7 +14,7 @@ fn saved_draft(time: Seconds) -> Draft {
 }
 
 fn committed(days: Int) -> Checkpoints {
-  var checkpoints = Checkpoints.create("run", short_season())
+  var checkpoints = Checkpoints.open("run", short_season())
   for count in 1..=days {
     checkpoints.commit(saved_draft(count * day), world_at(count * day))
   }
@@ -54,4 +54,76 @@ test "so does one that saved a link" {
     model: "river",
     reason: "live isn't a plain file",
   }
+}
+
+fn reopened_time() -> Seconds? {
+  var checkpoints = Checkpoints.open("run", short_season())
+  checkpoints.latest_sound()?.world.time
+}
+
+test "a new run finds the latest checkpoint, and mends the results" {
+  _ = committed(11)
+  expected = rows()
+  io.save("run/results.csv", "torn")
+  expect reopened_time() == 11 * day and rows() == expected
+}
+
+test "a checkpoint with a changed or missing file is set aside, with its rows" {
+  _ = committed(2)
+  file = below("run/checkpoints/2d", each("models/river/state", "rows.csv", "manifest.json"))
+  if each(true, false) { io.remove(file) } else { io.save(file, io.read(file).replace("2", "3")) }
+  expect reopened_time() == day and rows() == "rows until 1d\n"
+  expect io.list_names("run/set-aside") == ["2d.1"]
+}
+
+test "an edit of the coupler's own state is noticed" {
+  _ = committed(1)
+  file: Path = "run/checkpoints/1d/manifest.json"
+  io.save(file, io.read(file).replace("river.runoff", "river.runofg"))
+  expect reopened_time() is none and rows() == ""
+}
+
+test "the results never have a gap" {
+  _ = committed(4)
+  io.remove_tree("run/checkpoints/2d")
+  expect reopened_time() == day and io.list_names("run/set-aside") == ["3d.1", "4d.1"]
+}
+
+test "the models' files in older checkpoints can be deleted" {
+  _ = committed(2)
+  io.remove_tree("run/checkpoints/1d/models")
+  expect reopened_time() == 2 * day
+}
+
+test "a file that can't be read isn't taken for a damaged one" {
+  _ = committed(1)
+  Fs.denied = ["run/checkpoints/1d/manifest.json"]
+  expect reopened_time() fails io.Error { reason: :denied, .. }
+}
+
+test "steps and ranges may change between runs, but not what's exchanged" {
+  _ = committed(1)
+  expect Checkpoints.open("run", short_season([("3h", "2h"), ("2e9", "3e9")])).time() == day
+  expect Checkpoints.open("run", short_season([("vapor", "mist")])) fails OtherSeason {}
+}
+
+test "wherever the power fails, a checkpoint and its rows count together or not at all" {
+  var checkpoints = committed(1)
+  draft = saved_draft(2 * day)
+  changes = each(0..25)
+  Disk.power_loss_after = changes
+  was_committed = {
+    checkpoints.commit(draft, world_at(2 * day))
+    true
+  } catch _ {
+    false
+  }
+
+  expect was_committed or changes < 24  // So every point of the commit has been tried.
+  Disk.restart(each(0..6))
+
+  time = reopened_time()
+  expect time == 2 * day or (time == day and not was_committed)
+  expect rows() == if time == day { "rows until 1d\n" } else { "rows until 1d\nrows until 2d\n" }
+  expect not io.exists("run/set-aside")
 }
