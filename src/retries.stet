@@ -1,0 +1,69 @@
+// The retry policy: how small the steps get, when they recover, and when to give up.
+import json { Json }
+import ./season { Model }
+import ./times { Length, Seconds }
+import ./trouble { Trouble }
+
+// The troubles that the season hasn't yet got past, in the order that they were met.
+pub type Streak { pub readonly troubles: List<Trouble> = [] }
+
+pub Streak is Json
+
+pub fn Streak.new() -> Streak { Streak {} }
+
+pub fn Streak.add(edit self, trouble: Trouble) {
+  claim @troubles.size == old @troubles.size + 1
+
+  @troubles.push(trouble)
+}
+
+// Only a checkpoint beyond all the troubles ends the streak. If any new one did, a run that had to
+// go back two checkpoints could circle for ever.
+pub fn Streak.note_checkpoint(edit self, time: Seconds) {
+  claim if (old @troubles).any(trouble => trouble.time > time) {
+    @troubles.size == old @troubles.size
+  }
+
+  claim if (old @troubles).all(trouble => trouble.time < time) { @troubles.is_empty() }
+
+  if @troubles.all(trouble => is_behind(trouble, time)) { @troubles.clear() }
+}
+
+fn is_behind(trouble: Trouble, checkpoint: Seconds) -> Bool {
+  if trouble.task is :save { trouble.time <= checkpoint } else { trouble.time < checkpoint }
+}
+
+pub fn Streak.allows_attempt(self, retries: Size) -> Bool { @troubles.size <= retries }
+
+// Each trouble halves every model's step.
+pub fn Streak.step(self, model: Model) -> Length {
+  claim result == step_after(model, @troubles.size)
+
+  var step = model.step.seconds
+  for done in 0..@troubles.size {
+    invariant step == step_after(model, done)
+
+    step = max(step / 2, model.min_step.seconds)
+  }
+
+  step
+}
+
+spec fn step_after(model: Model, troubles: Size) -> Int {
+  claim model.min_step.seconds <= result <= model.step.seconds
+
+  if troubles == 0 { return model.step.seconds }
+  max(step_after(model, troubles - 1) / 2, model.min_step.seconds)
+}
+
+// No retry repeats a step length that could still have been made smaller.
+pub proof fn each_retry_is_more_careful(model: Model, troubles: Size, next: Size) {
+  require next == troubles + 1
+  claim step_after(model, next) < step_after(model, troubles)
+    or step_after(model, next) == model.min_step.seconds
+}
+
+// Whether a retry from the same checkpoint would be pointless.
+pub fn condemns_checkpoint(trouble: Trouble) -> Bool {
+  trouble.task is :restore and trouble.cause is :changed(_, _, _) | :refused(_)
+}
