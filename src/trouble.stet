@@ -16,6 +16,7 @@ pub type Cause =
   | changed(name: Text, was: F64, now: F64)  // A level moved, though no time had passed.
   | refused(reason: Text)
   | garbled(line: Text)
+  | bad_save(reason: Text)
   | hung(timeout: Text)
   | exited(code: Int)
   | killed(signal: Int)

@@ -1,0 +1,91 @@
+// Puts troubles and results into words for the researcher.
+import ./protocol { values_text }
+import ./season { Season }
+import ./times { Seconds, show }
+import ./trouble { Cause, Trouble }
+import ./world { World }
+
+// One line, such as "river, in the step from 3d to 3d3h: it was killed by signal 9".
+pub fn trouble_line(trouble: Trouble) -> Text { "{place(trouble)}: {cause_text(trouble.cause)}" }
+
+fn place(trouble: Trouble) -> Text {
+  Trouble { model, time, task, .. } = trouble
+  match task {
+    :start => "{model}, as it started"
+    :restore => "{model}, restoring the checkpoint at {show(time)}"
+    :step(length, _, _) => "{model}, in the step from {show(time)} to {show(time + length)}"
+    :save => "{model}, saving the checkpoint at {show(time)}"
+  }
+}
+
+fn cause_text(cause: Cause) -> Text {
+  match cause {
+    :rejected(:impossible(name, value, expected)) => "{name} was {value}, and must be {expected}"
+    :rejected(:missing(name)) => "its reply had no {name}"
+    :rejected(:undeclared(name)) => "its reply had {name}, which wasn't expected there"
+    :changed(name, was, now) => "{name} was {now}, but had been {was} at that same time"
+    :refused(reason) => "it said \"{reason}\""
+    :garbled(line) => "it sent \"{line}\", which isn't the reply"
+    :bad_save(reason) => "it said that it had saved, but {reason}"
+    :hung(timeout) => "it didn't reply within {timeout}"
+    :exited(code) => "it exited with code {code}"
+    :killed(signal) => "it was killed by signal {signal}"
+  }
+}
+
+// The trouble that's earliest in the season, or the first to be met of several.
+pub fn origin(troubles: [Trouble]) -> Trouble {
+  require troubles.size > 0
+  claim every trouble in troubles { result.time <= trouble.time }
+
+  troubles.min_by(trouble => trouble.time) else never
+}
+
+// `log_tail` is the last lines that the model printed, in the attempt where the trouble began.
+pub fn giving_up(plan: Season, troubles: [Trouble], checkpoint: Seconds, log_tail: [Text]) -> Text {
+  require troubles.size > 0
+
+  first = origin(troubles)
+  var text = "Gave up after {troubles.size.with_noun("failed attempt", "failed attempts")}.\n\n"
+  text.add("The trouble began with {trouble_line(first)}.\n")
+  if first.task is :step(_, inputs, levels_before) {
+    for exchange in plan.exchanges {
+      if exchange.to == first.model and inputs.get(exchange.field) is some(value) {
+        text.add("  It was given {exchange.field}={value} by {exchange.from}.\n")
+      }
+    }
+
+    if not levels_before.is_empty() {
+      text.add("  Before that step it had{values_text(levels_before)}.\n")
+    }
+  }
+
+  if first.cause is :exited(_) | :killed(_)
+      and plan.models.first_where(model => model.name == first.model) is some(model) {
+    text.add("  Its memory is limited to {model.memory}.\n")
+  }
+
+  if not log_tail.is_empty() { text.add("  Its log ends:\n") }
+  for line in log_tail { text.add("    {line}\n") }
+
+  text.add("\n")
+  for trouble in troubles {
+    text.add("Attempt {trouble.attempt}: {trouble_line(trouble)}.\n")
+  }
+
+  text.add(
+    "\nThe results are sound up to {show(checkpoint)}, and another run goes on from there.\n"
+  )
+  text
+}
+
+pub fn finishing(world: World) -> Text {
+  var text = "Finished at {show(world.time)}.\n"
+  for name, channel in world.channels {
+    text.add("{name}: {channel.sent} sent, {channel.received} received")
+    if channel.in_transit() > 0 { text.add(", {channel.in_transit()} still on its way") }
+    text.add("\n")
+  }
+
+  text
+}

@@ -1,0 +1,45 @@
+import ./helpers { short_season }
+import ./times { day, hour }
+
+fn in_river(attempt: Size, time: Seconds, cause: Cause) -> Trouble {
+  task =
+    trouble.Task.step(3 * hour, Map.of_pairs([("rain", "70")]), Map.of_pairs([("storage", "5")]))
+  Trouble { attempt, model: "river", time, task, cause }
+}
+
+test "the report leads with the earliest trouble, whichever attempt met it" {
+  troubles = [
+    in_river(4, 3 * day, :rejected(:impossible("runoff", "NaN", "a whole number from 0 to 9"))),
+    in_river(5, 2 * day + hour, :killed(11)),
+    Trouble { attempt: 6, model: "ocean", time: 4 * day, task: :save, cause: :hung("10s") },
+  ]
+  expect giving_up(short_season(), troubles, 2 * day, ["solver diverged"]) == """
+    Gave up after 3 failed attempts.
+
+    The trouble began with river, in the step from 2d1h to 2d4h: it was killed by signal 11.
+      It was given rain=70 by atmosphere.
+      Before that step it had storage=5.
+      Its memory is limited to 256M.
+      Its log ends:
+        solver diverged
+
+    Attempt 4: river, in the step from 3d to 3d3h: runoff was NaN, and must be a whole number from 0 to 9.
+    Attempt 5: river, in the step from 2d1h to 2d4h: it was killed by signal 11.
+    Attempt 6: ocean, saving the checkpoint at 4d: it didn't reply within 10s.
+
+    The results are sound up to 2d, and another run goes on from there.
+
+    """
+}
+
+test "the summary accounts for all the water" {
+  var world = World { ..World.new(short_season()), time: day }
+  world.channels["atmosphere.rain"].send(0, 10, 100)
+  _ = world.channels["atmosphere.rain"].receive(4)
+  expect finishing(world) == """
+    Finished at 1d.
+    atmosphere.rain: 100 sent, 40 received, 60 still on its way
+    river.runoff: 0 sent, 0 received
+
+    """
+}
