@@ -10,17 +10,11 @@ import ./world { Levels, World }
 pub const csv_header = "start,end,model,direction,field,value\n"
 
 // After a failure its models disagree about the time, so drop it.
-pub type Attempt {
-  plan: Season,
-  number: Size,
-  steps: List<Length>,
-  pub readonly world: World,
-  requests_sent: Size = 0,
-}
+pub type Attempt { plan: Season, number: Size, pub readonly world: World, requests_sent: Size = 0 }
 
-// Sets the launched models to the start of the season. `steps` has a length for each.
-pub fn Attempt.start(plan: Season, number: Size, steps: [Length]) -> Attempt {
-  var attempt = Attempt { plan, number, steps, world: World.new(plan) }
+// Sets the launched models to the start of the season.
+pub fn Attempt.start(plan: Season, number: Size) -> Attempt {
+  var attempt = Attempt { plan, number, world: World.new(plan) }
   tags = attempt.ask_all(:start, _ => :start)
   for index, model in plan.models {
     levels = attempt.await_levels(index, tags[index], :start)
@@ -31,18 +25,12 @@ pub fn Attempt.start(plan: Season, number: Size, steps: [Length]) -> Attempt {
 }
 
 // Sets the launched models to the checkpoint that `world` and `folder` are from.
-pub fn Attempt.restore(
-  plan: Season,
-  number: Size,
-  steps: [Length],
-  world: World,
-  folder: Str,
-) -> Attempt {
+pub fn Attempt.restore(plan: Season, number: Size, world: World, folder: Str) -> Attempt {
   claim if succeeds {
     every index in 0..plan.models.size { Attempt.confirm(index: index) returned _ }
   }
 
-  var attempt = Attempt { plan, number, steps, world }
+  var attempt = Attempt { plan, number, world }
   tags = attempt.ask_all(:restore, model => :restore(world.time, "{folder}/{model.name}"))
   for index in 0..plan.models.size { attempt.confirm(index, tags[index], :restore) }
   attempt
@@ -60,14 +48,17 @@ pub fn Attempt.save(edit self, folder: Str) {
   for index in 0..@plan.models.size { @confirm(index, tags[index], :save) }
 }
 
-// Takes each model in turn to the end of the window. `record` gets the rows for the results.
-pub fn Attempt.run_window<E>(edit self, record: fn(Str) fails E) {
+// Takes each model in turn to the end of the window. `steps` has a length for each model, and
+// `record` gets the rows for the results.
+pub fn Attempt.run_window<E>(edit self, steps: [Length], record: fn(Str) fails E) {
+  require steps.size == @plan.models.size
+
   end = @world.time + @plan.window.seconds
   opening_levels = copy @world.levels
   for index in 0..@plan.models.size {
     var time = @world.time
     while time < end {
-      length = min(@steps[index], end - time)
+      length = min(steps[index], end - time)
       record(@step(index, time, length, opening_levels))
       time += length
     }

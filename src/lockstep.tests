@@ -10,8 +10,8 @@ with Fs, Disk, FileInfo, FileControl = FakeDisk.new(), Models = FakeModels.new()
 // Returns the attempt and its rows.
 fn run_windows(plan: Season, steps: [Length], count: Int) -> (Attempt, Text) {
   _ = Models.launch(1)
-  var attempt = Attempt.start(plan, 1, steps), rows = ""
-  for _ in 0..count { attempt.run_window(more => rows.add(more)) }
+  var attempt = Attempt.start(plan, 1), rows = ""
+  for _ in 0..count { attempt.run_window(steps, more => rows.add(more)) }
   (attempt, rows)
 }
 
@@ -78,12 +78,12 @@ fn saved_after_a_day() -> Attempt {
 fn restored(world: World) -> Attempt {
   _ = Models.stop(0s)
   _ = Models.launch(2)
-  Attempt.restore(short_season(), 2, usual_steps, world, "saved")
+  Attempt.restore(short_season(), 2, world, "saved")
 }
 
 fn next_rows(edit attempt: Attempt) -> Text {
   var rows = ""
-  attempt.run_window(more => rows.add(more))
+  attempt.run_window(usual_steps, more => rows.add(more))
   rows
 }
 

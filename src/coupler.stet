@@ -1,0 +1,157 @@
+// Runs a season in attempts, each of which starts all the models from the last sound checkpoint.
+import error
+import io
+import system
+import tasks
+import ./checkpoints { BadSave, Checkpoint, Checkpoints, Draft }
+import ./explain
+import ./lockstep { Attempt }
+import ./models { Interrupted, Models }
+import ./retries { Streak }
+import ./run_folder { Journal }
+import ./season { Season }
+import ./times
+import ./trouble { Trouble }
+
+pub type Outcome = finished(summary: Text) | gave_up(report: Text)
+
+pub data CannotLaunch { reason: Text }
+
+type Coupler { top: Path, plan: Season, checkpoints: Checkpoints, journal: Journal }
+
+// Starts the season, or goes on with what's in `top`.
+pub fn run(top: Path, plan: Season) -> Outcome {
+  journal = Journal.load(top)
+  journal.save(top)
+  var coupler = Coupler { top, plan, checkpoints: Checkpoints.open(top, plan), journal }
+  io.remove(run_folder.report_file(top))
+  outcome = coupler.run()
+  run_folder.clear_scratch(top)
+  outcome
+}
+
+fn Coupler.run(edit self) -> Outcome {
+  loop {
+    checkpoint = @checkpoints.latest_sound()
+    if checkpoint is some(Checkpoint { world, .. }) {
+      @journal.streak.note_checkpoint(world.time)
+      if world.time >= @plan.length.seconds { return :finished(explain.finishing(world)) }
+    }
+
+    if not @journal.streak.allows_attempt(@plan.retries) { return :gave_up(@give_up()) }
+    @journal.attempts += 1
+    @journal.save(@top)
+    run_folder.clear_scratch(@top)
+    summary = @attempt(checkpoint) catch Trouble(trouble) {
+      @note(trouble)
+      continue
+    }
+
+    return :finished(summary)
+  }
+}
+
+fn Coupler.attempt(edit self, checkpoint: Checkpoint?) -> Text {
+  // However the attempt ends, the models are stopped.
+  claim after Models.launch(_) returned _ { stop_models called }
+
+  summary = {
+    launch_models(@journal.attempts)
+    @run_to_end(checkpoint)
+  } catch failure {
+    stop_models(0s)
+    fail failure
+  }
+
+  stop_models(@plan.models.map(model => model.timeout.duration).max() else never)
+  summary
+}
+
+fn launch_models(attempt: Size) {
+  match Models.launch(attempt) {
+    :launched => {}
+    :failed(reason) => fail CannotLaunch { reason }
+    :timed_out | :canceled | :malformed => fail Interrupted {}
+  }
+}
+
+// This works after Ctrl-C too.
+fn stop_models(patience: Duration) {
+  match tasks.uncanceled(forever, () => Models.stop(patience)) {
+    :stopped => {}
+    :failed(reason) => fail error.other("{system.unquoted_line(reason)}")
+    :timed_out | :canceled | :malformed => fail Interrupted {}
+  }
+}
+
+fn Coupler.run_to_end(edit self, checkpoint: Checkpoint?) -> Text {
+  number = @journal.attempts
+  say(
+    "attempt {number} starts from {times.show(@checkpoints.time())}, with steps of {@steps_text()}"
+  )
+  var attempt = match checkpoint {
+    some(Checkpoint { world, models_folder }) =>
+      Attempt.restore(@plan, number, world, models_folder)
+    none => Attempt.start(@plan, number)
+  }
+
+  while attempt.world.time < @plan.length.seconds {
+    @advance(edit attempt)
+    say("checkpoint at {times.show(attempt.world.time)}")
+    @journal.streak.note_checkpoint(attempt.world.time)
+    @journal.save(@top)
+  }
+
+  explain.finishing(attempt.world)
+}
+
+// Runs to the next checkpoint, and commits it.
+fn Coupler.advance(edit self, edit attempt: Attempt) {
+  claim before Checkpoints.commit(_, _, _) { Attempt.save returned _ }
+  claim Checkpoints.commit.calls.size <= 1
+
+  goal =
+    min((attempt.world.time + 1).round_up(@plan.checkpoint_every.seconds), @plan.length.seconds)
+  steps = @plan.models.map(model => @journal.streak.step(model))
+  var draft = Draft.create(@top, @plan, @journal.attempts, goal)
+  while attempt.world.time < goal { attempt.run_window(steps, rows => draft.record(rows)) }
+  attempt.save(draft.models_folder())
+  @checkpoints.commit(draft, attempt.world) catch BadSave { model, reason } {
+    fail Trouble {
+      attempt: @journal.attempts,
+      model,
+      time: goal,
+      task: :save,
+      cause: :bad_save(reason),
+    }
+  }
+}
+
+fn Coupler.note(edit self, trouble: Trouble) {
+  line = "attempt {trouble.attempt} failed: {explain.trouble_line(trouble)}"
+  say(line)
+  @journal.streak.add(trouble)
+  @journal.save(@top)
+  run_folder.log_trouble(@top, line)
+  if retries.condemns_checkpoint(trouble) {
+    @checkpoints.withdraw_latest("{trouble.model} couldn't get its state back from it")
+  }
+}
+
+// Returns the report, and leaves a full set of retries for the next run.
+fn Coupler.give_up(edit self) -> Text {
+  troubles = @journal.streak.troubles
+  first = explain.origin(troubles)
+  log_tail = run_folder.log_tail(@top, first.attempt, first.model)
+  report = explain.giving_up(@plan, troubles, @checkpoints.time(), log_tail)
+  io.save(run_folder.report_file(@top), report)
+  @journal.streak = Streak.new()
+  @journal.save(@top)
+  report
+}
+
+fn Coupler.steps_text(self) -> Text {
+  @plan.models.map(model => times.show(@journal.streak.step(model))).join(", ")
+}
+
+fn say(line: Str) { Log.line("{system.unquoted_line(line)}") }

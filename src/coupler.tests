@@ -1,0 +1,109 @@
+import system { FakeDisk, FakeLog }
+import ./helpers { FakeModels, short_season, total }
+import ./physics { Part }
+import ./times { day, hour }
+import ./toy { Fault, Mischief }
+
+with Fs, Disk, FileInfo, FileControl = FakeDisk.new(),
+  Log = FakeLog.new(),
+  Models = FakeModels.new()
+
+fn run_season(changes: [(Str, Str)] = []) -> Outcome {
+  io.make_folders("run")
+  run("run", short_season(changes))
+}
+
+fn results() -> Text { io.read_text("run/results.csv") }
+
+// Returns the results of a run with no faults, and then empties the folder.
+fn clean_results(changes: [(Str, Str)] = []) -> Text {
+  expect run_season(changes) is :finished(_)
+  rows = results()
+  io.remove_tree("run")
+  rows
+}
+
+// The example's steps, and half of each.
+const halved: List<(Str, Str)> = [
+  (`"5h"`, `"150m"`),
+  (`"3h"`, `"90m"`),
+  (`"step": "1d"`, `"step": "12h"`),
+]
+
+fn usual_step(part: Part) -> Size { short_season().models[Int(part)].step.seconds }
+
+test "a season with no trouble accounts for its water" {
+  :finished(summary) = run_season() else panic("it gave up")
+  rain = total(results(), "atmosphere,out,rain")
+  expect summary.contains("atmosphere.rain: {rain} sent, {rain} received\n")
+  expect io.list_names("run/checkpoints") == ["2d", "4d"] and not io.exists("run/scratch")
+}
+
+// This fake's pipes outlive their attempt, so a late message does arrive in the next.
+test "a retry leaves exactly the results of a clean run with smaller steps" {
+  fault: Fault = each(
+    :nan, :spike, :garble, :crash, :hang, :hog, :late, :crash_saving, :hang_saving, :nan_saving,
+  )
+  part = each(Part.all)
+  two_days = [(`"4d"`, `"2d"`)]
+  expected = clean_results(halved + two_days)
+  Models.mischief[part] = Mischief { fault, at: day, above: usual_step(part) / 2 }
+  expect run_season(two_days) is :finished(_) and results() == expected
+  expect io.read_text("run/troubles.log").starts_with("attempt 1 failed: {part.name},")
+}
+
+test "a stale reply changes nothing" {
+  expected = clean_results()
+  Models.mischief[each(Part.all)] = Mischief { fault: :stale, at: 3 * day }
+  expect run_season() is :finished(_) and results() == expected
+}
+
+test "only the troubled stretch is run again, and the steps recover after it" {
+  Models.mischief[:river] = Mischief { fault: :nan, at: 3 * day, above: hour }
+  expect run_season([(`"4d"`, `"6d"`)]) is :finished(_)
+  ocean_steps =
+    results().lines().filter(row => row.contains("ocean,in")).map(row => copy row.cut(',').0)
+  quarters = List.filled_by(8, index => 2 * day + index * 6 * hour)
+  expect ocean_steps == ([0, day] + quarters + [4 * day, 5 * day]).map(time => "{time}")
+  expect total(results(), "river,in,rain") == total(results(), "atmosphere,out,rain")
+}
+
+test "a checkpoint that a model saved wrongly is withdrawn" {
+  Models.mischief[:ocean] = Mischief { fault: :wrong_save, at: 3 * day, above: 12 * hour }
+  Models.mischief[:river] = Mischief { fault: :crash, at: 5 * day, above: 2 * hour }
+  expect run_season([(`"4d"`, `"6d"`)]) is :finished(_)
+  expect io.list_names("run/set-aside") == ["4d.1"]
+  expect Log.lines.has("attempt 3 starts from 2d, with steps of 1h15m, 45m, 6h")
+}
+
+test "trouble that never ends is given up on, and a later run goes on" {
+  expected = clean_results()
+  Models.mischief[:river] = Mischief { fault: :nan, at: 3 * day }
+  :gave_up(report) = run_season() else panic("it finished")
+  expect report.starts_with("Gave up after 4 failed attempts.\n\nThe trouble began with river, in")
+  expect io.read_text("run/report.txt") == report
+  expect results() == expected.cut_text("172800,190800,").0
+
+  Models.mischief.clear()
+  expect run_season() is :finished(_) and results() == expected and not io.exists("run/report.txt")
+}
+
+test "going back over a wrong checkpoint doesn't earn more retries" {
+  Models.mischief[:ocean] = Mischief { fault: :wrong_save, at: day }
+  Models.mischief[:river] = Mischief { fault: :crash, at: 3 * day }
+  expect run_season() is :gave_up(_) and Models.launch.calls.size == 4
+}
+
+test "a finished season isn't run again, but can be made longer" {
+  expected = clean_results([(`"4d"`, `"5d"`)])
+  first = run_season([(`"4d"`, `"3d"`)])
+  launches = Models.launch.calls.size
+  expect run_season([(`"4d"`, `"3d"`)]) == first and Models.launch.calls.size == launches
+  expect run_season([(`"4d"`, `"5d"`)]) is :finished(_) and results() == expected
+}
+
+test "an interruption stops the models, and isn't counted as trouble" {
+  Models.mischief[:ocean] = Mischief { fault: :hang, at: 3 * day }
+  expect tasks.limit_waits(9s, () => run_season()) fails Interrupted {}
+  expect Models.stop.calls.size == 1 and Journal.load("run").streak.troubles.is_empty()
+}

@@ -1,0 +1,39 @@
+// What a run keeps in its folder, apart from checkpoints and results.
+import error
+import io
+import json { Json }
+import ./retries { Streak }
+
+// It's saved before each attempt, so that no two share a number even if the coupler is killed.
+pub data Journal { attempts: Size, streak: Streak }
+
+Journal is Json { is_saved = true }
+
+pub fn Journal.load(top: Path) -> Journal {
+  source = io.read("{top}/journal.json") catch io.Error { reason: :missing, .. } {
+    return Journal { attempts: 0, streak: Streak.new() }
+  }
+
+  json.decode_saved<Journal>(source) catch e { fail error.other("journal.json is damaged: {e}") }
+}
+
+pub fn Journal.save(self, top: Path) {
+  io.save("{top}/journal.json", json.pretty(json.encode(self)))
+}
+
+// Removes every attempt's pipes and drafts.
+pub fn clear_scratch(top: Path) { io.remove_tree("{top}/scratch", durable: false) }
+
+pub fn log_file(top: Path, attempt: Size, model: Str) -> Path { "{top}/logs/{attempt}-{model}.log" }
+
+// The last few lines that a model printed.
+pub fn log_tail(top: Path, attempt: Size, model: Str) -> List<Text> {
+  log = io.open(log_file(top, attempt, model)) catch io.Error { reason: :missing, .. } { return [] }
+  tail = log.reader(at: max(log.size() - 2000, 0)).read_all().utf8_lossy()
+  tail.lines().filter(line => not line.is_blank()).last_items(5).map(line => Text(line))
+}
+
+// Keeps a record of every trouble, including those that a retry got past.
+pub fn log_trouble(top: Path, line: Str) { io.append_lines("{top}/troubles.log", "{line}\n") }
+
+pub fn report_file(top: Path) -> Path { "{top}/report.txt" }
