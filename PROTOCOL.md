@@ -1,6 +1,6 @@
 # How a model talks to the coupler
-A model is any program that answers requests, one line for one line. It starts in the folder of the
-season's file, with these variables. Whatever it prints goes to its log.
+A model is any program that answers requests, one line for one line. It starts in the coupler's
+working folder, with these variables. Whatever it prints goes to its log.
 
 | Variable | What it names |
 |-|-|

@@ -2,5 +2,9 @@ stet 55 sha384:26ddffcae810c9e652173bd82c143449b901fbec22662ef3d37be99e9c436ea6b
 
 // All that this program may access. If its code needs more, stet check says what to add.
 limits src/main.stet
-  may read args
-  may edit $MONSOON_FOLDER, $MONSOON_REPLIES, $MONSOON_REQUESTS
+  may read $1
+  // The variables are for a toy model, which is this same program.
+  may edit $2, $MONSOON_FOLDER, $MONSOON_REPLIES, $MONSOON_REQUESTS
+  // The researcher's season names the commands.
+  may run anything
+  only src/processes may use exec.any_program

@@ -1,8 +1,16 @@
 // The command line, and the exit codes.
 import cli
+import error
 import io
+import sockets
 import system
+import tasks
+import ./checkpoints
+import ./coupler
+import ./models { Models }
 import ./physics { Part }
+import ./processes { Processes }
+import ./run_folder
 import ./season { Season, Span }
 import ./toy { Fault, Mischief }
 import ./toy_program
@@ -11,8 +19,9 @@ import ./toy_program
 data Monsoon { command: Command }
 
 type Command =
-  | check(season: cli.File)       // look for mistakes in a season's description
-  | toy(model: Part, ToyOptions)  // be one of the toy models, for a season's commands
+  | run(season: cli.File, folder: cli.File)  // run a season, or go on with the one in FOLDER
+  | check(season: cli.File)                  // look for mistakes in a season's description
+  | toy(model: Part, ToyOptions)             // be one of the toy models, for a season's commands
 
 data ToyOptions {
   fault: Fault?,  // how to misbehave
@@ -26,7 +35,9 @@ ToyOptions is cli.Cli {
   fault as "--fault", at as "--at TIME", above as "--above STEP"
 }
 
+const gave_up: u8 = 1
 const bad_input: u8 = 2
+const system_failure: u8 = 3
 
 fn report(exit_code: u8, message: Str) -> u8 {
   io.report(exit_code, "monsoon: {system.unquoted_line(message)}")
@@ -44,6 +55,49 @@ fn check(file: cli.File) -> u8 {
   0
 }
 
+fn couple(plan: Season, top: Path) -> coupler.Outcome {
+  lock = run_folder.lock(top)
+  with Models = Processes.new(top, plan, lock) { coupler.run(top, plan) }
+}
+
+fn run(file: cli.File, folder: cli.File) -> u8 {
+  plan = read_season(file) catch e { return report(bad_input, e.reason) }
+  outcome = couple(plan, folder.path()) catch failure {
+    // A signal makes whatever is under way fail.
+    if tasks.is_canceled() {
+      return report(system_failure, "interrupted; run it again to go on")
+    }
+
+    return match failure {
+      checkpoints.OtherSeason(_) => report(
+        bad_input,
+        "the checkpoints in {folder.text()} are for other models, outputs, exchanges or windows",
+      )
+      coupler.CannotLaunch(e) => report(bad_input, e.reason)
+      models.Interrupted(_) => panic("only a signal interrupts")
+      io.Error(e) => report(system_failure, e.unquoted())
+      error.Error(e) => io.report(system_failure, "monsoon: {e}")
+    }
+  }
+
+  match outcome {
+    :finished(summary) => {
+      Console.print(summary.trim_end())
+      0
+    }
+    :gave_up(explanation) => {
+      io.print_error(explanation.trim_end())
+      gave_up
+    }
+  }
+}
+
+fn run_until_signal(file: cli.File, folder: cli.File) -> u8 {
+  (exit_code, received) = sockets.until_signal([:int, :term, :hup], 30s, () => run(file, folder))
+  if received is some(signal) { Signals.exit_with_signal(signal) }
+  exit_code
+}
+
 fn be_toy(part: Part, options: ToyOptions) -> u8 {
   at = options.at?.seconds else 0
   above = options.above?.seconds else 0
@@ -55,6 +109,7 @@ fn be_toy(part: Part, options: ToyOptions) -> u8 {
 fn main() -> u8 {
   options = cli.read<Monsoon>("monsoon") catch e { return cli.report(e) }
   match options.command {
+    :run(file, folder) => run_until_signal(file, folder)
     :check(file) => check(file)
     :toy(part, toy_options) => be_toy(part, toy_options)
   }

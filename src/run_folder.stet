@@ -1,8 +1,23 @@
 // What a run keeps in its folder, apart from checkpoints and results.
 import error
+import file_trees
 import io
 import json { Json }
 import ./retries { Streak }
+
+// Makes the folder if need be, and keeps other runs out of it.
+pub fn lock(top: Path) -> io.Lock {
+  io.make_folders(top)
+  names = io.list_names(top).filter(name => name != "lock" and not file_trees.is_unfinished(name))
+  if not names.is_empty() and not names.has("journal.json") {
+    fail error.other("{top.display()} has other files in it, so choose a new or empty folder")
+  }
+
+  // The wait is for the models of a coupler that has just been killed.
+  io.lock("{top}/lock", 2s) catch io.Error { reason: :busy, .. } {
+    fail error.other("another run is using {top.display()}")
+  }
+}
 
 // It's saved before each attempt, so that no two share a number even if the coupler is killed.
 pub data Journal { attempts: Size, streak: Streak }
@@ -21,7 +36,9 @@ pub fn Journal.save(self, top: Path) {
   io.save("{top}/journal.json", json.pretty(json.encode(self)))
 }
 
-// Removes every attempt's pipes and drafts.
+// Where an attempt has its pipes and drafts.
+pub fn scratch(top: Path, attempt: Size) -> Path { "{top}/scratch/{attempt}" }
+
 pub fn clear_scratch(top: Path) { io.remove_tree("{top}/scratch", durable: false) }
 
 pub fn log_file(top: Path, attempt: Size, model: Str) -> Path { "{top}/logs/{attempt}-{model}.log" }

@@ -1,0 +1,160 @@
+// The real models: child processes on named pipes.
+import exec
+import file_details
+import io
+import net
+import system
+import tasks
+import unix
+import ./models { Models }
+import ./run_folder
+import ./season { Model, Season }
+
+// In a command, this word stands for the coupler's own program, which has the toy models.
+const own_program = "\{monsoon}"
+
+// Between SIGTERM and SIGKILL. It's short because an abandoned model has nothing worth saving.
+const grace = 1s
+
+// This keeps a model that writes without end from filling the coupler's memory.
+const max_line_bytes = 1 << 20
+
+// Each model holds a copy of `lock`. So if the coupler is killed, no other can use the folder until
+// the last of these processes has gone.
+pub type Processes { top: Path, plan: Season, lock: net.Conn, running: List<Running> = [] }
+
+type Running {
+  name: Text,
+  child: exec.Child,
+  requests: net.Conn,
+  replies: net.Conn,
+  unread: List<u8> = [],
+}
+
+pub fn Processes.new(top: Path, plan: Season, lock: io.Lock) -> Processes {
+  :ok(copy_of_lock) = Exec.from_file(lock.file, 0) else fail io.error(top, :other)
+  Processes { top, plan, lock: copy_of_lock }
+}
+
+pub Processes is Models {
+  fn launch(edit self, attempt: Size) -> Models.launch {
+    for model in copy @plan.models {
+      started = @start(attempt, model) catch e { return :failed("can't start {model.name}: {e}") }
+      @running.push(started)
+    }
+
+    :launched
+  }
+
+  fn send(edit self, model: Size, line: Str) -> Models.send {
+    match Net.write(@running[model].requests, line) {
+      :sent => :sent
+      :timed_out | :canceled => :canceled
+      :closed | :malformed => :malformed
+    }
+  }
+
+  fn receive(edit self, model: Size) -> Models.receive { @running[model].receive() }
+
+  fn stop(edit self, patience: Duration) -> Models.stop {
+    running = replace(edit @running, [])
+
+    // The end of its requests tells a model that the season is over, so an abandoned one doesn't
+    // get that.
+    if patience > 0s {
+      for model in running { Net.close(model.requests) }
+      tasks.limit_waits(patience, () => for model in running { _ = exec.wait_for_end(model.child) })
+    }
+
+    var outcome: Models.stop = :stopped
+    for model in running {
+      if exec.stop(model.child, :term, grace) is :timed_out {
+        outcome = :failed("{model.name} is still running after SIGKILL")
+      }
+    }
+
+    outcome
+  }
+}
+
+data StartFailure { reason: Text }
+
+StartFailure is Shown {
+  fn text(self) -> LogLine { system.unquoted_line(@reason) }
+}
+
+fn Processes.start(self, attempt: Size, model: Model) -> Running {
+  // Each attempt has pipes of its own, so nothing that an earlier one left unread can be in them.
+  folder = run_folder.scratch(@top, attempt)
+  io.make_folders(folder, durable: false)
+  requests = open_new_pipe("{folder}/{model.name}.requests")
+  replies = open_new_pipe("{folder}/{model.name}.replies")
+  log = run_folder.log_file(@top, attempt, model.name)
+  io.make_folders("{@top}/logs", durable: false)
+
+  full_folder = io.real_path(folder)
+  options = exec.Start {
+    output: :file(log, :append),
+    error: :same_as_output,
+    group: :tree(0s),  // A process group, and any process that escapes from it.
+    // A limit on address space would stop programs that reserve much more than they use.
+    limits: [
+      exec.ResourceLimit { resource: :heap, soft: model.memory.bytes, hard: model.memory.bytes },
+    ],
+    extra_fds: [@lock.id()],
+    settings: [
+      exec.any_env("MONSOON_REQUESTS", "{full_folder}/{model.name}.requests"),
+      exec.any_env("MONSOON_REPLIES", "{full_folder}/{model.name}.replies"),
+      exec.any_env("MONSOON_FOLDER", io.real_path(@top)),
+    ],
+  }
+
+  words = model.command.map(word => if word == own_program { own_path() } else { copy word })
+  match exec.start(exec.any_program(words[0], words[1..]), options) {
+    :started(child) => Running { name: model.name, child, requests, replies }
+    :not_runnable => fail StartFailure { reason: "{words[0]} isn't a program" }
+    :failed(cause) => fail StartFailure { reason: "{words[0]}: {cause}" }
+  }
+}
+
+// With both ends open here, a model can open its own in any order and never wait. The pipe never
+// ends either, so it's the process that's watched for a death.
+fn open_new_pipe(path: Path) -> net.Conn {
+  file_details.make_pipe(path, 0o600)
+  match Exec.open_stream(path, :both) {
+    :ok(pipe) => pipe
+    :failed(reason) => fail io.error(path, reason)
+  }
+}
+
+fn own_path() -> Text {
+  :ok(path) = Process.program_path() else fail StartFailure { reason: "can't find my own program" }
+  path
+}
+
+fn Running.receive(edit self) -> Models.receive {
+  loop {
+    if @unread.find('\n') is some(end) {
+      line = @unread[..end].utf8_lossy()
+      @unread.remove_range(0, end + 1)
+      return :line(line)
+    }
+
+    if @unread.size > max_line_bytes { return :too_long }
+    (read, _) = tasks.race(
+      () => Net.read(@replies, edit @unread, 4096),
+      () => Exec.wait_without_reaping(@child),
+    )
+    if read is :ok(_) { continue }
+    if read is :closed | :malformed { return :malformed }
+
+    // A reply may have come just before the model died, or while the coupler was suspended.
+    if Net.read_some(@replies, edit @unread, 4096) is :ok(count) and count > 0 { continue }
+    return match exec.wait_for_end(@child) {
+      :exited(code) => :exited(code)
+      :killed(signal) => :killed(signal)
+      :timed_out => :canceled
+      :gone => panic("nobody asks a model that's known to be dead")
+    }
+  }
+}

@@ -1,0 +1,52 @@
+"""Helpers for the scripts that run the built program, $PROGRAM. Each starts in an empty folder."""
+import csv
+import json
+import os
+import subprocess
+from collections import Counter
+from pathlib import Path
+
+PROGRAM = os.environ["PROGRAM"]
+EXAMPLES = Path(__file__).resolve().parent.parent / "examples"
+
+
+def describe(name, **changes):
+    """Writes the example as NAME.json. A change is to a setting, or to a model's settings."""
+    season = json.loads((EXAMPLES / "monsoon.json").read_text())
+    for model in season["models"]:
+        model.update(changes.pop(model["name"], {}))
+    season.update(changes)
+    Path(f"{name}.json").write_text(json.dumps(season))
+
+
+def command(name):
+    return [PROGRAM, "run", f"{name}.json", name]
+
+
+def run(name, exit_code=0):
+    done = subprocess.run(command(name), capture_output=True, text=True, timeout=120)
+    assert done.returncode == exit_code, (name, done)
+    return done
+
+
+def results(name):
+    return Path(name, "results.csv").read_text()
+
+
+def check_water(name):
+    """Checks that the rows cover the time once, and that they agree with the models' own books."""
+    totals, last, clocks = Counter(), {}, Counter()
+    with open(Path(name, "results.csv")) as file:
+        for row in csv.DictReader(file):
+            key = row["model"], row["field"]
+            assert int(row["start"]) == clocks[key], row
+            clocks[key], last[key] = int(row["end"]), row["value"]
+            if row["field"] in ("rain", "runoff"):
+                totals[key] += int(row["value"])
+
+    rain, runoff = totals["atmosphere", "rain"], totals["river", "runoff"]
+    assert len(set(clocks.values())) == 1, clocks
+    assert totals["river", "rain"] == rain > 0 and totals["ocean", "runoff"] == runoff > 0
+    assert int(last["river", "storage"]) == rain - runoff
+    assert int(last["ocean", "fresh_water"]) == runoff
+    return rain

@@ -1,0 +1,35 @@
+#!/usr/bin/env python3
+"""Whole seasons on real pipes, and the mistakes that stop one from starting."""
+import sys
+from pathlib import Path
+
+from common import EXAMPLES, check_water, describe, run
+
+describe("plain name")
+summary = run("plain name").stdout
+rain = check_water("plain name")
+assert f"Finished at 122d.\natmosphere.rain: {rain} sent, {rain} received\n" in summary
+assert not Path("plain name/troubles.log").exists()
+
+# About 180,000 steps, of which none divides another or the window.
+describe("fine", atmosphere={"step": "61s"}, river={"step": "47m"}, ocean={"step": "7h"})
+run("fine")
+check_water("fine")
+
+bucket = {"command": [sys.executable, str(EXAMPLES / "bucket.py")]}
+for length in "15d", "30d":
+    describe("own", length=length, river=bucket)
+    run("own")
+check_water("own")
+
+describe("own", window="2d")
+assert "are for other models" in run("own", 2).stderr
+
+describe("missing", ocean={"command": ["./no-ocean"]})
+assert "can't start ocean: ./no-ocean: no such file" in run("missing", 2).stderr
+
+describe("occupied")
+Path("occupied").mkdir()
+Path("occupied/results.csv").write_text("mine")
+assert "has other files in it" in run("occupied", 3).stderr
+assert [file.read_text() for file in Path("occupied").iterdir()] == ["mine"]
