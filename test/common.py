@@ -50,3 +50,20 @@ def check_water(name):
     assert int(last["river", "storage"]) == rain - runoff
     assert int(last["ocean", "fresh_water"]) == runoff
     return rain
+
+
+def toy(model, fault, *options, **settings):
+    return {"command": ["{monsoon}", "toy", model, "--fault", fault, *options], **settings}
+
+
+def living_models(name):
+    """The ids of the processes that were started for a run, at any depth."""
+    mark = f"MONSOON_FOLDER={Path(name).resolve()}".encode()
+    found = []
+    for file in Path("/proc").glob("[0-9]*/environ"):
+        try:
+            if mark in file.read_bytes().split(b"\0"):
+                found.append(int(file.parent.name))
+        except OSError:
+            pass  # It has just exited, or it's another user's.
+    return found
