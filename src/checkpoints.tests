@@ -127,3 +127,12 @@ test "wherever the power fails, a checkpoint and its rows count together or not 
   expect rows() == if time == day { "rows until 1d\n" } else { "rows until 1d\nrows until 2d\n" }
   expect not io.exists("run/set-aside")
 }
+
+test "a checkpoint keeps every digit of a level" (drawn: F64) {
+  level = each(drawn, -0.0, 1e300, 5e-324)
+  if not level.is_finite() { return }
+  var checkpoints = committed(0), world = world_at(day)
+  world.levels["ocean"]["sea_temperature"] = level
+  checkpoints.commit(saved_draft(day), world)
+  expect checkpoints.latest_sound()?.world == world
+}

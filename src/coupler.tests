@@ -9,7 +9,7 @@ with Fs, Disk, FileInfo, FileControl = FakeDisk.new(),
   Models = FakeModels.new()
 
 fn run_season(changes: [(Str, Str)] = []) -> Outcome {
-  io.make_folders("run")
+  _lock = run_folder.lock("run")
   run("run", short_season(changes))
 }
 
@@ -106,4 +106,57 @@ test "an interruption stops the models, and isn't counted as trouble" {
   Models.mischief[:ocean] = Mischief { fault: :hang, at: 3 * day }
   expect tasks.limit_waits(9s, () => run_season()) fails Interrupted {}
   expect Models.stop.calls.size == 1 and Journal.load("run").streak.troubles.is_empty()
+}
+
+// The models die with the machine.
+fn restart_machine(seed: Int) {
+  _ = Models.stop(0s)
+  Disk.restart(seed)
+}
+
+test "wherever the power fails in a season with a retry, the next run ends the same" {
+  Models.mischief[:river] = Mischief { fault: :late, at: 3 * day, above: 2 * hour }
+  expected = clean_results()
+  expect Disk.changes_tried < 256  // So every change can be reached.
+  Disk.power_loss_after = each(0..256)
+  _ = run_season() catch _ { :gave_up("the power failed") }
+  restart_machine(each(0..3))
+  Disk.power_loss_after = -1
+  expect run_season() is :finished(_) and results() == expected
+}
+
+test "a disk that fails once never spoils the results" {
+  var expected = clean_results()
+  Fs.failing_changes = [each(0..Disk.changes_tried)]
+  _ = run_season() catch _ { :gave_up("the disk failed") }
+  Fs.failing_changes = []
+  expect run_season() is :finished(_)
+  found = results()
+
+  // If it was a model's own save that failed, that stretch has rightly been run with half steps.
+  if io.exists("run/troubles.log") {
+    [line] =
+      io.read_text("run/troubles.log").lines().map(each => copy each) else panic("one failure")
+    expect line.contains("saving the checkpoint") and line.contains("it said")
+    at = if line.contains("checkpoint at 2d") { day } else { 3 * day }
+    io.remove_tree("run")
+    Models.mischief[:ocean] = Mischief { fault: :nan_saving, at, above: 12 * hour }
+    expected = clean_results()
+  }
+
+  expect found == expected
+}
+
+test "water that's on its way is rolled back with the models" {
+  var plan = short_season([(`"step": "1d"`, `"step": "7h"`)])
+  plan.models.reverse()
+  Models.parts.reverse()
+  Models.mischief[:atmosphere] = Mischief { fault: :crash, at: 3 * day, above: 3 * hour }
+  io.make_folders("run")
+  :finished(summary) = run("run", plan) else panic("it gave up")
+  (sent, received) = (total(results(), "atmosphere,out,rain"), total(results(), "river,in,rain"))
+  expect summary.contains(
+    "rain: {sent} sent, {received} received, {sent - received} still on its way"
+  )
+  expect Models.launch.calls.size == 2
 }
