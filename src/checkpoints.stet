@@ -63,6 +63,8 @@ pub data BadSave { model: Text, reason: Text }
 
 // Makes the draft whole and durable.
 fn Draft.seal(edit self, plan: Season, from: Seconds, world: World) {
+  claim if succeeds { io.sync_tree returned _ }
+
   @flush()
   var digests = Map<Text, Text>()
   digests[rows_file] = digest("{@path}/{rows_file}")

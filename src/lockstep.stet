@@ -75,6 +75,13 @@ fn Attempt.step(
   length: Length,
   opening_levels: Map<Text, Levels>,
 ) -> Text {
+  // Nothing is passed on or recorded unless the reply has been checked.
+  claim before World.accept_outputs(_, _, _, _, _, accepted) {
+    any readings.check(_, _, _) returned checked { identical(accepted, checked) }
+  }
+
+  claim if succeeds { readings.check returned _ }
+
   tag = @next_tag()
   model = @plan.models[index]
   inputs = @world.draw_inputs(@plan, model, time + length, opening_levels)
@@ -123,6 +130,10 @@ fn Attempt.confirm(self, index: Size, tag: Tag, task: Task) {
 }
 
 fn Attempt.await_levels(self, index: Size, tag: Tag, task: Task) -> Levels {
+  claim if succeeds {
+    models.await_reply(model: index, tag: tag) returned _ and readings.check_levels returned _
+  }
+
   model = @plan.models[index]
   found = @blaming(model, @world.time, task, () => {
     readings.check_levels(model.outputs, models.await_reply(index, tag, model.timeout))

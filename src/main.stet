@@ -15,6 +15,9 @@ import ./season { Season, Span }
 import ./toy { Fault, Mischief }
 import ./toy_program
 
+// There's one way to make a checkpoint count, and its claims say when it may.
+claim never uses checkpoints.Checkpoints.commit except [coupler.Coupler.advance]
+
 // Runs separate models on one simulated clock, and rolls them back together when one goes wrong.
 data Monsoon { command: Command }
 
