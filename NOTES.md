@@ -17,3 +17,21 @@
    to the same checkpoint.
 6. Retries take smaller steps and don't go on for ever. When they run out, I'm told where the
    trouble began.
+
+## Other rules
+- Water for a model that's earlier in the list arrives one window later. What's still on its way at
+  the end is reported, and is delivered if the season is made longer.
+- Between runs in one folder, anything may change but the window, the models' names and order, their
+  outputs' names and kinds, and the exchanges. A season that's already long enough isn't run again.
+- A checkpoint is set aside if its files have changed, or if a model refuses it or comes back from it
+  with other levels. The run then goes back to the one before. If a checkpoint's rows are lost, every
+  later one is set aside too.
+- A run that gave up has all its retries again when it's restarted. One that was killed or
+  interrupted keeps its count and its smaller steps.
+- Where the trouble began is the failure that's earliest in the season, among those not yet got past.
+- A model that dies while it's waiting for its turn is noticed at its next request.
+- An abandoned model gets SIGTERM, and SIGKILL a second later. At the end of a season, the models
+  first have the longest `timeout` to exit by themselves.
+- A reply of over a mebibyte is a failure of the model's.
+- A run refuses a folder that another run is using, or that has files in it and isn't a run's.
+- results.csv is rebuilt from the checkpoints at the start of each run, so edits to it are lost.

@@ -8,7 +8,8 @@ working folder, with these variables. Whatever it prints goes to its log.
 | `MONSOON_REPLIES` | a named pipe to write replies to. Flush each line |
 | `MONSOON_FOLDER` | the run's folder. A request's FOLDER is relative to it |
 
-The pipes can be opened in either order. When the requests end, the model should exit.
+The pipes can be opened in either order. When the requests end, the model should exit. It also
+inherits descriptor 3, which holds the folder's lock and needs no attention.
 
 ## Requests
 Words are separated by spaces, and times are whole seconds since the season began.
