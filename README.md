@@ -67,8 +67,9 @@ Proved:
 - A reply counts only if it has the tag of the request that's waiting. Reading the tag, and never
   using one twice, are only tested.
 - Every attempt ends with a call to stop the models. That they really stop is only tested.
-- Each retry has a smaller step for each model, until that's at `min_step`. A checkpoint from before a
-  failure doesn't restore the retries. Giving up, and the report's wording, are only tested.
+- The retry policy shortens a step at each failure, until it's at `min_step`, and a checkpoint from
+  before a failure doesn't restore the retries. That the coupler follows the policy, gives up and
+  explains why is only tested.
 
 Checked as it runs: a checkpoint's files against their SHA-256 before each restore, and the levels
 that the models report after it.
