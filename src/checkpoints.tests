@@ -4,6 +4,9 @@ import ./times { day }
 
 with Fs, Disk, FileInfo, FileControl = FakeDisk.new()
 
+// The first day of the example, with its models in reverse order.
+const golden = embed "golden/"
+
 fn world_at(time: Seconds) -> World { World { ..World.new(short_season()), time } }
 
 fn saved_draft(time: Seconds) -> Draft {
@@ -135,4 +138,16 @@ test "a checkpoint keeps every digit of a level" (drawn: F64) {
   world.levels["ocean"]["sea_temperature"] = level
   checkpoints.commit(saved_draft(day), world)
   expect checkpoints.latest_sound()?.world == world
+}
+
+// A build that encoded a manifest in another way would take every checkpoint for a damaged one.
+test "a checkpoint that an earlier build wrote is still sound" {
+  for model in short_season().models { io.make_folders("run/checkpoints/1d/models/{model.name}") }
+  for (name, contents) in golden { io.save(below("run/checkpoints/1d", name), contents) }
+
+  var plan = short_season()
+  plan.models.reverse()
+  var checkpoints = Checkpoints.open("run", plan)
+  checkpoint = checkpoints.latest_sound() else panic("it was set aside")
+  expect checkpoint.world.channels["atmosphere.rain"].in_transit() == 1_314_496_219
 }

@@ -1,0 +1,1 @@
+{"time":86400,"state":{"river":0}}
