@@ -26,6 +26,8 @@
 - A checkpoint is set aside if its files have changed, or if a model refuses it or comes back from it
   with other levels. The run then goes back to the one before. If a checkpoint's rows are lost, every
   later one is set aside too.
+- Adding a file or a folder to a model's folder in a checkpoint is a change, and so is swapping one
+  for a link. A file that's put elsewhere in the checkpoint is ignored, since no model is given it.
 - A run that gave up has all its retries again when it's restarted. One that was killed or
   interrupted keeps its count and its smaller steps.
 - Where the trouble began is the failure that's earliest in the season, among those not yet got past.

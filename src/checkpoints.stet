@@ -13,13 +13,14 @@ import ./season { Season }
 import ./times { Seconds }
 import ./world { World }
 
-// `layout` is the season's, `from` is the time of the checkpoint before, and `digests` has the
-// SHA-256 of each other file.
+// `layout` is the season's, and `from` is the time of the checkpoint before. `digests` and
+// `folders` are its Contents, but early builds left `folders` out.
 data Manifest {
   layout: List<Text>,
   from: Seconds,
   world: World,
   digests: Map<Text, Text>,
+  folders: List<Text>? = none,
   checksum: Text,
 }
 
@@ -66,33 +67,48 @@ fn Draft.seal(edit self, plan: Season, from: Seconds, world: World) {
   claim if succeeds { io.sync_tree returned _ }
 
   @flush()
-  var digests = Map<Text, Text>()
-  digests[rows_file] = digest("{@path}/{rows_file}")
-  for model in plan.models {
-    for name in saved_files(@path, model.name) { digests[name] = digest(below(@path, name)) }
-  }
-
-  var manifest = Manifest { layout: plan.layout(), from, world, digests, checksum: "" }
+  Contents { digests, folders } = read_contents(@path, plan)
+  var manifest = Manifest { layout: plan.layout(), from, world, digests, folders, checksum: "" }
   manifest.checksum = manifest.contents_checksum()
   io.save("{@path}/{manifest_file}", json.pretty(json.encode(manifest)), durable: false)
   io.sync_tree(@path)
 }
 
-// Returns their names below the draft.
-fn saved_files(draft: Path, model: Str) -> List<Text> {
-  entries = io.walk("{draft}/models/{model}", _ => true) catch io.Error { reason: :missing, .. } {
-    []
+// The SHA-256 of the rows and of each file that a model saved, and the folders that the models
+// made. Each is named by its path below the checkpoint.
+data Contents { digests: Map<Text, Text>, folders: List<Text> }
+
+// Sealing and restoring both use this, so a model is never given a file that wasn't checked.
+fn read_contents(checkpoint: Path, plan: Season) -> Contents {
+  var contents = Contents { digests: Map(), folders: [] }
+  contents.digests[rows_file] = digest("{checkpoint}/{rows_file}")
+
+  // The walk follows no link, so a model whose own folder has become one has no files.
+  entries = io.walk(checkpoint, name => name == "models" or name.starts_with("models/"))
+  for model in plan.models {
+    var has_files = false
+    for entry in entries {
+      name = entry.name.strip_prefix("models/{model.name}/") else continue
+      if entry.stat.kind is :folder {
+        contents.folders.push(entry.name)
+        continue
+      }
+
+      // What a link leads to could change after the checkpoint was made.
+      if entry.stat.kind is not :file {
+        fail BadSave { model: model.name, reason: "{name} isn't a plain file" }
+      }
+
+      contents.digests[entry.name] = digest(entry.path)
+      has_files = true
+    }
+
+    if not has_files {
+      fail BadSave { model: model.name, reason: "it wrote no files" }
+    }
   }
 
-  files = entries.filter(entry => entry.stat.kind is not :folder)
-  if files.is_empty() { fail BadSave { model, reason: "it wrote no files" } }
-
-  // What a link leads to could change after the checkpoint was made.
-  if files.first_where(file => file.stat.kind is not :file) is some(other) {
-    fail BadSave { model, reason: "{other.name} isn't a plain file" }
-  }
-
-  files.map(file => "models/{model}/{file.name}")
+  contents
 }
 
 // The checkpoints that count, which follow each other from the start of the season.
@@ -109,9 +125,7 @@ pub fn Checkpoints.open(top: Path, plan: Season) -> Checkpoints {
   for time in found {
     manifest = checkpoints.read_manifest(time) else break
     if manifest.layout != plan.layout() { fail OtherSeason {} }
-    if manifest.from != checkpoints.time() or not checkpoints.is_intact(manifest, rows_file) {
-      break
-    }
+    if manifest.from != checkpoints.time() or not checkpoints.has_its_rows(manifest) { break }
 
     checkpoints.chain.push(time)
   }
@@ -135,8 +149,7 @@ pub data Checkpoint { world: World, models_folder: Text }
 // Returns the latest checkpoint whose files are as they were saved, and withdraws any after it.
 pub fn Checkpoints.latest_sound(edit self) -> Checkpoint? {
   while @chain.last() is some(time) {
-    if @read_manifest(time) is some(manifest)
-        and manifest.digests.all((name, _) => @is_intact(manifest, name)) {
+    if @read_manifest(time) is some(manifest) and @is_unchanged(manifest) {
       return Checkpoint {
         world: manifest.world,
         models_folder: "checkpoints/{times.show(time)}/models",
@@ -168,10 +181,7 @@ fn Checkpoints.set_aside(self, time: Seconds, reason: LogLine) {
 
 // Returns none if it's missing or damaged.
 fn Checkpoints.read_manifest(self, time: Seconds) -> Manifest? {
-  source = io.read("{@path(time)}/{manifest_file}") catch io.Error { reason: :missing, .. } {
-    return none
-  }
-
+  source = try unless_missing(() => io.read("{@path(time)}/{manifest_file}"))
   manifest = json.decode_saved<Manifest>(source) catch _ { return none }
   if manifest.world.time == time and manifest.checksum == manifest.contents_checksum() {
     manifest
@@ -180,15 +190,23 @@ fn Checkpoints.read_manifest(self, time: Seconds) -> Manifest? {
   }
 }
 
-fn Checkpoints.is_intact(self, manifest: Manifest, name: Str) -> Bool {
-  found = digest(below(@path(manifest.world.time), name)) catch io.Error {
-    reason: :missing | :not_file | :is_folder | :not_folder,
-    ..,
-  } {
-    return false
-  }
+fn Checkpoints.has_its_rows(self, manifest: Manifest) -> Bool {
+  found = unless_missing(() => digest("{@path(manifest.world.time)}/{rows_file}")) else return false
+  manifest.digests.get(rows_file) == found
+}
 
-  manifest.digests.get(name) == found
+// Whether nothing has been changed, removed or added since it was sealed.
+fn Checkpoints.is_unchanged(self, manifest: Manifest) -> Bool {
+  path = @path(manifest.world.time)
+  contents = unless_missing(() => read_contents(path, @plan)) catch BadSave(_) { none }
+  found = contents else return false
+  found.digests == manifest.digests
+    and (manifest.folders is none or manifest.folders == found.folders)
+}
+
+// Returns none if a file is gone, or has become something else. One that can't be read is an error.
+fn unless_missing<T: Owned, E>(read: fn() -> T fails io.Error | E) -> T? {
+  read() catch io.Error { reason: :missing | :not_file | :is_folder | :not_folder, .. } { none }
 }
 
 // The time of the latest checkpoint, or 0 if there's none.

@@ -59,6 +59,15 @@ test "so does one that saved a link" {
   }
 }
 
+test "so does one that put a link or a file in place of its folder" {
+  var checkpoints = committed(0)
+  draft = saved_draft(day)
+  folder: Path = "{draft.path}/models/river"
+  io.remove_tree(folder)
+  if each(true, false) { file_details.make_symlink("ocean", folder) } else { io.save(folder, "1") }
+  expect checkpoints.commit(draft, world_at(day)) fails BadSave { model: "river", .. }
+}
+
 fn reopened_time() -> Seconds? {
   var checkpoints = Checkpoints.open("run", short_season())
   checkpoints.latest_sound()?.world.time
@@ -77,6 +86,46 @@ test "a checkpoint with a changed or missing file is set aside, with its rows" {
   if each(true, false) { io.remove(file) } else { io.save(file, io.read(file).replace("2", "3")) }
   expect reopened_time() == day and rows() == "rows until 1d\n"
   expect io.list_names("run/set-aside") == ["2d.1"]
+}
+
+type Tampering = add_file | add_deep_file | add_folder | add_link | remove_folder | swap_for_link
+
+test "a checkpoint is set aside if a model's folder isn't just as the model left it" {
+  var checkpoints = committed(1)
+  draft = saved_draft(2 * day)
+  io.make_folders("{draft.path}/models/river/empty")
+  checkpoints.commit(draft, world_at(2 * day))
+  expect reopened_time() == 2 * day
+
+  river: Path = "run/checkpoints/2d/models/river"
+  match each(Tampering.all) {
+    :add_file => io.save("{river}/extra", "")
+    :add_deep_file => io.save("{river}/empty/extra", "")
+    :add_folder => io.make_folders("{river}/extra")
+    :add_link => file_details.make_symlink("state", "{river}/extra")
+    :remove_folder => io.remove("{river}/empty")
+    :swap_for_link => {
+      io.rename("{river}/state", "run/state")
+      file_details.make_symlink("../../../../state", "{river}/state")
+    }
+  }
+
+  expect reopened_time() == day and rows() == "rows until 1d\n"
+  expect io.list_names("run/set-aside") == ["2d.1"]
+}
+
+test "a file that no model is given does no harm" {
+  _ = committed(1)
+  io.save(below("run/checkpoints/1d", each("notes", "models/notes", "models/river.txt")), "mine")
+  expect reopened_time() == day
+}
+
+test "a manifest that's torn, or isn't a file, is damage too" {
+  _ = committed(2)
+  file: Path = "run/checkpoints/2d/manifest.json"
+  io.remove(file)
+  if each(true, false) { io.save(file, "\{") } else { io.make_folders(file) }
+  expect reopened_time() == day
 }
 
 test "an edit of the coupler's own state is noticed" {

@@ -22,6 +22,13 @@ for length in "15d", "30d":
     run("own")
 check_water("own")
 
+# A file that was added to a checkpoint was never checked, so that checkpoint isn't restored.
+Path("own/checkpoints/30d/models/river/extra").touch()
+describe("own", length="40d", river=bucket)
+log = run("own").stderr
+assert "set aside the checkpoint at 30d" in log and "starts from 20d" in log, log
+check_water("own")
+
 describe("own", window="2d")
 assert "are for other models" in run("own", 2).stderr
 
