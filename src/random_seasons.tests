@@ -1,0 +1,214 @@
+// Generated seasons, with any exchanges, steps and faults, checked against what the models saw.
+//
+// Each model's whole state is a diary of its steps, which it saves and restores. So its last diary
+// is the season with no abandoned attempt in it, and it owes nothing to the coupler's own books.
+import io
+import json { Json }
+import system { FakeDisk, FakeLog }
+import ./coupler
+import ./models { Models }
+import ./protocol { Request, Tag, Values }
+import ./season { Season }
+
+with Fs, Disk, FileInfo, FileControl = FakeDisk.new(), Log = FakeLog.new()
+
+const window = 12
+const length = 5 * window
+const retries = 2
+
+type Step = Int where 1 <= it <= window
+type Place = Int where 0 <= it <= 3
+type Windows = Int where 1 <= it <= 3
+data Link { from: Place, to: Place, is_water: Bool }
+type Links = List<Link> where it.size <= 6
+
+// An attempt's mishap strikes the reply to one of its requests.
+type Blunder = impossible | crash | refuse
+data Mishap { request: u8, blunder: Blunder }
+type Mishaps = List<Mishap> where it.size <= 6
+
+// Model m0 is the first, and the link at position 0 carries the field f0.
+fn describe(steps: [Step], links: [Link], checkpoint_every: Windows) -> Season {
+  var models = List<Text>(), exchanges = List<Text>()
+  for place, step in steps {
+    var outputs = List<Text>()
+    for index, link in links {
+      if link.from != place { continue }
+      kind = if link.is_water { "water" } else { "level" }
+      outputs.push("\{\"name\":\"f{index}\",\"kind\":\"{kind}\",\"min\":0,\"max\":1e9}")
+      exchanges.push("\{\"from\":\"m{place}\",\"field\":\"f{index}\",\"to\":\"m{link.to}\"}")
+    }
+
+    limits = `"command":["none"],"memory":"1M","timeout":"1s"`
+    models.push(
+      "\{\"name\":\"m{place}\",\"step\":\"{step}s\",{limits},\"outputs\":[{outputs.join(",")}]}"
+    )
+  }
+
+  season.parse("""
+    \{"length":"{length}s","window":"{window}s","checkpoint_every":"{checkpoint_every * window}s",
+    "retries":{retries},"models":[{models.join(",")}],"exchanges":[{exchanges.join(",")}]}
+    """)
+}
+
+data Entry is Json { start: Int, end: Int, inputs: Values, outputs: Values }
+
+type Diarists {
+  links: List<Link>,
+  mishaps: List<Mishap>,
+  diaries: List<List<Entry>> = [],
+  pipes: List<Deque<Text>> = List.filled(4, Deque<Text>()),
+  attempt: Size = 0,
+  requests: Size = 0,
+  tags: Set<Tag> = Set(),
+}
+
+Diarists is Models {
+  fn launch(edit self, attempt: Size) -> Models.launch {
+    (@attempt, @requests, @diaries) = (attempt, 0, List.filled(4, List<Entry>()))
+    :launched
+  }
+
+  fn send(edit self, model: Size, line: Str) -> Models.send {
+    (tag, request) = protocol.parse_request(line) else panic("the coupler sent {line}")
+    expect not @tags.has(tag)
+    @tags.add(tag)
+    values = @obey(model, request) catch e { panic("a model's disk failed") }
+    mishap = @mishaps.get(@attempt - 1)
+    blunder = if mishap is some(it) and it.request == @requests { it.blunder } else { none }
+    @requests += 1
+    match blunder {
+      none => @pipes[model].push_back(protocol.reply_line(tag, :ok(values)))
+      some(:impossible) => @pipes[model].push_back("{tag} ok f0=-1")
+      some(:refuse) => @pipes[model].push_back("{tag} error no")
+      some(:crash) => {}
+    }
+
+    :sent
+  }
+
+  fn receive(edit self, model: Size) -> Models.receive {
+    if @pipes[model].pop_front() is some(line) { :line(line) } else { :exited(1) }
+  }
+
+  fn stop(edit self, _patience: Duration) -> Models.stop { :stopped }
+}
+
+// Each output depends on the attempt, so that a value from an abandoned one would show.
+fn Diarists.obey(edit self, model: Size, request: Request) -> Values {
+  edit diary = @diaries[model]
+  match request {
+    :start => {}
+    :save(_, folder) => io.save(diary_file(folder), json.encode(diary))
+    :restore(_, folder) => diary = json.decode<List<Entry>>(io.read(diary_file(folder)))
+    :step(start, seconds, inputs) => {
+      expect start == (diary.last()?.end else 0)
+      var outputs = Values()
+      for index, link in @links {
+        if link.from == model {
+          outputs["f{index}"] = "{(@attempt * 131 + @requests * 37 + index) % 1000}"
+        }
+      }
+
+      diary.push(Entry { start, end: start + seconds, inputs, outputs })
+      return outputs
+    }
+  }
+
+  var levels = Values()
+  for index, link in @links {
+    if link.from == model and not link.is_water {
+      levels["f{index}"] = level_at(diary, "f{index}", length)
+    }
+  }
+
+  levels
+}
+
+fn diary_file(folder: Str) -> Path {
+  top: Path = "run"
+  top.inside("{folder}/diary") else panic("a folder outside the run's")
+}
+
+fn level_at(diary: [Entry], field: Str, time: Int) -> Text {
+  entry = diary.last_where(each => each.end <= time) else return "7"
+  entry.outputs[field]
+}
+
+fn amount(values: Values, field: Str) -> Int { values[field].to_int() else panic("not a number") }
+
+// What had flowed by `time`, if each step's water flows evenly through it.
+fn flowed_by(diary: [Entry], field: Str, time: Int) -> Int {
+  diary.sum(entry => {
+    part = (time - entry.start).clamp(0, entry.end - entry.start)
+    amount(entry.outputs, field) * part / (entry.end - entry.start)
+  })
+}
+
+fn check_link(link: Link, field: Str, diaries: [List<Entry>]) {
+  delay = if link.to < link.from { window } else { 0 }
+  var received = 0
+  for entry in diaries[link.to] {
+    if link.is_water {
+      received += amount(entry.inputs, field)
+      expect received == flowed_by(diaries[link.from], field, entry.end - delay)
+    } else {
+      opening = entry.start - entry.start % window
+      expect entry.inputs[field] == level_at(diaries[link.from], field, opening)
+    }
+  }
+}
+
+// The results that the diaries add up to.
+fn rows_of(diaries: [List<Entry>]) -> Text {
+  var rows = "start,end,model,direction,field,value\n"
+  for opening in 0..length by window {
+    for place, diary in diaries {
+      for entry in diary.filter(each => opening <= each.start < opening + window) {
+        prefix = "{entry.start},{entry.end},m{place}"
+        for name, value in entry.inputs { rows.add("{prefix},in,{name},{value}\n") }
+        for name, value in entry.outputs { rows.add("{prefix},out,{name},{value}\n") }
+      }
+    }
+  }
+
+  rows
+}
+
+fn check_season(steps: [Step], links: [Link], checkpoint_every: Windows, mishaps: [Mishap]) {
+  plan = describe(steps, links, checkpoint_every)
+  var models = Diarists { links, mishaps }
+  io.make_folders("run")
+  with Models = edit models {
+    // A run gives up only once it has used its retries, so another will get further.
+    var runs = 1
+    while coupler.run("run", plan) is :gave_up(_) { runs += 1 }
+    expect (runs - 1) * (retries + 1) <= mishaps.size
+  }
+
+  expect models.attempt <= mishaps.size + 1
+  expect models.diaries.all(diary => diary.last()?.end == length)
+  expect io.read_text("run/results.csv") == rows_of(models.diaries)
+  for index, link in links { check_link(link, "f{index}", models.diaries) }
+}
+
+test "in any season, the models get what was sent, and the results are what they saw" (
+  steps: [Step; 4],
+  links: Links,
+  checkpoint_every: Windows,
+  mishaps: Mishaps,
+) {
+  check_season(steps, links.filter(link => link.from != link.to), checkpoint_every, mishaps)
+}
+
+test "water in both directions survives two failures, wherever they fall" {
+  links = [(0, 1), (0, 1), (1, 0), (3, 1), (2, 3)].map(((from, to)) => Link {
+    from,
+    to,
+    is_water: true,
+  }) + [Link { from: 0, to: 2, is_water: false }, Link { from: 3, to: 2, is_water: false }]
+
+  first = Mishap { request: u8(each(0..64)), blunder: :impossible }
+  second = each(Mishap { request: 2, blunder: :refuse }, Mishap { request: 40, blunder: :crash })
+  check_season([5, 7, 12, 4], links, 2, [first, second])
+}
