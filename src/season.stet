@@ -87,7 +87,46 @@ pub Memory is Shown, FromText {
 
 pub data Invalid { reason: Text }
 
+// What the rest of the coupler relies on. No name is ambiguous, each exchange joins two different
+// models, and each output of water goes into exactly one exchange.
+pub spec fn Season.is_consistent(self) -> Bool {
+  (every index in 0..@models.size { @is_sound_model(index) })
+    and every index in 0..@exchanges.size { @is_sound_exchange(index) }
+}
+
+spec fn Season.is_sound_model(self, index: Int) -> Bool {
+  model = @models.get(index) else return false
+  (every at, other in @models {
+    if other.name == model.name { at == index }
+  })
+    and every position, output in model.outputs {
+      (every at, other in model.outputs {
+        if other.name == output.name { at == position }
+      }) and if output.kind is :water { @has_one_receiver(model.name, output.name) }
+    }
+}
+
+spec fn Season.has_one_receiver(self, sender: Name, field: Name) -> Bool {
+  @exchanges.any(each => each.from == sender and each.field == field) and every i, a in @exchanges {
+    every j, b in @exchanges {
+      if a.from == sender and a.field == field and b.from == sender and b.field == field { i == j }
+    }
+  }
+}
+
+spec fn Season.is_sound_exchange(self, index: Int) -> Bool {
+  exchange = @exchanges.get(index) else return false
+  exchange.from != exchange.to
+    and @models.any(model => model.name == exchange.from)
+    and @models.any(model => model.name == exchange.to)
+    and every at, other in @exchanges {
+      if other.to == exchange.to and other.field == exchange.field { at == index }
+    }
+}
+
 pub fn parse(source: [u8]) -> Season {
+  claim if succeeds { result.is_consistent() }
+
   season = json.decode_strict<Season>(source, accepts_non_finite: false) catch e {
     fail Invalid { reason: "{e}" }
   }
@@ -98,6 +137,12 @@ pub fn parse(source: [u8]) -> Season {
 }
 
 fn Season.check_model(self, model: Model) {
+  claim if succeeds {
+    every index, each in @models {
+      if identical(each, model) { @is_sound_model(index) }
+    }
+  }
+
   if @models.count(other => other.name == model.name) > 1 {
     fail Invalid { reason: "two models are named {model.name}" }
   }
@@ -122,6 +167,12 @@ fn Season.check_model(self, model: Model) {
 }
 
 fn Season.check_exchange(self, exchange: Exchange) {
+  claim if succeeds {
+    every index, each in @exchanges {
+      if each == exchange { @is_sound_exchange(index) }
+    }
+  }
+
   Exchange { from, field, to } = exchange
   for name in [from, to] {
     if @position(name) is none { fail Invalid { reason: "no model is named {name}" } }
