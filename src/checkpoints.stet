@@ -112,13 +112,15 @@ fn read_contents(checkpoint: Path, plan: Season) -> Contents {
 }
 
 // The checkpoints that count, which follow each other from the start of the season.
-pub type Checkpoints { top: Path, plan: Season, chain: List<Seconds> }
+pub type Checkpoints { top: Path, pub readonly plan: Season, chain: List<Seconds> }
 
 // The folder's checkpoints were made with other models, outputs, exchanges or windows.
 pub data OtherSeason {}
 
 // Finds what earlier runs committed, and brings results.csv in line with it.
 pub fn Checkpoints.open(top: Path, plan: Season) -> Checkpoints {
+  claim if succeeds { identical(result.plan, plan) }
+
   io.make_folders("{top}/checkpoints")
   found = io.list_names("{top}/checkpoints").filter_map(name => time_of(name)).sorted()
   var checkpoints = Checkpoints { top, plan, chain: [] }
@@ -148,8 +150,13 @@ pub data Checkpoint { world: World, models_folder: Text }
 
 // Returns the latest checkpoint whose files are as they were saved, and withdraws any after it.
 pub fn Checkpoints.latest_sound(edit self) -> Checkpoint? {
+  claim identical(@plan, old @plan)
+  claim if succeeds and result is some(checkpoint) { checkpoint.world.can_resume(@plan) }
+
   while @chain.last() is some(time) {
-    if @read_manifest(time) is some(manifest) and @is_unchanged(manifest) {
+    if @read_manifest(time) is some(manifest)
+        and @is_unchanged(manifest)
+        and manifest.world.can_resume(@plan) {
       return Checkpoint {
         world: manifest.world,
         models_folder: "checkpoints/{times.show(time)}/models",

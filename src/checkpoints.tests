@@ -1,6 +1,7 @@
 import system { FakeDisk }
 import ./helpers { short_season }
 import ./times { day }
+import ./water
 
 with Fs, Disk, FileInfo, FileControl = FakeDisk.new()
 
@@ -133,6 +134,18 @@ test "an edit of the coupler's own state is noticed" {
   file: Path = "run/checkpoints/1d/manifest.json"
   io.save(file, io.read(file).replace("river.runoff", "river.runofg"))
   expect reopened_time() is none and rows() == ""
+}
+
+test "a checkpoint whose channels don't suit the season isn't resumed" {
+  var checkpoints = committed(1), world = world_at(2 * day)
+  match each(0..3) {
+    0 => _ = world.channels.swap_remove("river.runoff")
+    1 => world.channels["ocean.sea_temperature"] = water.Channel.new()
+    else => world.channels["river.runoff"].send(2 * day, 3 * day + 1, 5)
+  }
+
+  checkpoints.commit(saved_draft(2 * day), world)
+  expect reopened_time() == day
 }
 
 test "the results never have a gap" {

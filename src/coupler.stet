@@ -18,9 +18,12 @@ pub type Outcome = finished(summary: Text) | gave_up(report: Text)
 pub data CannotLaunch { reason: Text }
 
 type Coupler { top: Path, plan: Season, checkpoints: Checkpoints, journal: Journal }
+  claim @plan.is_consistent() and identical(@checkpoints.plan, @plan)
 
 // Starts the season, or goes on with what's in `top`.
 pub fn run(top: Path, plan: Season) -> Outcome {
+  proved require plan.is_consistent()
+
   journal = Journal.load(top)
   journal.save(top)
   var coupler = Coupler { top, plan, checkpoints: Checkpoints.open(top, plan), journal }
@@ -52,6 +55,8 @@ fn Coupler.run(edit self) -> Outcome {
 }
 
 fn Coupler.attempt(edit self, checkpoint: Checkpoint?) -> Text {
+  proved require if checkpoint is some(sound) { sound.world.is_between_windows(@plan) }
+
   // However the attempt ends, the models are stopped.
   claim after Models.launch(_) returned _ { stop_models called }
 
@@ -85,6 +90,8 @@ fn stop_models(patience: Duration) {
 }
 
 fn Coupler.run_to_end(edit self, checkpoint: Checkpoint?) -> Text {
+  proved require if checkpoint is some(sound) { sound.world.is_between_windows(@plan) }
+
   number = @journal.attempts
   say(
     "attempt {number} starts from {times.show(@checkpoints.time())}, with steps of {@steps_text()}"

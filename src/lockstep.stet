@@ -11,9 +11,12 @@ pub const csv_header = "start,end,model,direction,field,value\n"
 
 // After a failure its models disagree about the time, so drop it.
 pub type Attempt { plan: Season, number: Size, pub readonly world: World, requests_sent: Size = 0 }
+  claim @world.fits(@plan)
 
 // Sets the launched models to the start of the season.
 pub fn Attempt.start(plan: Season, number: Size) -> Attempt {
+  proved require plan.is_consistent()
+
   var attempt = Attempt { plan, number, world: World.new(plan) }
   tags = attempt.ask_all(:start, _ => :start)
   for index, model in plan.models {
@@ -26,6 +29,7 @@ pub fn Attempt.start(plan: Season, number: Size) -> Attempt {
 
 // Sets the launched models to the checkpoint that `world` and `folder` are from.
 pub fn Attempt.restore(plan: Season, number: Size, world: World, folder: Str) -> Attempt {
+  proved require world.fits(plan)
   claim if succeeds {
     every index in 0..plan.models.size { Attempt.confirm(index: index) returned _ }
   }

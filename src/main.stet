@@ -59,6 +59,8 @@ fn check(file: cli.File) -> u8 {
 }
 
 fn couple(plan: Season, top: Path) -> coupler.Outcome {
+  proved require plan.is_consistent()
+
   lock = run_folder.lock(top)
   with Models = Processes.new(top, plan, lock) { coupler.run(top, plan) }
 }

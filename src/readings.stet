@@ -21,9 +21,17 @@ pub type Rejection =
   | undeclared(name: Text)
   | impossible(name: Text, value: Text, expected: Text)
 
+// There's a reading of the right kind for each output, in order.
+pub spec fn are_for(outputs: [Output], readings: [Reading]) -> Bool {
+  readings.size == outputs.size and every index, output in outputs {
+    readings[index].name == output.name
+      and (readings[index].value is :water(_)) == (output.kind is :water)
+  }
+}
+
 // Returns a reading for each output, from a reply to a step of this length.
 pub fn check(outputs: [Output], values: Values, length: Length) -> List<Reading> {
-  claim if succeeds { result.size == outputs.size }
+  claim if succeeds { are_for(outputs, result) }
   claim if succeeds {
     every index, output in outputs {
       result[index].name == output.name and is_plausible(output, result[index].value, length)

@@ -124,6 +124,22 @@ spec fn Season.is_sound_exchange(self, index: Int) -> Bool {
     }
 }
 
+pub fn Season.carries_water(self, exchange: Exchange) -> Bool {
+  @models.any(model => {
+    model.name == exchange.from
+      and model.outputs.any(output => output.name == exchange.field and output.kind is :water)
+  })
+}
+
+// A window if the receiver's turn comes before the sender's, and otherwise nothing.
+pub spec fn Season.delay(self, exchange: Exchange) -> Int {
+  goes_back = any from, sender in @models {
+    sender.name == exchange.from and any to in 0..from { @models[to].name == exchange.to }
+  }
+
+  if goes_back { @window.seconds } else { 0 }
+}
+
 pub fn parse(source: [u8]) -> Season {
   claim if succeeds { result.is_consistent() }
 
@@ -201,6 +217,13 @@ pub fn Season.layout(self) -> List<Text> {
 
 // Water for a model that has already had its turn arrives one window later.
 pub fn Season.water_delay(self, sender: Str, field: Str) -> Seconds {
+  proved require @is_consistent()
+  claim every exchange in @exchanges {
+    if exchange.from == sender and exchange.field == field and @carries_water(exchange) {
+      result == @delay(exchange)
+    }
+  }
+
   exchange = @exchanges.first_where(each => each.from == sender and each.field == field)
     else panic("all water has a receiver")
   from = @position(sender) else panic("the sender is a model")

@@ -41,10 +41,26 @@ pub fn Channel.in_transit(self) -> i128 {
   @sent - @received
 }
 
+// The time by which all that's waiting will have flowed, or 0 if nothing is waiting.
+pub spec fn Channel.due(self) -> Int {
+  claim result >= 0 and @parcels.all(parcel => parcel.end <= result)
+  claim result == 0 or @parcels.any(parcel => parcel.end == result)
+  claim if result == 0 { @received == @sent }
+
+  @parcels.map(parcel => parcel.end).max() else 0
+}
+
+pub fn Channel.is_due_by(self, time: Int) -> Bool {
+  claim if time >= 0 { result == (@due() <= time) }
+
+  @parcels.all(parcel => parcel.end <= time)
+}
+
 // Adds water that flows from `start` to `end`. Call it in order of time.
 pub fn Channel.send(edit self, start: Seconds, end: Seconds, amount: Amount) {
   require start < end
   claim @sent == old @sent + amount and @received == old @received
+  claim @due() == max((old self).due(), end)
 
   @parcels.push_back(Parcel { start, end, amount, left: amount })
   @sent += amount
@@ -57,6 +73,7 @@ pub fn Channel.receive(edit self, time: Seconds) -> i128 {
   // Nothing is held back once the receiver has caught up, and nothing arrives before it has flowed.
   claim if (old @parcels).all(parcel => parcel.end <= time) { @received == @sent }
   claim if (old @parcels).all(parcel => parcel.start >= time) { result == 0 }
+  claim @due() <= (old self).due() and if (old self).due() <= time { @due() == 0 }
 
   var total: i128 = 0
   while @parcels.first() is some(parcel) and parcel.end <= time {

@@ -2,7 +2,7 @@
 import json { Json }
 import ./protocol { Values }
 import ./readings { Reading }
-import ./season { Model, Season }
+import ./season { Exchange, Model, Name, Season }
 import ./times { Length, Seconds }
 import ./water { Channel }
 
@@ -15,11 +15,66 @@ pub data World { time: Seconds, levels: Map<Text, Levels>, channels: Map<Text, C
 
 pub World is Json
 
+spec fn World.channel(self, exchange: Exchange) -> Channel? {
+  @channels.get(channel_name(exchange.from, exchange.field))
+}
+
+// An exchange's books, which are all 0 if it carries no water.
+pub spec data Books { sent: Int, received: Int, due: Int }
+
+pub spec fn World.books(self, exchange: Exchange) -> Books {
+  claim result.due >= 0 and if result.due == 0 { result.received == result.sent }
+
+  channel = @channel(exchange) else return Books { sent: 0, received: 0, due: 0 }
+  Books { sent: channel.sent, received: channel.received, due: channel.due() }
+}
+
+// The exchanges that have a channel are just those that carry water.
+pub spec fn World.fits(self, plan: Season) -> Bool {
+  plan.is_consistent() and every exchange in plan.exchanges {
+    (@channel(exchange) is not none) == plan.carries_water(exchange)
+  }
+}
+
+// Between windows, all the water that's waiting is due within the next one.
+pub spec fn World.is_between_windows(self, plan: Season) -> Bool {
+  @fits(plan)
+    and every exchange in plan.exchanges { @books(exchange).due <= @time + plan.window.seconds }
+}
+
+// Tests that of a World that has been read from a file.
+pub fn World.can_resume(self, plan: Season) -> Bool {
+  claim if plan.is_consistent() { result == @is_between_windows(plan) }
+
+  plan.exchanges.all(exchange => match @channels.get(channel_name(exchange.from, exchange.field)) {
+    some(channel) => plan.carries_water(exchange) and channel.is_due_by(@time + plan.window.seconds)
+    none => not plan.carries_water(exchange)
+  })
+}
+
 pub fn World.new(plan: Season) -> World {
+  proved require plan.is_consistent()
+  claim result.time == 0 and result.fits(plan)
+  claim every exchange in plan.exchanges { result.books(exchange).due == 0 }
+
   var world = World { time: 0, levels: Map(), channels: Map() }
-  for model in plan.models {
+  for index, model in plan.models {
+    invariant every exchange in plan.exchanges {
+      (world.channel(exchange) is not none) == any at in 0..index {
+        makes_water(plan.models[at].name, plan.models[at].outputs, exchange)
+      }
+    }
+
     world.levels[model.name] = Levels()
-    for output in model.outputs {
+    for position, output in model.outputs {
+      invariant every exchange in plan.exchanges {
+        (world.channel(exchange) is not none)
+          == ((any at in 0..index {
+            makes_water(plan.models[at].name, plan.models[at].outputs, exchange)
+          }) or makes_water(model.name, model.outputs[..position], exchange))
+      }
+
+      proof channel_names_differ(plan.exchanges, model.name, output.name)
       if output.kind is :water {
         world.channels[channel_name(model.name, output.name)] = Channel.new()
       }
@@ -29,7 +84,30 @@ pub fn World.new(plan: Season) -> World {
   world
 }
 
+spec fn makes_water(sender: Name, outputs: [season.Output], exchange: Exchange) -> Bool {
+  sender == exchange.from
+    and outputs.any(output => output.name == exchange.field and output.kind is :water)
+}
+
 fn channel_name(sender: Str, field: Str) -> Text { "{sender}.{field}" }
+
+// Two outputs never share a channel, since a name has no dot in it.
+proof fn channel_names_differ(exchanges: [Exchange], sender: Name, field: Name) {
+  claim every exchange in exchanges {
+    if channel_name(exchange.from, exchange.field) == channel_name(sender, field) {
+      exchange.from == sender and exchange.field == field
+    }
+  }
+}
+
+// The receiver is given just what the channel let go, which is all that it had if that was due.
+pub spec fn is_drawn(before: Books, after: Books, end: Int, given: Text?) -> Bool {
+  given is some(amount)
+    and amount == signed_decimal(after.received - before.received)
+    and after.sent == before.sent
+    and after.due <= before.due
+    and if before.due <= end { after.due == 0 }
+}
 
 // Returns a model's inputs for a step that ends at `end`, and takes that water from its channels.
 pub fn World.draw_inputs(
@@ -39,9 +117,29 @@ pub fn World.draw_inputs(
   end: Seconds,
   opening_levels: Map<Text, Levels>,
 ) -> Values {
+  proved require @fits(plan)
+  claim @fits(plan) and @time == old @time and identical(@levels, old @levels)
+  claim every exchange in plan.exchanges {
+    if exchange.to == model.name and plan.carries_water(exchange) {
+      is_drawn((old self).books(exchange), @books(exchange), end, result.get(exchange.field))
+    } else {
+      @books(exchange) == (old self).books(exchange)
+    }
+  }
+
   var inputs = Values()
-  for exchange in plan.exchanges {
+  for index, exchange in plan.exchanges {
+    invariant @fits(plan) and @time == old @time and identical(@levels, old @levels)
+    invariant every at, each in plan.exchanges {
+      if at < index and each.to == model.name and plan.carries_water(each) {
+        is_drawn((old self).books(each), @books(each), end, inputs.get(each.field))
+      } else {
+        @books(each) == (old self).books(each)
+      }
+    }
+
     if exchange.to != model.name { continue }
+    proof channel_names_differ(plan.exchanges, exchange.from, exchange.field)
     if edit @channels.get(channel_name(exchange.from, exchange.field)) is some(channel) {
       inputs[exchange.field] = "{channel.receive(end)}"
     } else {
@@ -52,6 +150,21 @@ pub fn World.draw_inputs(
   inputs
 }
 
+// The channel takes in the amount that the sender reported for `field`, exactly once.
+pub spec fn is_filled(
+  before: Books,
+  after: Books,
+  due: Int,
+  outputs: [Reading],
+  field: Name,
+) -> Bool {
+  after.received == before.received
+    and after.due == max(before.due, due)
+    and any output in outputs {
+      output.name == field and output.value is :water(amount) and after.sent == before.sent + amount
+    }
+}
+
 pub fn World.accept_outputs(
   edit self,
   plan: Season,
@@ -60,10 +173,45 @@ pub fn World.accept_outputs(
   length: Length,
   outputs: [Reading],
 ) {
-  for Reading { name, value } in outputs {
+  proved require @fits(plan) and readings.are_for(model.outputs, outputs)
+  proved require plan.models.any(each => identical(each, model))
+  claim @fits(plan) and @time == old @time
+  claim every exchange in plan.exchanges {
+    if exchange.from == model.name and plan.carries_water(exchange) {
+      is_filled(
+        (old self).books(exchange),
+        @books(exchange),
+        start + length + plan.delay(exchange),
+        outputs,
+        exchange.field,
+      )
+    } else {
+      @books(exchange) == (old self).books(exchange)
+    }
+  }
+
+  for index, Reading { name, value } in outputs {
+    invariant @fits(plan) and @time == old @time
+    invariant every exchange in plan.exchanges {
+      if exchange.from == model.name
+          and plan.carries_water(exchange)
+          and outputs[..index].any(each => each.name == exchange.field) {
+        is_filled(
+          (old self).books(exchange),
+          @books(exchange),
+          start + length + plan.delay(exchange),
+          outputs,
+          exchange.field,
+        )
+      } else {
+        @books(exchange) == (old self).books(exchange)
+      }
+    }
+
     match value {
       :level(level) => @levels[model.name][name] = level
       :water(amount) => {
+        proof channel_names_differ(plan.exchanges, model.name, model.outputs[index].name)
         arrival = start + plan.water_delay(model.name, name)
         @channels[channel_name(model.name, name)].send(arrival, arrival + length, amount)
       }
