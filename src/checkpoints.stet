@@ -8,7 +8,7 @@ import file_details
 import io
 import json { Json }
 import sha256
-import ./lockstep
+import ./results
 import ./season { Season }
 import ./times { Seconds }
 import ./world { World }
@@ -231,14 +231,14 @@ pub fn Checkpoints.commit(edit self, take draft: Draft, world: World) {
 }
 
 fn Checkpoints.append_results(self, time: Seconds) {
-  results = io.open_to_write("{@top}/results.csv", create: false)
-  io.open("{@path(time)}/{rows_file}").read_with(rows => results.add(rows))
-  results.sync()
+  file = io.open_to_write("{@top}/results.csv", create: false)
+  io.open("{@path(time)}/{rows_file}").read_with(rows => file.add(rows))
+  file.sync()
 }
 
 fn Checkpoints.rewrite_results(self) {
   io.save_with("{@top}/results.csv", add => {
-    add(lockstep.csv_header)
+    add(results.csv_header)
     for time in @chain {
       io.open("{@path(time)}/{rows_file}").read_with(rows => add(rows))
     }

@@ -27,7 +27,7 @@ fn committed(days: Int) -> Checkpoints {
 }
 
 fn rows() -> Text {
-  io.read_text("run/results.csv").trim_prefix(lockstep.csv_header)
+  io.read_text("run/results.csv").trim_prefix(results.csv_header)
 }
 
 test "the results have the rows of each checkpoint, and none of a draft's" {

@@ -3,11 +3,10 @@ import ./models
 import ./protocol { Request, Tag, Values }
 import ./readings { Reading, Rejection }
 import ./season { Model, Season }
+import ./results { Step }
 import ./times { Length, Seconds }
 import ./trouble { Cause, Task, Trouble }
 import ./world { Levels, World }
-
-pub const csv_header = "start,end,model,direction,field,value\n"
 
 // After a failure its models disagree about the time, so drop it.
 pub type Attempt { plan: Season, number: Size, pub readonly world: World, requests_sent: Size = 0 }
@@ -63,7 +62,7 @@ pub fn Attempt.run_window<E>(edit self, steps: [Length], record: fn(Str) fails E
     var time = @world.time
     while time < end {
       length = min(steps[index], end - time)
-      record(@step(index, time, length, opening_levels))
+      record(@step(index, time, length, opening_levels).rows())
       time += length
     }
   }
@@ -71,20 +70,34 @@ pub fn Attempt.run_window<E>(edit self, steps: [Length], record: fn(Str) fails E
   @world.time = end
 }
 
-// Returns the step's rows.
 fn Attempt.step(
   edit self,
   index: Size,
   time: Seconds,
   length: Length,
   opening_levels: Map<Text, Levels>,
-) -> Text {
-  // Nothing is passed on or recorded unless the reply has been checked.
-  claim before World.accept_outputs(_, _, _, _, _, accepted) {
-    any readings.check(_, _, _) returned checked { identical(accepted, checked) }
+) -> Step {
+  spec own = (old @plan).models[index]
+
+  // Nothing is passed on or recorded unless it's from the reply to this request, and has been
+  // checked against this model's ranges for this step.
+  claim before World.accept_outputs(_, _, _, _, _, outputs) {
+    is_checked_reply(index, own, length, outputs)
   }
 
-  claim if succeeds { readings.check returned _ }
+  claim if succeeds { is_checked_reply(index, own, length, result.outputs) }
+
+  // The model is asked once, with the inputs that are recorded.
+  claim models.send.calls.size <= 1
+  claim if succeeds {
+    any models.send(asked, _, request, _) returned _ {
+      asked == index and identical(request, :step(time, length, result.inputs))
+    }
+  }
+
+  claim if succeeds {
+    result.start == time and result.length == length and result.model == own.name
+  }
 
   tag = @next_tag()
   model = @plan.models[index]
@@ -96,12 +109,13 @@ fn Attempt.step(
   })
 
   @world.accept_outputs(@plan, model, time, length, outputs)
+  Step { model: model.name, start: time, length, inputs, outputs }
+}
 
-  prefix = "{time},{time + length},{model.name}"
-  var rows = ""
-  for name, value in inputs { rows.add("{prefix},in,{name},{value}\n") }
-  for output in outputs { rows.add("{prefix},out,{output.name},{output.value}\n") }
-  rows
+spec fn is_checked_reply(index: Size, model: Model, length: Length, outputs: [Reading]) -> Bool {
+  last models.send(index, tag, _, _) returned _
+    and last models.await_reply(index, tag, _) returned reply
+    and readings.are_checked(model.outputs, reply, length, outputs)
 }
 
 // Sends every model its request before any reply is awaited, so that they work at the same time.

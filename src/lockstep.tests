@@ -15,9 +15,11 @@ fn run_windows(plan: Season, steps: [Length], count: Int) -> (Attempt, Text) {
   (attempt, rows)
 }
 
-type Step = Int where 3600 <= it <= 86_400
+type StepLength = Int where 3600 <= it <= 86_400
 
-test "whatever the steps, the water that's sent is the water that's received" (steps: [Step; 3]) {
+test "whatever the steps, the water that's sent is the water that's received" (
+  steps: [StepLength; 3],
+) {
   (attempt, rows) = run_windows(short_season(), steps.map(step => Length(step)), 2)
   (rain, runoff) = (total(rows, "atmosphere,out,rain"), total(rows, "river,out,runoff"))
   expect rain > 0 and total(rows, "river,in,rain") == rain

@@ -19,6 +19,9 @@ pub port Models {
 pub data Interrupted {}
 
 pub fn send(model: Size, tag: Tag, request: Request, timeout: Timeout) {
+  claim before Models.send(to, line) { to == model and line == protocol.request_line(tag, request) }
+  claim Models.send.calls.size <= 1 and if succeeds { Models.send returned :sent }
+
   line = protocol.request_line(tag, request)
   match tasks.limit_waits(timeout.duration, () => Models.send(model, line)) {
     :sent => {}
@@ -29,6 +32,9 @@ pub fn send(model: Size, tag: Tag, request: Request, timeout: Timeout) {
 
 // Stale lines don't extend the timeout.
 pub fn await_reply(model: Size, tag: Tag, timeout: Timeout) -> Values {
+  // The values are from this model's pipe, in a line that has this request's tag.
+  claim if succeeds { was_heard(model, tag, :ok(result)) }
+
   reply = tasks.limit_waits(timeout.duration, () => next_reply(model, tag))
   match reply {
     some(:ok(values)) => values
@@ -39,10 +45,7 @@ pub fn await_reply(model: Size, tag: Tag, timeout: Timeout) -> Values {
 
 // Returns none if the wait is cut short.
 fn next_reply(model: Size, tag: Tag) -> protocol.Reply? {
-  // A reply comes only from a line that has this request's tag.
-  claim if succeeds and result is some(reply) {
-    any protocol.hear(_, awaited) returned heard { awaited == tag and heard == :reply(reply) }
-  }
+  claim if succeeds and result is some(reply) { was_heard(model, tag, reply) }
 
   loop {
     match Models.receive(model) {
@@ -58,6 +61,11 @@ fn next_reply(model: Size, tag: Tag) -> protocol.Reply? {
       :malformed => fail broken_pipe()
     }
   }
+}
+
+spec fn was_heard(model: Size, tag: Tag, reply: protocol.Reply) -> Bool {
+  last Models.receive(model) returned :line(line)
+    and identical(protocol.hear(line, tag), :reply(reply))
 }
 
 fn give_up_waiting(timeout: Timeout) -> never {

@@ -29,14 +29,31 @@ pub spec fn are_for(outputs: [Output], readings: [Reading]) -> Bool {
   }
 }
 
+// Each reading is the number that `reply` gave for its output, and is plausible in a step this
+// long.
+pub spec fn are_checked(
+  outputs: [Output],
+  reply: Values,
+  length: Length,
+  readings: [Reading],
+) -> Bool {
+  are_for(outputs, readings) and every index, output in outputs {
+    reply.get(output.name) is some(text)
+      and is_written_as(readings[index].value, text)
+      and is_plausible(output, readings[index].value, length)
+  }
+}
+
+spec fn is_written_as(value: Value, text: Str) -> Bool {
+  match value {
+    :level(level) => text.to_float() == level
+    :water(amount) => text.to_int() == amount
+  }
+}
+
 // Returns a reading for each output, from a reply to a step of this length.
 pub fn check(outputs: [Output], values: Values, length: Length) -> List<Reading> {
-  claim if succeeds { are_for(outputs, result) }
-  claim if succeeds {
-    every index, output in outputs {
-      result[index].name == output.name and is_plausible(output, result[index].value, length)
-    }
-  }
+  claim if succeeds { are_checked(outputs, values, length, result) }
 
   for name, _ in values {
     if not outputs.any(output => output.name == name) { fail Rejection.undeclared(name) }
@@ -64,7 +81,14 @@ spec fn is_plausible(output: Output, value: Value, length: Length) -> Bool {
 }
 
 fn plausible_value(output: Output, text: Str, length: Length) -> Value? {
-  claim if result is some(value) { is_plausible(output, value, length) }
+  claim if result is some(value) {
+    is_written_as(value, text) and is_plausible(output, value, length)
+  }
+
+  // No plausible value is turned away.
+  claim every value: Value {
+    if is_written_as(value, text) and is_plausible(output, value, length) { result is not none }
+  }
 
   match output.kind {
     :level => {
