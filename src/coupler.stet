@@ -114,6 +114,8 @@ fn Coupler.run_to_end(edit self, checkpoint: Checkpoint?) -> Text {
 
 // Runs to the next checkpoint, and commits it.
 fn Coupler.advance(edit self, edit attempt: Attempt) {
+  proved require attempt.world.is_between_windows(attempt.plan)
+  claim if succeeds { attempt.world.is_between_windows(attempt.plan) }
   claim before Checkpoints.commit(_, _, _) { Attempt.save returned _ }
   claim Checkpoints.commit.calls.size <= 1
 

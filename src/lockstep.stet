@@ -2,19 +2,29 @@
 import ./models
 import ./protocol { Request, Tag, Values }
 import ./readings { Reading, Rejection }
-import ./season { Model, Season }
+import ./season { Exchange, Model, Season }
 import ./results { Step }
 import ./times { Length, Seconds }
 import ./trouble { Cause, Task, Trouble }
-import ./world { Levels, World }
+import ./world { Books, Levels, World, is_drawn, is_filled }
 
 // After a failure its models disagree about the time, so drop it.
-pub type Attempt { plan: Season, number: Size, pub readonly world: World, requests_sent: Size = 0 }
+pub type Attempt {
+  pub readonly plan: Season,
+  number: Size,
+  pub readonly world: World,
+  requests_sent: Size = 0,
+}
   claim @world.fits(@plan)
 
 // Sets the launched models to the start of the season.
 pub fn Attempt.start(plan: Season, number: Size) -> Attempt {
   proved require plan.is_consistent()
+  claim if succeeds {
+    identical(result.plan, plan)
+      and result.world.time == 0
+      and result.world.is_between_windows(plan)
+  }
 
   var attempt = Attempt { plan, number, world: World.new(plan) }
   tags = attempt.ask_all(:start, _ => :start)
@@ -29,6 +39,10 @@ pub fn Attempt.start(plan: Season, number: Size) -> Attempt {
 // Sets the launched models to the checkpoint that `world` and `folder` are from.
 pub fn Attempt.restore(plan: Season, number: Size, world: World, folder: Str) -> Attempt {
   proved require world.fits(plan)
+  claim if succeeds {
+    identical(result.plan, plan) and identical(result.world, world)
+  }
+
   claim if succeeds {
     every index in 0..plan.models.size { Attempt.confirm(index: index) returned _ }
   }
@@ -56,11 +70,56 @@ pub fn Attempt.save(edit self, folder: Str) {
 pub fn Attempt.run_window<E>(edit self, steps: [Length], record: fn(Str) fails E) {
   require steps.size == @plan.models.size
 
+  proved require @world.is_between_windows(@plan)
+  claim identical(@plan, old @plan)
+  claim if succeeds {
+    @world.time == old @world.time + @plan.window.seconds and @world.is_between_windows(@plan)
+  }
+
+  // A model that's later in the list has been given all that was sent to it, and one that's earlier
+  // has been given all that was sent before this window.
+  claim if succeeds {
+    every exchange in @plan.exchanges {
+      @world.books(exchange).received
+        == if @plan.delay(exchange) == 0 {
+          @world.books(exchange).sent
+        } else {
+          (old @world).books(exchange).sent
+        }
+    }
+  }
+
   end = @world.time + @plan.window.seconds
   opening_levels = copy @world.levels
   for index in 0..@plan.models.size {
+    invariant identical(@plan, old @plan) and @world.time == old @world.time
+    invariant every exchange in @plan.exchanges {
+      is_on_course(
+        @plan,
+        exchange,
+        (old @world).books(exchange),
+        @world.books(exchange),
+        end,
+        index,
+        false,
+      )
+    }
+
     var time = @world.time
     while time < end {
+      invariant identical(@plan, old @plan) and @world.time == old @world.time and time <= end
+      invariant every exchange in @plan.exchanges {
+        is_on_course(
+          @plan,
+          exchange,
+          (old @world).books(exchange),
+          @world.books(exchange),
+          end,
+          index,
+          time == end,
+        )
+      }
+
       length = min(steps[index], end - time)
       record(@step(index, time, length, opening_levels).rows())
       time += length
@@ -68,6 +127,29 @@ pub fn Attempt.run_window<E>(edit self, steps: [Length], record: fn(Str) fails E
   }
 
   @world.time = end
+}
+
+spec fn is_on_course(
+  plan: Season,
+  exchange: Exchange,
+  opening: Books,
+  now: Books,
+  end: Int,
+  turn: Int,
+  has_ended: Bool,
+) -> Bool {
+  is_delivered = any at, model in plan.models {
+    model.name == exchange.to and (at < turn or (at == turn and has_ended))
+  }
+
+  if not plan.carries_water(exchange) { return now == opening and now.due == 0 }
+  if plan.delay(exchange) == 0 {
+    now.due <= if is_delivered { 0 } else { end }
+  } else if is_delivered {
+    now.received == opening.sent and now.due <= end + plan.window.seconds
+  } else {
+    now.sent == opening.sent and now.due <= end
+  }
 }
 
 fn Attempt.step(
@@ -99,6 +181,14 @@ fn Attempt.step(
     result.start == time and result.length == length and result.model == own.name
   }
 
+  // Its inputs are what its channels let go, its outputs go into theirs, and no other water moves.
+  claim identical(@plan, old @plan) and @world.time == old @world.time
+  claim if succeeds {
+    every exchange in @plan.exchanges {
+      is_booked(@plan, exchange, result, (old @world).books(exchange), @world.books(exchange))
+    }
+  }
+
   tag = @next_tag()
   model = @plan.models[index]
   inputs = @world.draw_inputs(@plan, model, time + length, opening_levels)
@@ -110,6 +200,23 @@ fn Attempt.step(
 
   @world.accept_outputs(@plan, model, time, length, outputs)
   Step { model: model.name, start: time, length, inputs, outputs }
+}
+
+spec fn is_booked(
+  plan: Season,
+  exchange: Exchange,
+  step: Step,
+  before: Books,
+  after: Books,
+) -> Bool {
+  end = step.start + step.length
+  if plan.carries_water(exchange) and exchange.to == step.model {
+    is_drawn(before, after, end, step.inputs.get(exchange.field))
+  } else if plan.carries_water(exchange) and exchange.from == step.model {
+    is_filled(before, after, end + plan.delay(exchange), step.outputs, exchange.field)
+  } else {
+    after == before
+  }
 }
 
 spec fn is_checked_reply(index: Size, model: Model, length: Length, outputs: [Reading]) -> Bool {
