@@ -76,6 +76,15 @@ pub fn Attempt.run_window<E>(edit self, steps: [Length], record: fn(Str) fails E
     @world.time == old @world.time + @plan.window.seconds and @world.is_between_windows(@plan)
   }
 
+  // The books move by just what the window's steps reported and were given.
+  claim if succeeds {
+    every exchange in @plan.exchanges {
+      if @plan.carries_water(exchange) {
+        adds_up(exchange, (old @world).books(exchange), @world.books(exchange))
+      }
+    }
+  }
+
   // A model that's later in the list has been given all that was sent to it, and one that's earlier
   // has been given all that was sent before this window.
   claim if succeeds {
@@ -105,6 +114,12 @@ pub fn Attempt.run_window<E>(edit self, steps: [Length], record: fn(Str) fails E
       )
     }
 
+    invariant every exchange in @plan.exchanges {
+      if @plan.carries_water(exchange) {
+        adds_up(exchange, (old @world).books(exchange), @world.books(exchange))
+      }
+    }
+
     var time = @world.time
     while time < end {
       invariant identical(@plan, old @plan) and @world.time == old @world.time and time <= end
@@ -120,6 +135,12 @@ pub fn Attempt.run_window<E>(edit self, steps: [Length], record: fn(Str) fails E
         )
       }
 
+      invariant every exchange in @plan.exchanges {
+        if @plan.carries_water(exchange) {
+          adds_up(exchange, (old @world).books(exchange), @world.books(exchange))
+        }
+      }
+
       length = min(steps[index], end - time)
       record(@step(index, time, length, opening_levels).rows())
       time += length
@@ -127,6 +148,12 @@ pub fn Attempt.run_window<E>(edit self, steps: [Length], record: fn(Str) fails E
   }
 
   @world.time = end
+}
+
+spec fn adds_up(exchange: Exchange, opening: Books, now: Books) -> Bool {
+  now.sent == opening.sent + Attempt.step.calls.sum(call => call.result?.water_out(exchange) else 0)
+    and now.received
+      == opening.received + Attempt.step.calls.sum(call => call.result?.water_in(exchange) else 0)
 }
 
 spec fn is_on_course(
@@ -186,6 +213,17 @@ fn Attempt.step(
   claim if succeeds {
     every exchange in @plan.exchanges {
       is_booked(@plan, exchange, result, (old @world).books(exchange), @world.books(exchange))
+    }
+  }
+
+  claim if succeeds {
+    every exchange in @plan.exchanges {
+      if @plan.carries_water(exchange) {
+        @world.books(exchange).sent
+            == (old @world).books(exchange).sent + result.water_out(exchange)
+          and @world.books(exchange).received
+            == (old @world).books(exchange).received + result.water_in(exchange)
+      }
     }
   }
 

@@ -1,7 +1,7 @@
 // The rows of results.csv.
 import ./protocol { Values }
 import ./readings { Reading }
-import ./season { Name }
+import ./season { Exchange, Name }
 import ./times { Length, Seconds }
 
 pub const csv_header = "start,end,model,direction,field,value\n"
@@ -21,4 +21,18 @@ pub fn Step.rows(self) -> Text {
   for name, value in @inputs { rows.add("{prefix},in,{name},{value}\n") }
   for output in @outputs { rows.add("{prefix},out,{output.name},{output.value}\n") }
   rows
+}
+
+// The water that the step reported for an exchange, as its sender.
+pub spec fn Step.water_out(self, exchange: Exchange) -> Int {
+  if @model != exchange.from { return 0 }
+  output = @outputs.first_where(each => each.name == exchange.field) else return 0
+  if output.value is :water(amount) { amount } else { 0 }
+}
+
+// The water that the step was given by an exchange, as its receiver.
+pub spec fn Step.water_in(self, exchange: Exchange) -> Int {
+  if @model != exchange.to { return 0 }
+  text = @inputs.get(exchange.field) else return 0
+  parsed_int(text) else 0
 }
