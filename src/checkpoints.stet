@@ -50,6 +50,12 @@ pub fn Draft.create(top: Path, plan: Season, attempt: Size, time: Seconds) -> Dr
 pub fn Draft.models_folder(self) -> Text { "{@name}/models" }
 
 pub fn Draft.record(edit self, rows: Str) {
+  // The rows are either written or held, after those that were held before.
+  claim before io.File.add(_, bytes) { bytes == old @buffered + rows and not io.File.add called }
+  claim if succeeds {
+    @buffered == if io.File.add called { "" } else { old @buffered + rows }
+  }
+
   @buffered.add(rows)
   if @buffered.size >= max_buffered_bytes { @flush() }
 }

@@ -116,6 +116,12 @@ fn Coupler.run_to_end(edit self, checkpoint: Checkpoint?) -> Text {
 fn Coupler.advance(edit self, edit attempt: Attempt) {
   proved require attempt.world.is_between_windows(attempt.plan)
   claim if succeeds { attempt.world.is_between_windows(attempt.plan) }
+
+  // Each step's rows go into the draft, once.
+  claim before Draft.record(_, rows) { last Attempt.step returned step and rows == step.rows() }
+  claim before Attempt.step(_, _, _, _, _) { Draft.record.calls.size == Attempt.step.calls.size }
+  claim before Checkpoints.commit(_, _, _) { Draft.record.calls.size == Attempt.step.calls.size }
+
   claim before Checkpoints.commit(_, _, _) { Attempt.save returned _ }
   claim Checkpoints.commit.calls.size <= 1
 
@@ -123,7 +129,12 @@ fn Coupler.advance(edit self, edit attempt: Attempt) {
     min((attempt.world.time + 1).round_up(@plan.checkpoint_every.seconds), @plan.length.seconds)
   steps = @plan.models.map(model => @journal.streak.step(model))
   var draft = Draft.create(@top, @plan, @journal.attempts, goal)
-  while attempt.world.time < goal { attempt.run_window(steps, rows => draft.record(rows)) }
+  while attempt.world.time < goal {
+    invariant Draft.record.calls.size == Attempt.step.calls.size
+
+    attempt.run_window(steps, rows => draft.record(rows))
+  }
+
   attempt.save(draft.models_folder())
   @checkpoints.commit(draft, attempt.world) catch BadSave { model, reason } {
     fail Trouble {

@@ -16,11 +16,31 @@ pub data Step {
 }
 
 pub fn Step.rows(self) -> Text {
+  // There's one row for each input and each output, with its value as it was given or reported.
+  claim result
+    == @inputs.entry_list().flat_map(input => @row("in", input.key, input.value))
+      + @outputs.flat_map(output => @row("out", output.name, "{output.value}"))
+
   prefix = "{@start},{@start + @length},{@model}"
   var rows = ""
   for name, value in @inputs { rows.add("{prefix},in,{name},{value}\n") }
   for output in @outputs { rows.add("{prefix},out,{output.name},{output.value}\n") }
   rows
+}
+
+spec fn Step.row(self, direction: [u8], field: [u8], value: [u8]) -> [u8] {
+  signed_decimal(@start)
+    + ","
+    + signed_decimal(@start + @length)
+    + ","
+    + @model
+    + ","
+    + direction
+    + ","
+    + field
+    + ","
+    + value
+    + "\n"
 }
 
 // The water that the step reported for an exchange, as its sender.
