@@ -122,7 +122,15 @@ fn Coupler.advance(edit self, edit attempt: Attempt) {
   claim before Attempt.step(_, _, _, _, _) { Draft.record.calls.size == Attempt.step.calls.size }
   claim before Checkpoints.commit(_, _, _) { Draft.record.calls.size == Attempt.step.calls.size }
 
-  claim before Checkpoints.commit(_, _, _) { Attempt.save returned _ }
+  // What's committed is the draft that the models saved into, with the world that they confirmed.
+  claim before Checkpoints.commit(_, draft, world) {
+    last Attempt.save(saver, folder) returned _
+      and folder == draft.models_folder()
+      and identical(saver.world, world)
+  }
+
+  claim before Attempt.step(_, _, _, _, _) { not Attempt.save called }
+  claim Draft.create.calls.size <= 1
   claim Checkpoints.commit.calls.size <= 1
 
   goal =

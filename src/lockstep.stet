@@ -43,26 +43,48 @@ pub fn Attempt.restore(plan: Season, number: Size, world: World, folder: Str) ->
     identical(result.plan, plan) and identical(result.world, world)
   }
 
+  // It succeeds only once every model has come back from its own folder with the world's levels.
   claim if succeeds {
-    every index in 0..plan.models.size { Attempt.confirm(index: index) returned _ }
+    every index, model in plan.models {
+      has_confirmed(index, :restore(world.time, folder_of(folder, model)))
+    }
   }
 
   var attempt = Attempt { plan, number, world }
-  tags = attempt.ask_all(:restore, model => :restore(world.time, "{folder}/{model.name}"))
+  tags = attempt.ask_all(:restore, model => :restore(world.time, folder_of(folder, model)))
   for index in 0..plan.models.size { attempt.confirm(index, tags[index], :restore) }
   attempt
 }
 
 // Has each model save itself below `folder`.
 pub fn Attempt.save(edit self, folder: Str) {
-  // It succeeds only once every model has said that it's done, and its levels have passed.
+  claim identical(@plan, old @plan) and identical(@world, old @world)
+
+  // It succeeds only once every model has said that it has saved there, with the world's levels.
   claim if succeeds {
-    every index in 0..@plan.models.size { Attempt.confirm(index: index) returned _ }
+    every index, model in @plan.models {
+      has_confirmed(index, :save(@world.time, folder_of(folder, model)))
+    }
   }
 
   time = @world.time
-  tags = @ask_all(:save, model => :save(time, "{folder}/{model.name}"))
+  tags = @ask_all(:save, model => :save(time, folder_of(folder, model)))
   for index in 0..@plan.models.size { @confirm(index, tags[index], :save) }
+}
+
+fn folder_of(models_folder: Str, model: Model) -> Text { "{models_folder}/{model.name}" }
+
+spec fn was_asked(index: Size, tag: Tag, request: Request) -> Bool {
+  any models.send(asked, given, sent, _) returned _ {
+    asked == index and given == tag and identical(sent, request)
+  }
+}
+
+// The model was sent this request, and its reply to that was confirmed.
+spec fn has_confirmed(index: Size, request: Request) -> Bool {
+  any Attempt.confirm(_, confirmed, tag, _) returned _ {
+    confirmed == index and was_asked(index, tag, request)
+  }
 }
 
 // Takes each model in turn to the end of the window. `steps` has a length for each model, and
@@ -265,6 +287,12 @@ spec fn is_checked_reply(index: Size, model: Model, length: Length, outputs: [Re
 
 // Sends every model its request before any reply is awaited, so that they work at the same time.
 fn Attempt.ask_all(edit self, task: Task, request: fn(Model) -> Request) -> List<Tag> {
+  claim identical(@plan, old @plan) and identical(@world, old @world)
+  claim if succeeds {
+    result.size == @plan.models.size
+      and every index, model in @plan.models { was_asked(index, result[index], request(model)) }
+  }
+
   tags = List.filled_by(@plan.models.size, _ => @next_tag())
   for index, model in @plan.models {
     @blaming(
@@ -280,10 +308,20 @@ fn Attempt.ask_all(edit self, task: Task, request: fn(Model) -> Request) -> List
 
 // Waits for a model to show that it has the state that the coupler knows it by.
 fn Attempt.confirm(self, index: Size, tag: Tag, task: Task) {
-  claim if succeeds { Attempt.await_levels(index: index, tag: tag) returned _ }
+  // Its reply has each of its levels, in range and equal to the world's.
+  spec own = @plan.models[index]
+  claim if succeeds {
+    last models.await_reply(index, tag, _) returned reply
+      and readings.gives_levels(own.outputs, reply, @world.levels.get(own.name) else Levels())
+  }
 
   model = @plan.models[index]
-  for name, now in @await_levels(index, tag, task) {
+  levels = @await_levels(index, tag, task)
+  for name, now in levels {
+    invariant every done, level in levels {
+      _rest.has(done) or (@world.levels.get(model.name) is some(known) and known.get(done) == level)
+    }
+
     was = @world.levels[model.name][name]
     if now != was {
       cause = Cause.changed(name, was, now)
@@ -294,20 +332,14 @@ fn Attempt.confirm(self, index: Size, tag: Tag, task: Task) {
 
 fn Attempt.await_levels(self, index: Size, tag: Tag, task: Task) -> Levels {
   claim if succeeds {
-    models.await_reply(model: index, tag: tag) returned _ and readings.check_levels returned _
+    last models.await_reply(index, tag, _) returned reply
+      and readings.gives_levels(@plan.models[index].outputs, reply, result)
   }
 
   model = @plan.models[index]
-  found = @blaming(model, @world.time, task, () => {
+  @blaming(model, @world.time, task, () => {
     readings.check_levels(model.outputs, models.await_reply(index, tag, model.timeout))
   })
-
-  var levels = Levels()
-  for Reading { name, value } in found {
-    if value is :level(level) { levels[name] = level }
-  }
-
-  levels
 }
 
 fn Attempt.next_tag(edit self) -> Tag {

@@ -68,8 +68,29 @@ pub fn check(outputs: [Output], values: Values, length: Length) -> List<Reading>
 }
 
 // The same for a reply that covers no time, and so has no water.
-pub fn check_levels(outputs: [Output], values: Values) -> List<Reading> {
-  check(outputs.filter(output => output.kind is :level), values, 1)
+pub fn check_levels(outputs: [Output], values: Values) -> Map<Text, F64> {
+  claim if succeeds { gives_levels(outputs, values, result) }
+
+  wanted = outputs.filter(output => output.kind is :level)
+  var levels = Map<Text, F64>()
+  for index, Reading { name, value } in check(wanted, values, 1) {
+    invariant gives_levels(wanted[..index], values, levels)
+
+    if value is :level(level) { levels[name] = level }
+  }
+
+  levels
+}
+
+// For each output that's a level, `reply` gave the value in `levels`, and that's in range.
+pub spec fn gives_levels(outputs: [Output], reply: Values, levels: Map<Text, F64>) -> Bool {
+  every output in outputs {
+    if output.kind is :level {
+      levels.get(output.name) is some(level)
+        and reply.get(output.name)?.to_float() == level
+        and output.min <= level <= output.max
+    }
+  }
 }
 
 spec fn is_plausible(output: Output, value: Value, length: Length) -> Bool {
