@@ -30,6 +30,19 @@ fn Manifest.contents_checksum(self) -> Text {
   codec.hex(sha256.sha256(json.encode(Manifest { ..self, checksum: "" })))
 }
 
+fn Manifest.save(self, folder: Path) {
+  io.save("{folder}/{manifest_file}", json.pretty(json.encode(self)), durable: false)
+}
+
+fn Manifest.describes(self, contents: Contents) -> Bool {
+  // No file has been added, removed or changed.
+  claim if result {
+    every name: Text { @digests.get(name) == contents.digests.get(name) }
+  }
+
+  @digests == contents.digests and (@folders is none or @folders == contents.folders)
+}
+
 const manifest_file = "manifest.json"
 const rows_file = "rows.csv"
 const max_buffered_bytes = 1 << 16
@@ -70,13 +83,30 @@ pub data BadSave { model: Text, reason: Text }
 
 // Makes the draft whole and durable.
 fn Draft.seal(edit self, plan: Season, from: Seconds, world: World) {
+  claim @path == old @path
+
+  // The last rows are written before the files are hashed, and the manifest before they're synced.
+  claim before read_contents(folder, _) {
+    folder == old @path and last io.File.add(_, rows) returned _ and rows == old @buffered
+  }
+
+  claim before Manifest.save(manifest, folder) {
+    folder == old @path
+      and identical(manifest.world, world)
+      and manifest.from == from
+      and last read_contents returned found
+      and manifest.describes(found)
+  }
+
+  claim before io.sync_tree(folder) { folder == old @path and Manifest.save returned _ }
+  claim before Manifest.save(_, _) { not io.sync_tree called }
   claim if succeeds { io.sync_tree returned _ }
 
   @flush()
   Contents { digests, folders } = read_contents(@path, plan)
   var manifest = Manifest { layout: plan.layout(), from, world, digests, folders, checksum: "" }
   manifest.checksum = manifest.contents_checksum()
-  io.save("{@path}/{manifest_file}", json.pretty(json.encode(manifest)), durable: false)
+  manifest.save(@path)
   io.sync_tree(@path)
 }
 
@@ -154,19 +184,23 @@ fn time_of(name: Str) -> Seconds? {
 // `models_folder` is relative to the run's folder.
 pub data Checkpoint { world: World, models_folder: Text }
 
+fn models_folder(time: Seconds) -> Text { "checkpoints/{times.show(time)}/models" }
+
 // Returns the latest checkpoint whose files are as they were saved, and withdraws any after it.
 pub fn Checkpoints.latest_sound(edit self) -> Checkpoint? {
   claim identical(@plan, old @plan)
   claim if succeeds and result is some(checkpoint) { checkpoint.world.can_resume(@plan) }
+  claim if succeeds and result is some(checkpoint) {
+    last Checkpoints.is_unchanged(_, manifest) returned true
+      and identical(manifest.world, checkpoint.world)
+      and checkpoint.models_folder == models_folder(checkpoint.world.time)
+  }
 
   while @chain.last() is some(time) {
     if @read_manifest(time) is some(manifest)
         and @is_unchanged(manifest)
         and manifest.world.can_resume(@plan) {
-      return Checkpoint {
-        world: manifest.world,
-        models_folder: "checkpoints/{times.show(time)}/models",
-      }
+      return Checkpoint { world: manifest.world, models_folder: models_folder(time) }
     }
 
     @withdraw_latest("its files have changed since it was saved")
@@ -210,11 +244,15 @@ fn Checkpoints.has_its_rows(self, manifest: Manifest) -> Bool {
 
 // Whether nothing has been changed, removed or added since it was sealed.
 fn Checkpoints.is_unchanged(self, manifest: Manifest) -> Bool {
+  claim if succeeds and result {
+    last read_contents(folder, _) returned found
+      and folder == @path(manifest.world.time)
+      and manifest.describes(found)
+  }
+
   path = @path(manifest.world.time)
   contents = unless_missing(() => read_contents(path, @plan)) catch BadSave(_) { none }
-  found = contents else return false
-  found.digests == manifest.digests
-    and (manifest.folders is none or manifest.folders == found.folders)
+  contents is some(found) and manifest.describes(found)
 }
 
 // Returns none if a file is gone, or has become something else. One that can't be read is an error.
@@ -227,8 +265,15 @@ pub fn Checkpoints.time(self) -> Seconds { @chain.last() else 0 }
 
 pub fn Checkpoints.commit(edit self, take draft: Draft, world: World) {
   // The draft gets its name only once it's durable, and the results get its rows only after that.
-  claim before io.rename(_, _, _) { Draft.seal returned _ }
-  claim before Checkpoints.append_results(_, _) { io.rename returned _ }
+  claim before io.rename(from, to, _) {
+    to == (old self).path(world.time)
+      and from == (old draft).path
+      and last Draft.seal(sealed, _, _, saved) returned _
+      and sealed.path == from
+      and identical(saved, world)
+  }
+
+  claim before Checkpoints.append_results(_, time) { time == world.time and io.rename returned _ }
 
   draft.seal(@plan, @time(), world)
   io.rename(draft.path, @path(world.time))

@@ -34,6 +34,14 @@ pub fn run(top: Path, plan: Season) -> Outcome {
 }
 
 fn Coupler.run(edit self) -> Outcome {
+  // All the models go back to the checkpoint that has just been found sound, if there is one.
+  claim before Attempt.start(_, _) { last Checkpoints.latest_sound returned none }
+  claim before Attempt.restore(_, _, world, folder) {
+    last Checkpoints.latest_sound returned some(sound)
+      and identical(world, sound.world)
+      and folder == sound.models_folder
+  }
+
   loop {
     checkpoint = @checkpoints.latest_sound()
     if checkpoint is some(Checkpoint { world, .. }) {
