@@ -7,7 +7,7 @@ import ./checkpoints { BadSave, Checkpoint, Checkpoints, Draft }
 import ./explain
 import ./lockstep { Attempt }
 import ./models { Interrupted, Models }
-import ./retries { Streak }
+import ./retries { Streak, past, step_after }
 import ./run_folder { Journal }
 import ./season { Season }
 import ./times
@@ -42,7 +42,21 @@ fn Coupler.run(edit self) -> Outcome {
       and folder == sound.models_folder
   }
 
+  // It tries again if and only if there are retries left.
+  claim before Coupler.attempt(coupler, _) {
+    coupler.journal.streak.troubles.size <= old @plan.retries
+  }
+
+  claim before Coupler.give_up(coupler) { coupler.journal.streak.troubles.size > old @plan.retries }
+
   loop {
+    // The retries end: each failure either uses one up, or is further on than any before it.
+    decreases (
+      max(@plan.length.seconds - @journal.streak.goal(), 0),
+      max(@plan.retries + 1 - @journal.streak.troubles.size, 0),
+    )
+    invariant identical(@plan, old @plan)
+
     checkpoint = @checkpoints.latest_sound()
     if checkpoint is some(Checkpoint { world, .. }) {
       @journal.streak.note_checkpoint(world.time)
@@ -64,6 +78,10 @@ fn Coupler.run(edit self) -> Outcome {
 
 fn Coupler.attempt(edit self, checkpoint: Checkpoint?) -> Text {
   proved require if checkpoint is some(sound) { sound.world.is_between_windows(@plan) }
+  claim identical(@plan, old @plan)
+  claim if fails Trouble(trouble) {
+    is_setback(@plan, checkpoint, old @journal.streak, @journal.streak, trouble)
+  }
 
   // However the attempt ends, the models are stopped.
   claim after Models.launch(_) returned _ { stop_models called }
@@ -78,6 +96,19 @@ fn Coupler.attempt(edit self, checkpoint: Checkpoint?) -> Text {
 
   stop_models(@plan.models.map(model => model.timeout.duration).max() else never)
   summary
+}
+
+// An attempt's trouble comes after its checkpoint. If it ended the streak first, the trouble is
+// also beyond all of that streak's.
+spec fn is_setback(
+  plan: Season,
+  checkpoint: Checkpoint?,
+  before: Streak,
+  after: Streak,
+  trouble: Trouble,
+) -> Bool {
+  past(trouble) > (checkpoint?.world.time else 0)
+    and (identical(after, before) or before.goal() < min(past(trouble), plan.length.seconds))
 }
 
 fn launch_models(attempt: Size) {
@@ -99,6 +130,10 @@ fn stop_models(patience: Duration) {
 
 fn Coupler.run_to_end(edit self, checkpoint: Checkpoint?) -> Text {
   proved require if checkpoint is some(sound) { sound.world.is_between_windows(@plan) }
+  claim identical(@plan, old @plan)
+  claim if fails Trouble(trouble) {
+    is_setback(@plan, checkpoint, old @journal.streak, @journal.streak, trouble)
+  }
 
   number = @journal.attempts
   say(
@@ -111,6 +146,10 @@ fn Coupler.run_to_end(edit self, checkpoint: Checkpoint?) -> Text {
   }
 
   while attempt.world.time < @plan.length.seconds {
+    invariant identical(@plan, old @plan) and attempt.world.time >= (checkpoint?.world.time else 0)
+    invariant identical(@journal.streak, old @journal.streak)
+      or (old @journal.streak).goal() <= attempt.world.time
+
     @advance(edit attempt)
     say("checkpoint at {times.show(attempt.world.time)}")
     @journal.streak.note_checkpoint(attempt.world.time)
@@ -122,8 +161,21 @@ fn Coupler.run_to_end(edit self, checkpoint: Checkpoint?) -> Text {
 
 // Runs to the next checkpoint, and commits it.
 fn Coupler.advance(edit self, edit attempt: Attempt) {
-  proved require attempt.world.is_between_windows(attempt.plan)
-  claim if succeeds { attempt.world.is_between_windows(attempt.plan) }
+  proved require identical(attempt.plan, @plan) and attempt.world.is_between_windows(@plan)
+  proved require attempt.world.time < @plan.length.seconds
+  claim identical(@plan, old @plan)
+    and identical(attempt.plan, @plan)
+    and identical(@journal, old @journal)
+  claim if succeeds {
+    attempt.world.is_between_windows(@plan) and attempt.world.time > old attempt.world.time
+  }
+
+  claim if fails Trouble(trouble) { past(trouble) > old attempt.world.time }
+
+  // The models' steps are the retry policy's.
+  claim before Attempt.run_window(_, steps, _) {
+    steps == (old @plan).models.map(model => step_after(model, (old @journal).streak.troubles.size))
+  }
 
   // Each step's rows go into the draft, once.
   claim before Draft.record(_, rows) { last Attempt.step returned step and rows == step.rows() }
@@ -164,6 +216,12 @@ fn Coupler.advance(edit self, edit attempt: Attempt) {
 }
 
 fn Coupler.note(edit self, trouble: Trouble) {
+  claim identical(@plan, old @plan)
+  claim if succeeds {
+    @journal.streak.troubles.size == old @journal.streak.troubles.size + 1
+      and @journal.streak.goal() == max((old @journal.streak).goal(), past(trouble))
+  }
+
   line = "attempt {trouble.attempt} failed: {explain.trouble_line(trouble)}"
   say(line)
   @journal.streak.add(trouble)

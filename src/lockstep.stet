@@ -98,6 +98,17 @@ pub fn Attempt.run_window<E>(edit self, steps: [Length], record: fn(Str) fails E
     @world.time == old @world.time + @plan.window.seconds and @world.is_between_windows(@plan)
   }
 
+  // Each step is as long as `steps` says, unless the window ends first.
+  claim before models.send(index, _, request, _) {
+    request is :step(time, length, _)
+      and steps.get(index) is some(full)
+      and length == min(full, old @world.time + old @plan.window.seconds - time)
+  }
+
+  claim if fails Trouble(trouble) {
+    trouble.task is :step(_, _, _) and trouble.time >= old @world.time
+  }
+
   // The books move by just what the window's steps reported and were given.
   claim if succeeds {
     every exchange in @plan.exchanges {
@@ -228,6 +239,10 @@ fn Attempt.step(
 
   claim if succeeds {
     result.start == time and result.length == length and result.model == own.name
+  }
+
+  claim if fails Trouble(trouble) {
+    trouble.model == own.name and trouble.time == time and trouble.task is :step(_, _, _)
   }
 
   // Its inputs are what its channels let go, its outputs go into theirs, and no other water moves.

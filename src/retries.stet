@@ -11,8 +11,22 @@ pub Streak is Json
 
 pub fn Streak.new() -> Streak { Streak {} }
 
+// The time of the first checkpoint that would be past the trouble.
+pub spec fn past(trouble: Trouble) -> Int {
+  if trouble.task is :save { trouble.time } else { trouble.time + 1 }
+}
+
+// The time of the first checkpoint that would end the streak.
+pub spec fn Streak.goal(self) -> Int {
+  claim result >= 0 and @troubles.all(trouble => past(trouble) <= result)
+  claim result == 0 or @troubles.any(trouble => past(trouble) == result)
+
+  @troubles.map(trouble => past(trouble)).max() else 0
+}
+
 pub fn Streak.add(edit self, trouble: Trouble) {
   claim @troubles.size == old @troubles.size + 1
+  claim @goal() == max((old self).goal(), past(trouble))
 
   @troubles.push(trouble)
 }
@@ -25,6 +39,7 @@ pub fn Streak.note_checkpoint(edit self, time: Seconds) {
   }
 
   claim if (old @troubles).all(trouble => trouble.time < time) { @troubles.is_empty() }
+  claim if time < (old self).goal() { identical(self, old self) } else { @troubles.is_empty() }
 
   if @troubles.all(trouble => is_behind(trouble, time)) { @troubles.clear() }
 }
@@ -49,7 +64,7 @@ pub fn Streak.step(self, model: Model) -> Length {
   step
 }
 
-spec fn step_after(model: Model, troubles: Size) -> Int {
+pub spec fn step_after(model: Model, troubles: Size) -> Int {
   claim model.min_step.seconds <= result <= model.step.seconds
 
   if troubles == 0 { return model.step.seconds }
