@@ -42,6 +42,17 @@ fn Coupler.run(edit self) -> Outcome {
       and folder == sound.models_folder
   }
 
+  // No two attempts share a number, even across a kill, since each is saved before it's used.
+  claim before Models.launch(number) {
+    number == old @journal.attempts + Models.launch.calls.size + 1
+      and last Journal.save(saved, _) returned _
+      and saved.attempts == number
+  }
+
+  claim before Journal.save(saved, _) {
+    saved.attempts >= old @journal.attempts + Models.launch.calls.size
+  }
+
   // It tries again if and only if there are retries left.
   claim before Coupler.attempt(coupler, _) {
     coupler.journal.streak.troubles.size <= old @plan.retries
@@ -84,7 +95,10 @@ fn Coupler.attempt(edit self, checkpoint: Checkpoint?) -> Text {
   }
 
   // However the attempt ends, the models are stopped.
-  claim after Models.launch(_) returned _ { stop_models called }
+  claim after Models.launch(_) returned _ { Models.stop called }
+
+  // It's only retried if they did stop.
+  claim if fails Trouble(_) { last Models.stop returned :stopped }
 
   summary = {
     launch_models(@journal.attempts)
@@ -135,6 +149,11 @@ fn Coupler.run_to_end(edit self, checkpoint: Checkpoint?) -> Text {
     is_setback(@plan, checkpoint, old @journal.streak, @journal.streak, trouble)
   }
 
+  // The attempt's requests are numbered 1, 2, 3 and so on, so it never uses a tag twice.
+  claim before models.send(_, tag, _, _) {
+    tag.attempt == old @journal.attempts and tag.serial == models.send.calls.size + 1
+  }
+
   number = @journal.attempts
   say(
     "attempt {number} starts from {times.show(@checkpoints.time())}, with steps of {@steps_text()}"
@@ -149,6 +168,7 @@ fn Coupler.run_to_end(edit self, checkpoint: Checkpoint?) -> Text {
     invariant identical(@plan, old @plan) and attempt.world.time >= (checkpoint?.world.time else 0)
     invariant identical(@journal.streak, old @journal.streak)
       or (old @journal.streak).goal() <= attempt.world.time
+    invariant attempt.number == number and attempt.requests_sent == models.send.calls.size
 
     @advance(edit attempt)
     say("checkpoint at {times.show(attempt.world.time)}")
@@ -193,12 +213,16 @@ fn Coupler.advance(edit self, edit attempt: Attempt) {
   claim Draft.create.calls.size <= 1
   claim Checkpoints.commit.calls.size <= 1
 
+  claim before models.send(_, tag, _, _) { (old attempt).is_next_tag(tag) }
+  claim if succeeds { attempt.has_counted(old attempt) }
+
   goal =
     min((attempt.world.time + 1).round_up(@plan.checkpoint_every.seconds), @plan.length.seconds)
   steps = @plan.models.map(model => @journal.streak.step(model))
   var draft = Draft.create(@top, @plan, @journal.attempts, goal)
   while attempt.world.time < goal {
     invariant Draft.record.calls.size == Attempt.step.calls.size
+    invariant attempt.has_counted(old attempt)
 
     attempt.run_window(steps, rows => draft.record(rows))
   }

@@ -11,9 +11,9 @@ import ./world { Books, Levels, World, is_drawn, is_filled }
 // After a failure its models disagree about the time, so drop it.
 pub type Attempt {
   pub readonly plan: Season,
-  number: Size,
+  pub readonly number: Size,
   pub readonly world: World,
-  requests_sent: Size = 0,
+  pub readonly requests_sent: Size = 0,
 }
   claim @world.fits(@plan)
 
@@ -131,10 +131,14 @@ pub fn Attempt.run_window<E>(edit self, steps: [Length], record: fn(Str) fails E
     }
   }
 
+  claim before models.send(_, tag, _, _) { (old self).is_next_tag(tag) }
+  claim if succeeds { @has_counted(old self) }
+
   end = @world.time + @plan.window.seconds
   opening_levels = copy @world.levels
   for index in 0..@plan.models.size {
     invariant identical(@plan, old @plan) and @world.time == old @world.time
+    invariant @has_counted(old self)
     invariant every exchange in @plan.exchanges {
       is_on_course(
         @plan,
@@ -156,6 +160,7 @@ pub fn Attempt.run_window<E>(edit self, steps: [Length], record: fn(Str) fails E
     var time = @world.time
     while time < end {
       invariant identical(@plan, old @plan) and @world.time == old @world.time and time <= end
+      invariant @has_counted(old self)
       invariant every exchange in @plan.exchanges {
         is_on_course(
           @plan,
@@ -264,6 +269,9 @@ fn Attempt.step(
     }
   }
 
+  claim before models.send(_, tag, _, _) { (old self).is_next_tag(tag) }
+  claim if succeeds { @has_counted(old self) }
+
   tag = @next_tag()
   model = @plan.models[index]
   inputs = @world.draw_inputs(@plan, model, time + length, opening_levels)
@@ -308,8 +316,16 @@ fn Attempt.ask_all(edit self, task: Task, request: fn(Model) -> Request) -> List
       and every index, model in @plan.models { was_asked(index, result[index], request(model)) }
   }
 
-  tags = List.filled_by(@plan.models.size, _ => @next_tag())
-  for index, model in @plan.models {
+  claim before models.send(_, tag, _, _) { (old self).is_next_tag(tag) }
+  claim if succeeds { @has_counted(old self) }
+
+  var tags = List<Tag>()
+  for index in 0..@plan.models.size {
+    invariant @has_counted(old self) and tags.size == index
+    invariant every at in 0..index { was_asked(at, tags[at], request(@plan.models[at])) }
+
+    tags.push(@next_tag())
+    model = @plan.models[index]
     @blaming(
       model,
       @world.time,
@@ -355,6 +371,15 @@ fn Attempt.await_levels(self, index: Size, tag: Tag, task: Task) -> Levels {
   @blaming(model, @world.time, task, () => {
     readings.check_levels(model.outputs, models.await_reply(index, tag, model.timeout))
   })
+}
+
+// These two are about the requests that have been sent since the Attempt was `self`, or `opening`.
+pub spec fn Attempt.is_next_tag(self, tag: Tag) -> Bool {
+  tag.attempt == @number and tag.serial == @requests_sent + models.send.calls.size + 1
+}
+
+pub spec fn Attempt.has_counted(self, opening: Attempt) -> Bool {
+  @number == opening.number and @requests_sent == opening.requests_sent + models.send.calls.size
 }
 
 fn Attempt.next_tag(edit self) -> Tag {
