@@ -7,6 +7,7 @@ import system
 import tasks
 import ./checkpoints
 import ./coupler
+import ./lockstep
 import ./models { Models }
 import ./physics { Part }
 import ./processes { Processes }
@@ -14,9 +15,22 @@ import ./run_folder
 import ./season { Season, Span }
 import ./toy { Fault, Mischief }
 import ./toy_program
+import ./water
+import ./world
 
 // There's one way to make a checkpoint count, and its claims say when it may.
 claim never uses checkpoints.Checkpoints.commit except [coupler.Coupler.advance]
+
+// The same goes for moving water, recording rows, and starting or asking a model.
+claim never uses water.Channel.send except [world.World.accept_outputs]
+claim never uses water.Channel.receive except [world.World.draw_inputs]
+claim never uses world.World.accept_outputs except [lockstep.Attempt.step]
+claim never uses world.World.draw_inputs except [lockstep.Attempt.step]
+claim never uses lockstep.Attempt.step except [lockstep.Attempt.run_window]
+claim never uses checkpoints.Draft.record except [coupler.Coupler.advance]
+claim never uses Models.launch except [coupler.Coupler.attempt]
+claim never uses Models.send except [models.send]
+claim never uses models.send except [coupler.Coupler.run_to_end]
 
 // Runs separate models on one simulated clock, and rolls them back together when one goes wrong.
 data Monsoon { command: Command }
