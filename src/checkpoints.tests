@@ -38,6 +38,15 @@ test "the results have the rows of each checkpoint, and none of a draft's" {
   expect rows() == "rows until 1d\nrows until 2d\n"
 }
 
+test "rows that overflow the buffer are kept once and in order, and survive a power cut" {
+  var checkpoints = committed(0), draft = saved_draft(day)
+  pieces = ["a", "b", "c"].map(letter => letter.repeat(max_buffered_bytes * 2 / 3))
+  for piece in pieces { draft.record(piece) }
+  checkpoints.commit(draft, world_at(day))
+  Disk.restart(each(0..6))
+  expect rows() == "rows until 1d\n" + pieces.join("")
+}
+
 test "a model that saved nothing spoils the draft" {
   var checkpoints = committed(0)
   draft = saved_draft(day)
@@ -145,6 +154,12 @@ test "a checkpoint whose channels don't suit the season isn't resumed" {
   }
 
   checkpoints.commit(saved_draft(2 * day), world)
+  expect reopened_time() == day
+}
+
+test "a checkpoint doesn't count under another time's name" {
+  _ = committed(2)
+  io.rename("run/checkpoints/2d", "run/checkpoints/4d")
   expect reopened_time() == day
 }
 

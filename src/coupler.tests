@@ -108,6 +108,72 @@ test "an interruption stops the models, and isn't counted as trouble" {
   expect Models.stop.calls.size == 1 and Journal.load("run").streak.troubles.is_empty()
 }
 
+test "a run that's interrupted keeps its count and its smaller steps" {
+  Models.mischief[:river] = Mischief { fault: :hang, at: 3 * day }
+  expect tasks.limit_waits(25s, () => run_season()) fails Interrupted {}
+  :gave_up(report) = run_season() else panic("it finished")
+  expect Log.lines.has("attempt 4 starts from 2d, with steps of 1h15m, 45m, 6h")
+  expect report.starts_with("Gave up after 4 failed") and Models.launch.calls.size == 5
+}
+
+test "a failure counts, though the run ends straight after it" {
+  Models.mischief[:river] = Mischief { fault: :nan, at: 3 * day, above: 2 * hour }
+  Fs.denied = ["run/troubles.log"]
+  expect run_season() fails io.Error { reason: :denied, .. }
+  Fs.denied = []
+  expect run_season() is :finished(_) and Models.launch.calls.size == 2
+}
+
+test "a checkpoint ends a streak, though the run was killed before it could note that" {
+  expect run_season() is :finished(_)
+  var journal = Journal.load("run")
+  journal.streak.add(Trouble {
+    attempt: 1,
+    model: "river",
+    time: 4 * day,
+    task: :save,
+    cause: :killed(9),
+  })
+
+  journal.save("run")
+  expect run_season([(`"4d"`, `"6d"`)]) is :finished(_)
+  expect Log.lines.has("attempt 2 starts from 4d, with steps of 5h, 3h, 1d")
+}
+
+test "a model that says it has saved, but hasn't, is retried and then blamed" {
+  Models.deletes_its_save = :river
+  :gave_up(report) = run_season() else panic("it finished")
+  expect report.contains(
+    "began with river, saving the checkpoint at 2d: it said that it had saved, but it wrote no files."
+  )
+  expect io.list_names("run/checkpoints").is_empty() and Models.launch.calls.size == 4
+}
+
+test "the report quotes the log of the model and attempt where the trouble began" {
+  // The first two attempts belong to an earlier run, which got past its trouble.
+  Models.receive.answer_next(:exited(1))
+  Models.mischief[:river] = Mischief { fault: :nan, at: 3 * day }
+  expect run_season([(`"4d"`, `"2d"`)]) is :finished(_)
+  io.make_folders("run/logs")
+  for attempt in 1..=6 {
+    for part in Part.all {
+      io.save(run_folder.log_file("run", attempt, part.name), "{part.name} {attempt}\n")
+    }
+  }
+
+  :gave_up(report) = run_season() else panic("it finished")
+  expect report.contains("  Its log ends:\n    river 3\n\n")
+}
+
+test "abandoned models are stopped at once, and the last ones have the longest timeout" {
+  Models.mischief[:river] = Mischief { fault: :nan, at: day, above: 2 * hour }
+  var plan = short_season()
+  plan.models[1].timeout.duration = 1m
+  io.make_folders("run")
+  expect run("run", plan) is :finished(_)
+  expect Models.stop.calls.map(call => call.args.patience) == [0s, 1m]
+}
+
 // The models die with the machine.
 fn restart_machine(seed: Int) {
   _ = Models.stop(0s)

@@ -43,3 +43,11 @@ test "the summary accounts for all the water" {
 
     """
 }
+
+test "of two troubles at the same time, it's the first that was met" {
+  expect origin([
+    in_river(1, 2 * day, :exited(1)),
+    in_river(2, day, :exited(1)),
+    in_river(3, day, :exited(1)),
+  ]).attempt == 2
+}

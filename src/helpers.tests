@@ -1,4 +1,5 @@
 // The toy models behind the Models port, with no processes or pipes.
+import io
 import tasks
 import ./models { Models }
 import ./physics { Part }
@@ -24,6 +25,7 @@ pub fn total(rows: Str, columns: Str) -> Int {
 pub type FakeModels {
   pub mischief: Map<Part, Mischief>,
   pub parts: List<Part> = [:atmosphere, :river, :ocean],
+  pub deletes_its_save: Part? = none,
   running: List<Running> = [],
   pipes: List<Deque<Text>> = List.filled(3, Deque<Text>()),
 }
@@ -46,6 +48,11 @@ pub FakeModels is Models {
     action = @running[model].toy.act(tag, request)
     if action is :say(text) {
       for reply in text.lines() { @pipes[model].push_back(reply) }
+    }
+
+    if request is :save(_, folder) and @deletes_its_save == @parts[model] {
+      top: Path = "run"
+      io.remove_tree(top.inside(folder) else never) catch _ { panic("it can't be deleted") }
     }
 
     @running[model].last_action = action

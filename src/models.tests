@@ -34,3 +34,8 @@ test "silence is a hang, unless the coupler itself is stopped first" {
   expect await_reply(1, tag, timeout) fails Cause.hung("10s")
   expect tasks.limit_waits(1s, () => await_reply(1, tag, timeout)) fails Interrupted {}
 }
+
+test "a model that stops reading its requests has hung" {
+  Models.send.answer_next(:timed_out)
+  expect start_river() fails Cause.hung("10s")
+}
