@@ -134,7 +134,7 @@ fn own_path() -> Text {
 
 fn Running.receive(edit self) -> Models.receive {
   loop {
-    if @unread.find('\n') is some(end) {
+    if @unread.first_items(max_line_bytes + 1).find('\n') is some(end) {
       line = @unread[..end].utf8_lossy()
       @unread.remove_range(0, end + 1)
       return :line(line)
