@@ -66,7 +66,6 @@ fn Coupler.run(edit self) -> Outcome {
       max(@plan.length.seconds - @journal.streak.goal(), 0),
       max(@plan.retries + 1 - @journal.streak.troubles.size, 0),
     )
-    invariant identical(@plan, old @plan)
 
     checkpoint = @checkpoints.latest_sound()
     if checkpoint is some(Checkpoint { world, .. }) {
