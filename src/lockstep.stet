@@ -2,8 +2,8 @@
 import ./models
 import ./protocol { Request, Tag, Values }
 import ./readings { Reading, Rejection }
-import ./season { Exchange, Model, Season }
 import ./results { Step }
+import ./season { Exchange, Model, Season }
 import ./times { Length, Seconds }
 import ./trouble { Cause, Task, Trouble }
 import ./world { Books, Levels, World, is_drawn, is_filled }
@@ -111,11 +111,7 @@ pub fn Attempt.run_window<E>(edit self, steps: [Length], record: fn(Str) fails E
 
   // The books move by just what the window's steps reported and were given.
   claim if succeeds {
-    every exchange in @plan.exchanges {
-      if @plan.carries_water(exchange) {
-        adds_up(exchange, (old @world).books(exchange), @world.books(exchange))
-      }
-    }
+    every exchange in @plan.exchanges { @adds_up(old self, exchange) }
   }
 
   // A model that's later in the list has been given all that was sent to it, and one that's earlier
@@ -139,44 +135,16 @@ pub fn Attempt.run_window<E>(edit self, steps: [Length], record: fn(Str) fails E
   for index in 0..@plan.models.size {
     invariant identical(@plan, old @plan) and @world.time == old @world.time
     invariant @has_counted(old self)
-    invariant every exchange in @plan.exchanges {
-      is_on_course(
-        @plan,
-        exchange,
-        (old @world).books(exchange),
-        @world.books(exchange),
-        end,
-        index,
-        false,
-      )
-    }
-
-    invariant every exchange in @plan.exchanges {
-      if @plan.carries_water(exchange) {
-        adds_up(exchange, (old @world).books(exchange), @world.books(exchange))
-      }
-    }
+    invariant every exchange in @plan.exchanges { @adds_up(old self, exchange) }
+    invariant every exchange in @plan.exchanges { @is_on_time(old self, exchange, index, false) }
 
     var time = @world.time
     while time < end {
       invariant identical(@plan, old @plan) and @world.time == old @world.time and time <= end
       invariant @has_counted(old self)
+      invariant every exchange in @plan.exchanges { @adds_up(old self, exchange) }
       invariant every exchange in @plan.exchanges {
-        is_on_course(
-          @plan,
-          exchange,
-          (old @world).books(exchange),
-          @world.books(exchange),
-          end,
-          index,
-          time == end,
-        )
-      }
-
-      invariant every exchange in @plan.exchanges {
-        if @plan.carries_water(exchange) {
-          adds_up(exchange, (old @world).books(exchange), @world.books(exchange))
-        }
+        @is_on_time(old self, exchange, index, time == end)
       }
 
       length = min(steps[index], end - time)
@@ -188,32 +156,40 @@ pub fn Attempt.run_window<E>(edit self, steps: [Length], record: fn(Str) fails E
   @world.time = end
 }
 
-spec fn adds_up(exchange: Exchange, opening: Books, now: Books) -> Bool {
-  now.sent == opening.sent + Attempt.step.calls.sum(call => call.result?.water_out(exchange) else 0)
-    and now.received
-      == opening.received + Attempt.step.calls.sum(call => call.result?.water_in(exchange) else 0)
+// Since `opening`, the exchange's books have moved by the water of the steps that were taken.
+spec fn Attempt.adds_up(self, opening: Attempt, exchange: Exchange) -> Bool {
+  was = opening.world.books(exchange)
+  now = @world.books(exchange)
+  reported = Attempt.step.calls.sum(call => call.result?.water_out(exchange) else 0)
+  given = Attempt.step.calls.sum(call => call.result?.water_in(exchange) else 0)
+  if @plan.carries_water(exchange) {
+    now.sent == was.sent + reported and now.received == was.received + given
+  }
 }
 
-spec fn is_on_course(
-  plan: Season,
+// Where an exchange's water should be, in the window that began with `opening`. `turn` is the model
+// that's stepping, and `has_ended` says that it has reached the end of the window.
+spec fn Attempt.is_on_time(
+  self,
+  opening: Attempt,
   exchange: Exchange,
-  opening: Books,
-  now: Books,
-  end: Int,
   turn: Int,
   has_ended: Bool,
 ) -> Bool {
-  is_delivered = any at, model in plan.models {
+  was = opening.world.books(exchange)
+  now = @world.books(exchange)
+  end = @world.time + @plan.window.seconds
+  is_delivered = any at, model in @plan.models {
     model.name == exchange.to and (at < turn or (at == turn and has_ended))
   }
 
-  if not plan.carries_water(exchange) { return now == opening and now.due == 0 }
-  if plan.delay(exchange) == 0 {
+  if not @plan.carries_water(exchange) { return now == was and now.due == 0 }
+  if @plan.delay(exchange) == 0 {
     now.due <= if is_delivered { 0 } else { end }
   } else if is_delivered {
-    now.received == opening.sent and now.due <= end + plan.window.seconds
+    now.received == was.sent and now.due <= end + @plan.window.seconds
   } else {
-    now.sent == opening.sent and now.due <= end
+    now.sent == was.sent and now.due <= end
   }
 }
 
@@ -285,6 +261,7 @@ fn Attempt.step(
   Step { model: model.name, start: time, length, inputs, outputs }
 }
 
+// What one step does to one exchange.
 spec fn is_booked(
   plan: Season,
   exchange: Exchange,
@@ -302,6 +279,7 @@ spec fn is_booked(
   }
 }
 
+// `outputs` are the checked values from this model's reply to the latest request.
 spec fn is_checked_reply(index: Size, model: Model, length: Length, outputs: [Reading]) -> Bool {
   last models.send(index, tag, _, _) returned _
     and last models.await_reply(index, tag, _) returned reply
@@ -373,11 +351,12 @@ fn Attempt.await_levels(self, index: Size, tag: Tag, task: Task) -> Levels {
   })
 }
 
-// These two are about the requests that have been sent since the Attempt was `self`, or `opening`.
+// The tag comes next, after the requests that have been sent since the Attempt was `self`.
 pub spec fn Attempt.is_next_tag(self, tag: Tag) -> Bool {
   tag.attempt == @number and tag.serial == @requests_sent + models.send.calls.size + 1
 }
 
+// It has counted each request that has been sent since it was `opening`.
 pub spec fn Attempt.has_counted(self, opening: Attempt) -> Bool {
   @number == opening.number and @requests_sent == opening.requests_sent + models.send.calls.size
 }

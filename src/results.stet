@@ -29,18 +29,8 @@ pub fn Step.rows(self) -> Text {
 }
 
 spec fn Step.row(self, direction: [u8], field: [u8], value: [u8]) -> [u8] {
-  signed_decimal(@start)
-    + ","
-    + signed_decimal(@start + @length)
-    + ","
-    + @model
-    + ","
-    + direction
-    + ","
-    + field
-    + ","
-    + value
-    + "\n"
+  span = signed_decimal(@start) + "," + signed_decimal(@start + @length)
+  span + "," + @model + "," + direction + "," + field + "," + value + "\n"
 }
 
 // The water that the step reported for an exchange, as its sender.

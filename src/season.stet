@@ -96,14 +96,11 @@ pub spec fn Season.is_consistent(self) -> Bool {
 
 spec fn Season.is_sound_model(self, index: Int) -> Bool {
   model = @models.get(index) else return false
-  (every at, other in @models {
-    if other.name == model.name { at == index }
-  })
-    and every position, output in model.outputs {
-      (every at, other in model.outputs {
-        if other.name == output.name { at == position }
-      }) and if output.kind is :water { @has_one_receiver(model.name, output.name) }
-    }
+  has_own_name = every at, other in @models { at == index or other.name != model.name }
+  has_own_name and every position, output in model.outputs {
+    is_unique = every at, other in model.outputs { at == position or other.name != output.name }
+    is_unique and if output.kind is :water { @has_one_receiver(model.name, output.name) }
+  }
 }
 
 spec fn Season.has_one_receiver(self, sender: Name, field: Name) -> Bool {

@@ -2,7 +2,7 @@
 import json { Json }
 import ./protocol { Values }
 import ./readings { Reading }
-import ./season { Exchange, Model, Name, Season }
+import ./season { Exchange, Model, Name, Output, Season }
 import ./times { Length, Seconds }
 import ./water { Channel }
 
@@ -60,18 +60,15 @@ pub fn World.new(plan: Season) -> World {
   var world = World { time: 0, levels: Map(), channels: Map() }
   for index, model in plan.models {
     invariant every exchange in plan.exchanges {
-      (world.channel(exchange) is not none) == any at in 0..index {
-        makes_water(plan.models[at].name, plan.models[at].outputs, exchange)
-      }
+      (world.channel(exchange) is not none) == is_from_first(index, plan, exchange)
     }
 
     world.levels[model.name] = Levels()
     for position, output in model.outputs {
       invariant every exchange in plan.exchanges {
         (world.channel(exchange) is not none)
-          == ((any at in 0..index {
-            makes_water(plan.models[at].name, plan.models[at].outputs, exchange)
-          }) or makes_water(model.name, model.outputs[..position], exchange))
+          == (is_from_first(index, plan, exchange)
+            or makes_water(model.name, model.outputs[..position], exchange))
       }
 
       proof channel_names_differ(plan.exchanges, model.name, output.name)
@@ -84,7 +81,14 @@ pub fn World.new(plan: Season) -> World {
   world
 }
 
-spec fn makes_water(sender: Name, outputs: [season.Output], exchange: Exchange) -> Bool {
+// The exchange carries water from one of the first `count` models.
+spec fn is_from_first(count: Int, plan: Season, exchange: Exchange) -> Bool {
+  any at, model in plan.models {
+    at < count and makes_water(model.name, model.outputs, exchange)
+  }
+}
+
+spec fn makes_water(sender: Name, outputs: [Output], exchange: Exchange) -> Bool {
   sender == exchange.from
     and outputs.any(output => output.name == exchange.field and output.kind is :water)
 }
