@@ -36,6 +36,7 @@ fn cause_text(cause: Cause) -> Text {
 // The trouble that's earliest in the season, or the first to be met of several.
 pub fn origin(troubles: [Trouble]) -> Trouble {
   require troubles.size > 0
+  claim troubles.any(trouble => identical(trouble, result))
   claim every trouble in troubles { result.time <= trouble.time }
 
   troubles.min_by(trouble => trouble.time) else never

@@ -36,7 +36,7 @@ pub Channel is Json
 pub fn Channel.new() -> Channel { Channel {} }
 
 pub fn Channel.in_transit(self) -> i128 {
-  claim result >= 0
+  claim result >= 0 and result == @parcels.map(parcel => parcel.left).sum()
 
   @sent - @received
 }
