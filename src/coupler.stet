@@ -93,6 +93,11 @@ fn Coupler.attempt(edit self, checkpoint: Checkpoint?) -> Text {
     is_setback(@plan, checkpoint, old @journal.streak, @journal.streak, trouble)
   }
 
+  // The models are run once, with tags that have the number that they were launched under.
+  claim before Coupler.run_to_end(coupler, _) {
+    Models.launch(coupler.journal.attempts) returned :launched and not Coupler.run_to_end called
+  }
+
   // However the attempt ends, the models are stopped.
   claim after Models.launch(_) returned _ { Models.stop called }
 
