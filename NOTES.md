@@ -5,6 +5,8 @@
   only be the victim of the one before it.
 - SPEC.md doesn't say whether the models compute at the same time. They take turns, so that the
   river gets today's rain today and a season's results can be repeated exactly.
+- Should a season be refused if its ranges would let more than 63 bits of water arrive in one step?
+  It isn't, since a huge `max` is a fair way to say "no limit". The receiver is given the exact sum.
 
 ## Rules that must always hold
 1. The rain that one model sends is the rain that the next receives, to the last unit, whatever

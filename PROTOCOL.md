@@ -17,7 +17,7 @@ Words are separated by spaces, and times are whole seconds since the season bega
 | Request | The model | It replies with |
 |-|-|-|
 | `TAG start` | sets up the start of the season | its levels |
-| `TAG restore TIME FOLDER` | loads what it saved, and leaves those files as they are | its levels |
+| `TAG restore TIME FOLDER` | loads what it saved, and changes and adds nothing there | its levels |
 | `TAG step TIME LENGTH NAME=VALUE…` | advances by LENGTH, with these inputs | all its outputs |
 | `TAG save TIME FOLDER` | writes its whole state in that empty folder, and closes the files | its levels |
 
@@ -34,7 +34,8 @@ the attempt's number, a dot and the request's number. A line from another attemp
                       1.2 ok runoff=900 storage=51100
 
 - **Water** is the amount for the whole step, as a whole number that fits in 63 bits. Choose a unit
-  that's small enough, and keep any fraction in the model for its next step.
+  that's small enough, and keep any fraction in the model for its next step. An input can be
+  the sum of several of the sender's steps, so leave room for that too.
 - **A level** is a decimal number, such as `28.4` or `1.5e-3`. As an input, it has the value that it
   had at the start of the window.
 - The levels in a reply to `save` have to be those of the last step, and so do those in a later

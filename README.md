@@ -55,28 +55,42 @@ first checkpoint that's past all the failures.
 With the toys, a season of two million steps takes about 35 seconds and 8 MB of memory.
 
 ## What's proved, and what's tested
-Proved:
-- In an exchange of water, what was sent always equals what was received plus what's waiting, and
-  nothing is left waiting once the receiver has caught up. How a step's water is shared out, and that
-  each model is connected to the right exchanges, are only tested.
-- A step's outputs are passed on only after a check that each is in its range. Scaling water's range
-  to the step, and accepting good values, are only tested.
-- A checkpoint is committed only after every model has answered its request to save and its levels
-  have been checked. It gets its name only after a sync, and its rows are appended to the results only
-  after that. That the levels and files are the right ones is only tested.
-- A reply counts only if it has the tag of the request that's waiting. Reading the tag, and never
-  using one twice, are only tested.
-- Every attempt ends with a call to stop the models. That they really stop is only tested.
-- The retry policy shortens a step at each failure, until it's at `min_step`, and a checkpoint from
-  before a failure doesn't restore the retries. That the coupler follows the policy, gives up and
-  explains why is only tested.
+Proved, for any season that's accepted, and whatever the models reply:
+- **Water.** Each amount that a model reports goes into its exchange exactly once, and the receiver's
+  requests carry exactly what comes out. At the end of a window, a model that's later in the list has
+  been given all that was sent to it, and an earlier one all that was sent before that window. How
+  the water is shared among the receiver's steps is only tested.
+- **Values.** A step's outputs are passed on and recorded only if they're the numbers in that model's
+  reply to that request, and each is in that model's range for a step of that length. Scaling water's
+  range to the step, accepting good replies, and which level a model is given are only tested.
+- **Results.** Each step's rows have the values that it was given and reported, and go once into the
+  next checkpoint's draft. They're appended to results.csv only after that has become a checkpoint.
+  Copying them there, and taking them out if the checkpoint is set aside, are only tested.
+- **Saving.** A draft becomes a checkpoint only after every model was asked to save into it, and
+  answered with levels that are in range and are those being committed. Its files are hashed, its
+  manifest written and the whole synced, in that order, before it's renamed. That this survives a
+  kill or a power cut is only tested.
+- **Restoring.** All the models are asked to restore the checkpoint that has just passed the checks
+  below, and must come back with its levels. That it's the latest sound one is only tested.
+- **Tags.** A reply counts only if it came from that model's pipe with the tag of the waiting request.
+  A run never uses a tag twice, and saves each attempt's number before using it. Reading and writing
+  the lines, and carrying on from that number after a kill, are only tested.
+- **Stopping.** Every attempt ends with a call to stop the models, and there's a retry only if that
+  reported success. That the processes really stop is only tested.
+- **Retries.** A run can't retry for ever, and gives up only when its retries have run out. The models
+  are given the policy's steps, which each failure shortens until they're at `min_step`. That a hung
+  model is noticed, and what the report says, are only tested.
 
-Checked as it runs: a checkpoint's files against their SHA-256 before each restore, and the levels
-that the models report after it.
+Checked as it runs, before each restore: that the models' folders have just the files that they
+saved, with the same SHA-256, and that the checkpoint's water suits the season. The proofs about
+water rely on the second. Listing and hashing the files, and reading back what the coupler saved,
+are only tested.
 
 Tested on a simulated disk: a power cut or a disk error at each write of a season, and each fault in
-each toy, with results that must equal a clean run's. Tested with real processes: each fault, memory
-limits, helpers that escape a process group, and killing the coupler in the middle of a save.
+each toy, with results that must equal a clean run's. Generated seasons, with any exchanges, steps
+and failures, must give the results that their models saw. Tested with real processes: each fault,
+memory limits, the signals and the time that a model gets to stop, helpers that escape a process
+group, and killing the coupler in the middle of a save.
 
 The coupler can't tell if a model loses water inside itself, or saves a wrong state that still has
 the right levels.
