@@ -94,6 +94,23 @@ test "going back over a wrong checkpoint doesn't earn more retries" {
   expect run_season() is :gave_up(_) and Models.launch.calls.size == 4
 }
 
+const six_days: List<(Str, Str)> = [(`"4d"`, `"6d"`)]
+
+test "a model that refuses everything for a while costs no results" {
+  expected = clean_results(six_days)
+  expect run_season() is :finished(_)
+  so_far = results()
+  io.remove_tree("run/checkpoints/2d/models")  // README.md suggests this, to free space.
+  for time in [0, 4 * day] { Models.river_wakes_with[time] = "error no license" }
+  :gave_up(report) = run_season(six_days) else panic("it finished")
+  expect io.list_names("run/checkpoints") == ["2d", "4d"]
+  expect results() == so_far and report.contains("sound up to 4d")
+
+  Models.river_wakes_with.clear()
+  expect run_season(six_days) is :finished(_) and results() == expected
+  expect not io.exists("run/set-aside")
+}
+
 test "a finished season isn't run again, but can be made longer" {
   expected = clean_results([(`"4d"`, `"5d"`)])
   first = run_season([(`"4d"`, `"3d"`)])

@@ -5,6 +5,7 @@ import ./models { Models }
 import ./physics { Part }
 import ./protocol
 import ./season { Season }
+import ./times { Seconds }
 import ./toy { Mischief, Toy }
 
 const example: [u8] = embed "../examples/monsoon.json"
@@ -26,6 +27,8 @@ pub type FakeModels {
   pub mischief: Map<Part, Mischief>,
   pub parts: List<Part> = [:atmosphere, :river, :ocean],
   pub deletes_its_save: Part? = none,
+  // What the river says in place of its levels when it's set to these times, until it saves again.
+  pub river_wakes_with: Map<Seconds, Text> = Map(),
   running: List<Running> = [],
   pipes: List<Deque<Text>> = List.filled(3, Deque<Text>()),
 }
@@ -34,6 +37,14 @@ type Running { toy: Toy, last_action: toy.Action? = none }
 
 pub fn FakeModels.new(mischief: [(Part, Mischief)] = []) -> FakeModels {
   FakeModels { mischief: Map.of(mischief, pair => pair) }
+}
+
+fn waking_time(request: protocol.Request) -> Seconds? {
+  match request {
+    :start => 0
+    :restore(time, _) => time
+    else => none
+  }
 }
 
 pub FakeModels is Models {
@@ -45,7 +56,14 @@ pub FakeModels is Models {
 
   fn send(edit self, model: Size, line: Str) -> Models.send {
     (tag, request) = protocol.parse_request(line) else panic("the coupler sent {line}")
-    action = @running[model].toy.act(tag, request)
+    var action = @running[model].toy.act(tag, request)
+    if @parts[model] is :river {
+      if request is :save(time, _) { _ = @river_wakes_with.swap_remove(time) }
+      if waking_time(request) is some(time) and @river_wakes_with.get(time) is some(words) {
+        action = :say("{tag} {words}")
+      }
+    }
+
     if action is :say(text) {
       for reply in text.lines() { @pipes[model].push_back(reply) }
     }
