@@ -111,6 +111,19 @@ test "a model that refuses everything for a while costs no results" {
   expect not io.exists("run/set-aside")
 }
 
+const daily: List<(Str, Str)> = [(`"2d"`, `"1d"`)]
+
+test "whatever the models say, a run that makes no checkpoint loses none" {
+  expect run_season(daily + [(`"4d"`, `"3d"`)]) is :finished(_)
+  so_far = results()
+  if each(true, false) { io.remove_tree("run/checkpoints/2d/models") }
+  words = each("error no", "ok storage=1", "ok storage=NaN", "ok", "nonsense")
+  for days in each(0..=3)..=3 { Models.river_wakes_with[days * day] = words }
+  Models.deletes_its_save = :ocean
+  expect run_season(daily) is :gave_up(_)
+  expect io.list_names("run/checkpoints") == ["1d", "2d", "3d"] and results() == so_far
+}
+
 test "a finished season isn't run again, but can be made longer" {
   expected = clean_results([(`"4d"`, `"5d"`)])
   first = run_season([(`"4d"`, `"3d"`)])

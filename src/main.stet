@@ -21,7 +21,12 @@ import ./world
 // There's one way to make a checkpoint count, and its claims say when it may.
 claim never uses checkpoints.Checkpoints.commit except [coupler.Coupler.advance]
 
-// The same goes for moving water, recording rows, and starting or asking a model.
+// One stops counting only when it's found damaged, or to make way for a new one.
+claim never uses checkpoints.Checkpoints.set_aside except [
+  checkpoints.Checkpoints.open, checkpoints.Checkpoints.latest_sound, checkpoints.Checkpoints.commit
+]
+
+// There's also one way to move water, to record rows, and to start or ask a model.
 claim never uses water.Channel.send except [world.World.accept_outputs]
 claim never uses water.Channel.receive except [world.World.draw_inputs]
 claim never uses world.World.accept_outputs except [lockstep.Attempt.step]
