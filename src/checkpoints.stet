@@ -8,6 +8,7 @@ import file_details
 import io
 import json { Json }
 import sha256
+import system
 import ./results
 import ./season { Season }
 import ./times { Seconds }
@@ -148,7 +149,17 @@ fn read_contents(checkpoint: Path, plan: Season) -> Contents {
 }
 
 // The checkpoints that count, which follow each other from the start of the season.
-pub type Checkpoints { top: Path, pub readonly plan: Season, chain: List<Seconds> }
+//
+// The run goes on from the last in `chain`. `passed_over` has any after that, latest first. A model
+// that rejects one may be at fault itself, so they stay on disk until there's one to replace them.
+pub type Checkpoints {
+  top: Path,
+  pub readonly plan: Season,
+  chain: List<Seconds>,
+  passed_over: List<PassedOver> = [],
+}
+
+data PassedOver { time: Seconds, reason: Text }
 
 // The folder's checkpoints were made with other models, outputs, exchanges or windows.
 pub data OtherSeason {}
@@ -186,7 +197,8 @@ pub data Checkpoint { world: World, models_folder: Text }
 
 fn models_folder(time: Seconds) -> Text { "checkpoints/{times.show(time)}/models" }
 
-// Returns the latest checkpoint whose files are as they were saved, and withdraws any after it.
+// Returns the latest checkpoint whose files are as they were saved. Those after it are withdrawn,
+// unless one that was only passed over still depends on their rows.
 pub fn Checkpoints.latest_sound(edit self) -> Checkpoint? {
   claim identical(@plan, old @plan)
   claim if succeeds and result is some(checkpoint) { checkpoint.world.can_resume(@plan) }
@@ -196,6 +208,13 @@ pub fn Checkpoints.latest_sound(edit self) -> Checkpoint? {
       and checkpoint.models_folder == models_folder(checkpoint.world.time)
   }
 
+  may_withdraw = @passed_over.is_empty()
+  checkpoint = @go_back_to_sound()
+  if may_withdraw { @withdraw_passed_over() }
+  checkpoint
+}
+
+fn Checkpoints.go_back_to_sound(edit self) -> Checkpoint? {
   while @chain.last() is some(time) {
     if @read_manifest(time) is some(manifest)
         and @is_unchanged(manifest)
@@ -203,27 +222,34 @@ pub fn Checkpoints.latest_sound(edit self) -> Checkpoint? {
       return Checkpoint { world: manifest.world, models_folder: models_folder(time) }
     }
 
-    @withdraw_latest("its files have changed since it was saved")
+    @pass_over_latest("its files have changed since it was saved")
   }
 
   none
 }
 
-// Makes the latest checkpoint and its rows stop counting.
-pub fn Checkpoints.withdraw_latest(edit self, reason: LogLine) {
-  time = @chain.pop() else panic("there's a checkpoint to withdraw")
+// Has the run go on from the checkpoint before.
+pub fn Checkpoints.pass_over_latest(edit self, reason: Str) {
+  time = @chain.pop() else panic("there's a checkpoint to pass over")
+  @passed_over.push(PassedOver { time, reason })
+}
+
+// Makes them and their rows stop counting.
+fn Checkpoints.withdraw_passed_over(edit self) {
+  if @passed_over.is_empty() { return }
   @rewrite_results()
-  @set_aside(time, reason)
+  for PassedOver { time, reason } in @passed_over { @set_aside(time, reason) }
+  @passed_over.clear()
 }
 
 // It may hold days of computing, so it's kept for the researcher to look at.
-fn Checkpoints.set_aside(self, time: Seconds, reason: LogLine) {
+fn Checkpoints.set_aside(self, time: Seconds, reason: Str) {
   folder: Path = "{@top}/set-aside"
   io.make_folders(folder)
   var copy_number = 1
   while io.exists("{folder}/{times.show(time)}.{copy_number}") { copy_number += 1 }
   io.rename(@path(time), "{folder}/{times.show(time)}.{copy_number}")
-  Log.line("set aside the checkpoint at {times.show(time)}: {reason}")
+  Log.line("set aside the checkpoint at {times.show(time)}: {system.unquoted_line(reason)}")
 }
 
 // Returns none if it's missing or damaged.
@@ -260,8 +286,11 @@ fn unless_missing<T: Owned, E>(read: fn() -> T fails io.Error | E) -> T? {
   read() catch io.Error { reason: :missing | :not_file | :is_folder | :not_folder, .. } { none }
 }
 
-// The time of the latest checkpoint, or 0 if there's none.
+// The time of the checkpoint that the run goes on from, or 0 if there's none.
 pub fn Checkpoints.time(self) -> Seconds { @chain.last() else 0 }
+
+// How far the results go, which is where another run would start.
+pub fn Checkpoints.end_of_results(self) -> Seconds { @passed_over.first()?.time else @time() }
 
 pub fn Checkpoints.commit(edit self, take draft: Draft, world: World) {
   // The draft gets its name only once it's durable, and the results get its rows only after that.
@@ -275,7 +304,11 @@ pub fn Checkpoints.commit(edit self, take draft: Draft, world: World) {
 
   claim before Checkpoints.append_results(_, time) { time == world.time and io.rename returned _ }
 
+  // No checkpoint makes way until its replacement is durable.
+  claim before Checkpoints.set_aside(_, _, _) { Draft.seal returned _ }
+
   draft.seal(@plan, @time(), world)
+  @withdraw_passed_over()
   io.rename(draft.path, @path(world.time))
   @chain.push(world.time)
   @append_results(world.time)

@@ -208,6 +208,22 @@ test "wherever the power fails, a checkpoint and its rows count together or not 
   expect not io.exists("run/set-aside")
 }
 
+test "wherever the power fails as checkpoints are replaced, the results have no mixture" {
+  var checkpoints = committed(3), draft = saved_draft(2 * day)
+  for _ in 0..2 { checkpoints.pass_over_latest("it was refused") }
+  draft.record("again\n")
+  changes = each(0..50)
+  Disk.power_loss_after = changes
+  checkpoints.commit(draft, world_at(2 * day)) catch _ { expect changes < 49 }
+  Disk.restart(each(0..6))
+
+  time = reopened_time() else panic("the first checkpoint was lost")
+  as_before = List.filled_by(time / day, index => "rows until {index + 1}d\n").join("")
+  is_replaced = time == 2 * day and rows() == as_before + "again\n"
+  was_committed = checkpoints.time() == 2 * day
+  expect is_replaced or (rows() == as_before and not was_committed)
+}
+
 test "a checkpoint keeps every digit of a level" (drawn: F64) {
   level = each(drawn, -0.0, 1e300, 5e-324)
   if not level.is_finite() { return }

@@ -256,7 +256,7 @@ fn Coupler.note(edit self, trouble: Trouble) {
   @journal.save(@top)
   run_folder.log_trouble(@top, line)
   if retries.condemns_checkpoint(trouble) {
-    @checkpoints.withdraw_latest("{trouble.model} couldn't get its state back from it")
+    @checkpoints.pass_over_latest("{trouble.model} couldn't get its state back from it")
   }
 }
 
@@ -265,7 +265,7 @@ fn Coupler.give_up(edit self) -> Text {
   troubles = @journal.streak.troubles
   first = explain.origin(troubles)
   log_tail = run_folder.log_tail(@top, first.attempt, first.model)
-  report = explain.giving_up(@plan, troubles, @checkpoints.time(), log_tail)
+  report = explain.giving_up(@plan, troubles, @checkpoints.end_of_results(), log_tail)
   io.save(run_folder.report_file(@top), report)
   @journal.streak = Streak.new()
   @journal.save(@top)

@@ -23,7 +23,9 @@ claim never uses checkpoints.Checkpoints.commit except [coupler.Coupler.advance]
 
 // One stops counting only when it's found damaged, or to make way for a new one.
 claim never uses checkpoints.Checkpoints.set_aside except [
-  checkpoints.Checkpoints.open, checkpoints.Checkpoints.latest_sound, checkpoints.Checkpoints.commit
+  checkpoints.Checkpoints.open,
+  checkpoints.Checkpoints.latest_sound,
+  checkpoints.Checkpoints.commit,
 ]
 
 // There's also one way to move water, to record rows, and to start or ask a model.
