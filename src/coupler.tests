@@ -124,6 +124,12 @@ test "whatever the models say, a run that makes no checkpoint loses none" {
   expect io.list_names("run/checkpoints") == ["1d", "2d", "3d"] and results() == so_far
 }
 
+test "the run goes back past a checkpoint that restores as NaN" {
+  expect run_season() is :finished(_)
+  Models.river_wakes_with[4 * day] = "ok storage=NaN"
+  expect run_season(six_days) is :finished(_) and io.list_names("run/set-aside") == ["4d.1"]
+}
+
 test "a finished season isn't run again, but can be made longer" {
   expected = clean_results([(`"4d"`, `"5d"`)])
   first = run_season([(`"4d"`, `"3d"`)])
