@@ -130,6 +130,16 @@ test "the run goes back past a checkpoint that restores as NaN" {
   expect run_season(six_days) is :finished(_) and io.list_names("run/set-aside") == ["4d.1"]
 }
 
+test "it goes back if a model answers a restore with anything but the saved levels" (level: F64) {
+  three_days = daily + [(`"4d"`, `"3d"`)]
+  expect run_season(daily + [(`"4d"`, `"2d"`)]) is :finished(_)
+  saved = results().lines().filter_map(row => row.cut_text(",storage,").1?.to_float()).last()
+  if saved == level { return }
+  Models.river_wakes_with[2 * day] =
+    each("ok storage={level}", "ok storage=*****", "ok depth={level}", "ok", "error")
+  expect run_season(three_days) is :finished(_) and io.list_names("run/set-aside") == ["2d.1"]
+}
+
 test "a finished season isn't run again, but can be made longer" {
   expected = clean_results([(`"4d"`, `"5d"`)])
   first = run_season([(`"4d"`, `"3d"`)])
