@@ -27,9 +27,10 @@
   outputs' names and kinds, and the exchanges. A season that's already long enough isn't run again.
 - A checkpoint is set aside if its files have changed, and the run goes back to the one before. If a
   checkpoint's rows are lost, every later one is set aside too.
-- The run also goes back if a model refuses a checkpoint, or comes back from it with other levels.
-  But the model may be at fault, so nothing is set aside or taken out of the results until the run
-  has made a new checkpoint. If it makes none, the next run tries the latest again.
+- The run also goes back if a model refuses a checkpoint, or comes back from it with levels that
+  are changed, missing or out of range. But the model or the range may be at fault, so nothing is
+  set aside or taken out of the results until the run has made a new checkpoint. If it makes none,
+  the next run tries the latest again.
 - Adding a file or a folder to a model's folder in a checkpoint is a change, and so is swapping one
   for a link. A file that's put elsewhere in the checkpoint is ignored, since no model is given it.
 - A run that gave up has all its retries again when it's restarted. One that was killed or

@@ -140,6 +140,13 @@ test "it goes back if a model answers a restore with anything but the saved leve
   expect run_season(three_days) is :finished(_) and io.list_names("run/set-aside") == ["2d.1"]
 }
 
+test "a range that's narrowed by mistake costs no results" {
+  expect run_season(daily) is :finished(_)
+  so_far = results()
+  expect run_season(daily + six_days + [("2e11", each("2", "2e9", "5e9"))]) is :gave_up(_)
+  expect results() == so_far
+}
+
 test "a finished season isn't run again, but can be made longer" {
   expected = clean_results([(`"4d"`, `"5d"`)])
   first = run_season([(`"4d"`, `"3d"`)])

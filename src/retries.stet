@@ -80,5 +80,5 @@ pub proof fn each_retry_is_more_careful(model: Model, troubles: Size, next: Size
 
 // Whether a retry from the same checkpoint would be pointless.
 pub fn condemns_checkpoint(trouble: Trouble) -> Bool {
-  trouble.task is :restore and trouble.cause is :changed(_, _, _) | :refused(_)
+  trouble.task is :restore and trouble.cause is :changed(_, _, _) | :rejected(_) | :refused(_)
 }
