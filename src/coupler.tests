@@ -147,6 +147,15 @@ test "a range that's narrowed by mistake costs no results" {
   expect results() == so_far
 }
 
+test "if a restore only ever fails with no answer, the report says how to go back" {
+  expect run_season() is :finished(_)
+  Models.river_wakes_with[4 * day] = "forrtl: severe (24)"
+  :gave_up(report) = run_season(six_days) else panic("it finished")
+  expect report.contains("If checkpoints/4d is at fault, and not the model, move it away.")
+  io.rename("run/checkpoints/4d", "away")
+  expect run_season(six_days) is :finished(_)
+}
+
 test "a finished season isn't run again, but can be made longer" {
   expected = clean_results([(`"4d"`, `"5d"`)])
   first = run_season([(`"4d"`, `"3d"`)])

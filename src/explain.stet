@@ -77,6 +77,11 @@ pub fn giving_up(plan: Season, troubles: [Trouble], checkpoint: Seconds, log_tai
   text.add(
     "\nThe results are sound up to {show(checkpoint)}, and another run goes on from there.\n"
   )
+  if troubles.last()?.task is some(:restore) {
+    text.add("If checkpoints/{show(checkpoint)} is at fault, and not the model, move it away.\n")
+    text.add("Another run then goes on from the one before.\n")
+  }
+
   text
 }
 
