@@ -42,3 +42,6 @@ def run_with_slow_exit(name, script):
 
 
 run_with_slow_exit("abandoned", 'hold $$; exec "$0" toy river --fault nan --above 2h')
+run_with_slow_exit("hung", 'hold $$; exec "$0" toy river --fault hang --above 2h')
+run_with_slow_exit("helper", 'sleep 60 & hold $!; exec "$0" toy river --fault nan --above 2h')
+run_with_slow_exit("finished", 'sleep 60 & hold $!; "$0" toy river; wait')
