@@ -39,6 +39,7 @@
 - A model that dies while it's waiting for its turn is noticed at its next request.
 - An abandoned model gets SIGTERM, and SIGKILL a second later. At the end of a season, the models
   first have the longest `timeout` to exit by themselves.
+- A retry waits for the killed models to go. If one is still there after five minutes, the run stops.
 - A reply of over a mebibyte is a failure of the model's.
 - A run refuses a folder that another run is using, or that has files in it and isn't a run's.
 - results.csv is rebuilt from the checkpoints at the start of each run, so edits to it are lost.

@@ -16,6 +16,9 @@ const own_program = "\{monsoon}"
 // Between SIGTERM and SIGKILL. It's short because an abandoned model has nothing worth saving.
 const grace = 1s
 
+// After SIGKILL, a model may still have to free its memory, or finish a write to a slow disk.
+const time_to_die = 5m
+
 // This keeps a model that writes without end from filling the coupler's memory.
 const max_line_bytes = 1 << 20
 
@@ -63,18 +66,27 @@ pub Processes is Models {
     // get that.
     if patience > 0s {
       for model in running { Net.close(model.requests) }
-      tasks.limit_waits(patience, () => for model in running { _ = exec.wait_for_end(model.child) })
+      _ = wait_for_all(running, patience)
     }
 
-    var outcome: Models.stop = :stopped
-    for model in running {
-      if exec.stop(model.child, :term, grace) is :timed_out {
-        outcome = :failed("{model.name} is still running after SIGKILL")
-      }
-    }
-
-    outcome
+    // exec.stop would let go of a child a second after SIGKILL, whether or not it had ended.
+    for model in running { _ = Exec.signal(model.child, :term, group: true) }
+    _ = wait_for_all(running, grace)
+    for model in running { _ = Exec.signal(model.child, :kill, group: true) }
+    straggler = wait_for_all(running, time_to_die) else return :stopped
+    :failed("{straggler} is still running after SIGKILL")
   }
+}
+
+// Returns the name of the first model that didn't end in time, with all that it started.
+fn wait_for_all(running: [Running], limit: Duration) -> Text? {
+  tasks.limit_waits(limit, () => {
+    for model in running {
+      if exec.wait_for_end(model.child) is :timed_out { return some(copy model.name) }
+    }
+
+    none
+  })
 }
 
 data StartFailure { reason: Text }
