@@ -73,3 +73,14 @@ try:
     assert coupler.wait(100) == 0 and not Path("suspended/troubles.log").exists()
 finally:
     coupler.kill()
+
+# A signal isn't kept waiting by a model that lingers at the end of the season.
+lingers = ["sh", "-c", '"$0" toy river; touch lingering; sleep 60', PROGRAM]
+describe("lingers", length="1d", river={"command": lingers, "timeout": "10m"})
+coupler = start("lingers")
+try:
+    wait_until(Path("lingering").exists)
+    coupler.terminate()
+    assert coupler.wait(15) == -signal.SIGTERM and not living_models("lingers")
+finally:
+    coupler.kill()
