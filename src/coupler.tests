@@ -1,3 +1,4 @@
+import sim
 import system { FakeDisk, FakeLog }
 import ./helpers { FakeModels, short_season, total }
 import ./physics { Part }
@@ -168,6 +169,17 @@ test "an interruption stops the models, and isn't counted as trouble" {
   Models.mischief[:ocean] = Mischief { fault: :hang, at: 3 * day }
   expect tasks.limit_waits(9s, () => run_season()) fails Interrupted {}
   expect Models.stop.calls.size == 1 and Journal.load("run").streak.troubles.is_empty()
+}
+
+test "whenever a run is interrupted, it stops the models and ends at once" {
+  sim.set_max_delay(0ms)
+
+  // It waits 10s for this hang, and then 10s for the models to exit.
+  Models.mischief[:river] = Mischief { fault: :hang, at: day, above: 2 * hour }
+  (began, interruption) = (Clock.monotonic(), 1s * each(1..=21))
+  _ = tasks.limit_waits(interruption, () => run_season()) catch _ { :gave_up("interrupted") }
+  expect Clock.monotonic() - began <= interruption
+  expect Models.stop.calls.size == Models.launch.calls.size
 }
 
 test "a run that's interrupted keeps its count and its smaller steps" {

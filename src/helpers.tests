@@ -85,7 +85,8 @@ pub FakeModels is Models {
     :canceled
   }
 
-  fn stop(edit self, _patience: Duration) -> Models.stop {
+  fn stop(edit self, patience: Duration) -> Models.stop {
+    _ = tasks.sleep(patience)  // They never exit by themselves.
     for index, model in @running {
       if model.last_action is some(:say_when_stopped(line)) { @pipes[index].push_back(line) }
     }
