@@ -98,6 +98,9 @@ fn Coupler.attempt(edit self, checkpoint: Checkpoint?) -> Text {
     Models.launch(coupler.journal.attempts) returned :launched and not Coupler.run_to_end called
   }
 
+  // An abandoned model is never told that the season is over.
+  claim before Models.dismiss(_) { Coupler.run_to_end returned _ }
+
   // However the attempt ends, the models are stopped.
   claim after Models.launch(_) returned _ { Models.stop called }
 
@@ -108,11 +111,12 @@ fn Coupler.attempt(edit self, checkpoint: Checkpoint?) -> Text {
     launch_models(@journal.attempts)
     @run_to_end(checkpoint)
   } catch failure {
-    stop_models(0s)
+    stop_models()
     fail failure
   }
 
-  stop_models(@plan.models.map(model => model.timeout.duration).max() else never)
+  _ = Models.dismiss(@plan.models.map(model => model.timeout.duration).max() else never)
+  stop_models()
   summary
 }
 
@@ -138,8 +142,8 @@ fn launch_models(attempt: Size) {
 }
 
 // This works after Ctrl-C too.
-fn stop_models(patience: Duration) {
-  match tasks.uncanceled(forever, () => Models.stop(patience)) {
+fn stop_models() {
+  match tasks.uncanceled(forever, () => Models.stop()) {
     :stopped => {}
     :failed(reason) => fail error.other("{system.unquoted_line(reason)}")
     :timed_out | :canceled | :malformed => fail Interrupted {}

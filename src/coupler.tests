@@ -245,12 +245,13 @@ test "abandoned models are stopped at once, and the last ones have the longest t
   plan.models[1].timeout.duration = 1m
   io.make_folders("run")
   expect run("run", plan) is :finished(_)
-  expect Models.stop.calls.map(call => call.args.patience) == [0s, 1m]
+  expect Models.dismiss.calls.map(call => call.args.patience) == [1m]
+  expect Models.stop.calls.size == 2
 }
 
 // The models die with the machine.
 fn restart_machine(seed: Int) {
-  _ = Models.stop(0s)
+  _ = Models.stop()
   Disk.restart(seed)
 }
 

@@ -85,8 +85,12 @@ pub FakeModels is Models {
     :canceled
   }
 
-  fn stop(edit self, patience: Duration) -> Models.stop {
+  fn dismiss(edit self, patience: Duration) -> Models.dismiss {
     _ = tasks.sleep(patience)  // They never exit by themselves.
+    :dismissed
+  }
+
+  fn stop(edit self) -> Models.stop {
     for index, model in @running {
       if model.last_action is some(:say_when_stopped(line)) { @pipes[index].push_back(line) }
     }

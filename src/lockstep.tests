@@ -78,7 +78,7 @@ fn saved_after_a_day() -> Attempt {
 }
 
 fn restored(world: World) -> Attempt {
-  _ = Models.stop(0s)
+  _ = Models.stop()
   _ = Models.launch(2)
   Attempt.restore(short_season(), 2, world, "saved")
 }

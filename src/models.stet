@@ -11,8 +11,11 @@ pub port Models {
   send(model: Size, line: Str) within forever -> sent
   receive(model: Size) within forever -> line(Text) | too_long | exited(Int) | killed(Int)
 
-  // Ends every model and all that it started. Each has `patience` to exit before it's signaled.
-  stop(patience: Duration) within forever -> stopped | failed(reason: Text)
+  // Tells the models that the season is over, and gives them `patience` to exit by themselves.
+  dismiss(patience: Duration) within forever -> dismissed
+
+  // Ends every model and all that it started.
+  stop() within forever -> stopped | failed(reason: Text)
 }
 
 // The coupler was told to stop, which is no fault of a model's.

@@ -59,15 +59,16 @@ pub Processes is Models {
 
   fn receive(edit self, model: Size) -> Models.receive { @running[model].receive() }
 
-  fn stop(edit self, patience: Duration) -> Models.stop {
-    running = replace(edit @running, [])
+  // The end of its requests tells a model that the season is over, so an abandoned one doesn't get
+  // that.
+  fn dismiss(edit self, patience: Duration) -> Models.dismiss {
+    for model in @running { Net.close(model.requests) }
+    _ = wait_for_all(@running, patience)
+    :dismissed
+  }
 
-    // The end of its requests tells a model that the season is over, so an abandoned one doesn't
-    // get that.
-    if patience > 0s {
-      for model in running { Net.close(model.requests) }
-      _ = wait_for_all(running, patience)
-    }
+  fn stop(edit self) -> Models.stop {
+    running = replace(edit @running, [])
 
     // exec.stop would let go of a child a second after SIGKILL, whether or not it had ended.
     for model in running { _ = Exec.signal(model.child, :term, group: true) }

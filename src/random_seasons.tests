@@ -91,7 +91,8 @@ Diarists is Models {
     if @pipes[model].pop_front() is some(line) { :line(line) } else { :exited(1) }
   }
 
-  fn stop(edit self, _patience: Duration) -> Models.stop { :stopped }
+  fn dismiss(edit self, _patience: Duration) -> Models.dismiss { :dismissed }
+  fn stop(edit self) -> Models.stop { :stopped }
 }
 
 // Each output depends on the attempt, so that a value from an abandoned one would show.
