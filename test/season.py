@@ -40,3 +40,10 @@ Path("occupied").mkdir()
 Path("occupied/results.csv").write_text("mine")
 assert "has other files in it" in run("occupied", 3).stderr
 assert [file.read_text() for file in Path("occupied").iterdir()] == ["mine"]
+
+describe("no logs", length="1d")
+run("no logs")
+Path("no logs/logs").rename("old logs")
+Path("no logs/logs").touch()
+describe("no logs", length="2d")
+run("no logs", 3)
