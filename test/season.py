@@ -47,3 +47,16 @@ Path("no logs/logs").rename("old logs")
 Path("no logs/logs").touch()
 describe("no logs", length="2d")
 run("no logs", 3)
+
+# Whichever of its names the coupler can't use, that's the folder's failure and not the season's.
+for index, place in enumerate(["logs/2-ocean.log", "checkpoints", "results.csv", "journal.json"]):
+    name = f"blocked{index}"
+    describe(name, length="1d")
+    run(name)
+    obstacle = Path(name, place)
+    make = obstacle.touch if obstacle.is_dir() else obstacle.mkdir
+    if obstacle.exists():
+        obstacle.rename(f"{name}.moved")
+    make()
+    describe(name, length="2d")
+    assert place in run(name, 3).stderr and not living_models(name), place
