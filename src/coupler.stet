@@ -137,6 +137,7 @@ fn launch_models(attempt: Size) {
   match Models.launch(attempt) {
     :launched => {}
     :failed(reason) => fail CannotLaunch { reason }
+    :folder_failed(failure) => fail failure
     :timed_out | :canceled | :malformed => fail Interrupted {}
   }
 }

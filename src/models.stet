@@ -1,5 +1,6 @@
 // Asking the running models, and waiting for their replies.
 import error
+import io
 import tasks
 import ./protocol { Request, Tag, Values }
 import ./season { Timeout }
@@ -7,7 +8,7 @@ import ./trouble { Cause }
 
 // The models of one attempt. Each is known by its position in the season.
 pub port Models {
-  launch(attempt: Size) within forever -> launched | failed(reason: Text)
+  launch(attempt: Size) within forever -> launched | failed(reason: Text) | folder_failed(io.Error)
   send(model: Size, line: Str) within forever -> sent
   receive(model: Size) within forever -> line(Text) | too_long | exited(Int) | killed(Int)
 

@@ -42,7 +42,13 @@ pub fn Processes.new(top: Path, plan: Season, lock: io.Lock) -> Processes {
 pub Processes is Models {
   fn launch(edit self, attempt: Size) -> Models.launch {
     for model in copy @plan.models {
-      started = @start(attempt, model) catch e { return :failed("can't start {model.name}: {e}") }
+      started = @start(attempt, model) catch failure {
+        return match failure {
+          StartFailure(e) => :failed("can't start {model.name}: {e.reason}")
+          io.Error(e) => :folder_failed(e)
+        }
+      }
+
       @running.push(started)
     }
 
@@ -92,10 +98,6 @@ fn wait_for_all(running: [Running], limit: Duration) -> Text? {
 
 data StartFailure { reason: Text }
 
-StartFailure is Shown {
-  fn text(self) -> LogLine { system.unquoted_line(@reason) }
-}
-
 fn Processes.start(self, attempt: Size, model: Model) -> Running {
   // Each attempt has pipes of its own, so nothing that an earlier one left unread can be in them.
   folder = run_folder.scratch(@top, attempt)
@@ -104,6 +106,7 @@ fn Processes.start(self, attempt: Size, model: Model) -> Running {
   replies = open_new_pipe("{folder}/{model.name}.replies")
   log = run_folder.log_file(@top, attempt, model.name)
   io.make_folders("{@top}/logs", durable: false)
+  _ = io.open_to_write(log, durable: false)  // exec.start would blame a failure on the program.
 
   full_folder = io.real_path(folder)
   options = exec.Start {

@@ -3,7 +3,7 @@
 import sys
 from pathlib import Path
 
-from common import EXAMPLES, check_water, describe, run
+from common import EXAMPLES, check_water, describe, living_models, run
 
 describe("plain name")
 summary = run("plain name").stdout
