@@ -293,25 +293,34 @@ pub fn Checkpoints.time(self) -> Seconds { @chain.last() else 0 }
 pub fn Checkpoints.end_of_results(self) -> Seconds { @passed_over.first()?.time else @time() }
 
 pub fn Checkpoints.commit(edit self, take draft: Draft, world: World) {
-  // The draft gets its name only once it's durable, and the results get its rows only after that.
-  claim before io.rename(from, to, _) {
-    to == (old self).path(world.time)
+  // The draft gets its name only once it's durable.
+  claim never uses io.rename except [Checkpoints.add, Checkpoints.set_aside]
+  claim before Checkpoints.add(checkpoints, from, time) {
+    time == world.time
+      and checkpoints.path(time) == (old self).path(time)
       and from == (old draft).path
       and last Draft.seal(sealed, _, _, saved) returned _
       and sealed.path == from
       and identical(saved, world)
   }
 
-  claim before Checkpoints.append_results(_, time) { time == world.time and io.rename returned _ }
-
   // No checkpoint makes way until its replacement is durable.
   claim before Checkpoints.set_aside(_, _, _) { Draft.seal returned _ }
 
   draft.seal(@plan, @time(), world)
   @withdraw_passed_over()
-  io.rename(draft.path, @path(world.time))
-  @chain.push(world.time)
-  @append_results(world.time)
+  @add(draft.path, world.time)
+}
+
+fn Checkpoints.add(edit self, sealed: Path, time: Seconds) {
+  claim before io.rename(from, to, _) { from == sealed and to == (old self).path(time) }
+
+  // The results get its rows only once it has its name.
+  claim before Checkpoints.append_results(_, added) { added == time and io.rename returned _ }
+
+  io.rename(sealed, @path(time))
+  @chain.push(time)
+  @append_results(time)
 }
 
 fn Checkpoints.append_results(self, time: Seconds) {

@@ -20,6 +20,8 @@ import ./world
 
 // There's one way to make a checkpoint count, and its claims say when it may.
 claim never uses checkpoints.Checkpoints.commit except [coupler.Coupler.advance]
+claim never uses checkpoints.Checkpoints.add except [checkpoints.Checkpoints.commit]
+claim never uses checkpoints.Checkpoints.append_results except [checkpoints.Checkpoints.add]
 
 // One stops counting only when it's found damaged, or to make way for a new one.
 claim never uses checkpoints.Checkpoints.set_aside except [
