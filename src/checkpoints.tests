@@ -158,8 +158,9 @@ test "a checkpoint whose channels don't suit the season isn't resumed" {
 }
 
 test "a checkpoint doesn't count under another time's name" {
-  _ = committed(2)
+  checkpoints = committed(2)
   io.rename("run/checkpoints/2d", "run/checkpoints/4d")
+  expect checkpoints.read_manifest(4 * day) is none
   expect reopened_time() == day
 }
 
