@@ -7,6 +7,18 @@
   river gets today's rain today and a season's results can be repeated exactly.
 - Should a season be refused if its ranges would let more than 63 bits of water arrive in one step?
   It isn't, since a huge `max` is a fair way to say "no limit". The receiver is given the exact sum.
+  The toys refuse it, but a model that read it into 64 bits with no check would lose water.
+- Should a model that dies, hangs or talks nonsense as it restores send the run back a checkpoint? It
+  doesn't, since going back can cost days. The run gives up, and the report says how to go back.
+  One refusal does send it back, though, and could instead be tried a second time.
+- Should a step ever be shorter than `min_step`? The last in a window can be: the example's third
+  retry ends each day with 6s, against a `min_step` of 1m. The window could be divided evenly instead.
+- Should `memory` cover a whole model? It's a limit on each process's private data, so shared memory
+  and more processes get past it. A total would need a control group.
+- Should the models restore from a copy? They're given the checkpoint itself, so one that writes
+  there spoils it, and the next retry goes back further. A copy would cost time and space.
+- Should a model's death be noticed while another is stepping? It's only noticed at the model's next
+  request, and the report names that request. Nothing wrong is kept, but the wait is wasted.
 
 ## Rules that must always hold
 1. The rain that one model sends is the rain that the next receives, to the last unit, whatever
@@ -36,7 +48,6 @@
 - A run that gave up has all its retries again when it's restarted. One that was killed or
   interrupted keeps its count and its smaller steps.
 - Where the trouble began is the failure that's earliest in the season, among those not yet got past.
-- A model that dies while it's waiting for its turn is noticed at its next request.
 - An abandoned model gets SIGTERM, and SIGKILL a second later. At the end of a season, the models
   first have the longest `timeout` to exit by themselves.
 - A retry waits for the killed models to go. If one is still there after five minutes, the run stops.

@@ -35,8 +35,8 @@ Start from [examples/monsoon.json](examples/monsoon.json). To couple a model of 
 | `retries` | How many times to retry before giving up, 3 by default |
 | `exchanges` | Which output goes from which model to which. Each water output goes to exactly one |
 | a model's `command` | Its program and arguments, with no shell. `{monsoon}` is this program |
-| `step`, `min_step` | Its usual step, which needn't divide the window or match any other, and its smallest (1s by default) |
-| `memory` | The most data that each of its processes may allocate (`ulimit -d`) |
+| `step`, `min_step` | Its usual step, which needn't divide the window or match any other, and the smallest that retries halve it to (1s by default). A window's last step is cut short, even below that |
+| `memory` | The most data that each of its processes may allocate (`ulimit -d`), apart from shared memory |
 | `timeout` | How long it may take over one reply, in real time, before it counts as hung |
 | `outputs` | Each is `water` or a `level`, with a plausible `min` and `max`. Water's are per hour |
 
@@ -47,10 +47,10 @@ first checkpoint that's past all the failures.
 | In its folder | |
 |-|-|
 | `results.csv` | Each step's inputs and outputs, up to the last checkpoint, with times in seconds |
-| `checkpoints/` | All of them. To free space, delete `models/` in old ones, but keep the rest |
+| `checkpoints/` | All of them. To free space, delete `models/` in old ones, but keep the rest. A run can't go back to those, so leave the last few whole |
 | `logs/` | What each model printed in each attempt |
 | `troubles.log`, `report.txt` | Every failed attempt, and the explanation if the run gave up |
-| `set-aside/` | Checkpoints that turned out to be damaged |
+| `set-aside/` | Checkpoints that turned out to be damaged, or were replaced after a model rejected them |
 
 With the toys, a season of two million steps takes about 35 seconds and 8 MB of memory.
 
@@ -65,13 +65,15 @@ Proved, for any season that's accepted, and whatever the models reply:
   range to the step, accepting good replies, and which level a model is given are only tested.
 - **Results.** Each step's rows have the values that it was given and reported, and go once into the
   next checkpoint's draft. They're appended to results.csv only after that has become a checkpoint.
-  Copying them there, and taking them out if the checkpoint is set aside, are only tested.
+  Copying them there, and taking them out if the checkpoint is set aside, are only tested. So is
+  that each model's steps cover the whole season, with no gap.
 - **Saving.** A draft becomes a checkpoint only after every model was asked to save into it, and
   answered with levels that are in range and are those being committed. Its files are hashed, its
   manifest written and the whole synced, in that order, before it's renamed. That this survives a
   kill or a power cut is only tested.
 - **Restoring.** All the models are asked to restore the checkpoint that has just passed the checks
-  below, and must come back with its levels. That it's the latest sound one is only tested.
+  below, and must come back with its levels. That it's the latest sound one is only tested. So is
+  going back when a model rejects it, and keeping it until there's one to replace it.
 - **Tags.** A reply counts only if it came from that model's pipe with the tag of the waiting request.
   A run never uses a tag twice, and saves each attempt's number before using it. Reading and writing
   the lines, and carrying on from that number after a kill, are only tested.
@@ -90,7 +92,7 @@ Tested on a simulated disk: a power cut or a disk error at each write of a seaso
 each toy, with results that must equal a clean run's. Generated seasons, with any exchanges, steps
 and failures, must give the results that their models saw. Tested with real processes: each fault,
 memory limits, the signals and the time that a model gets to stop, helpers that escape a process
-group, and killing the coupler in the middle of a save.
+group, models that are slow to die, and killing the coupler in the middle of a save.
 
 The coupler can't tell if a model loses water inside itself, or saves a wrong state that still has
 the right levels.
