@@ -19,6 +19,43 @@ def describe(name, **changes):
     Path(f"{name}.json").write_text(json.dumps(season))
 
 
+# A model that only saves a file. QUIRKS is run before each reply, whose values are in $out.
+SHELL_MODEL = """
+while read tag verb time last rest; do
+  attempt=${tag%.*} out= state="$MONSOON_FOLDER/$last/state"
+  if [ $verb = save ]; then echo sound > "$state"; fi
+  QUIRKS
+  echo "$tag ok $out"
+done < "$MONSOON_REQUESTS" > "$MONSOON_REPLIES"
+"""
+
+
+def describe_counting(name, window, step, min_step, quirks="", **changes):
+    """Writes a season whose river sends the sea 1 for each step, and the time at which it began."""
+    def model(name, lines, **settings):
+        command = ["sh", "-c", SHELL_MODEL.replace("QUIRKS", lines)]
+        return dict(name=name, command=command, memory="64M", timeout="5s", **settings)
+
+    fields = ["steps", "starts"]
+    counts = 'if [ $verb = step ]; then out="steps=1 starts=$time"; fi\n'
+    outputs = [dict(name=field, kind="water", min=0, max=1e12) for field in fields]
+    season = dict(length=window, window=window, checkpoint_every=window)
+    season["models"] = [
+        model("river", counts + quirks, step=step, min_step=min_step, outputs=outputs),
+        model("sea", "", step=window, outputs=[]),
+    ]
+    season["exchanges"] = [{"from": "river", "field": field, "to": "sea"} for field in fields]
+    describe(name, **{**season, **changes})
+
+
+def summary(end, steps, starts):
+    """What a run of such a season prints."""
+    return (
+        f"Finished at {end}.\nriver.steps: {steps} sent, {steps} received\n"
+        f"river.starts: {starts} sent, {starts} received\n"
+    )
+
+
 def command(name):
     return [PROGRAM, "run", f"{name}.json", name]
 
