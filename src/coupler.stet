@@ -206,6 +206,14 @@ fn Coupler.advance(edit self, edit attempt: Attempt) {
     steps == (old @plan).models.map(model => step_after(model, (old @journal).streak.troubles.size))
   }
 
+  // No model is given a step that's shorter than its `min_step`, or longer than its `step`.
+  claim before models.send(index, _, request, _) {
+    if request is :step(_, length, _) {
+      (old @plan).models.get(index) is some(model)
+        and model.min_step.seconds <= length <= model.step.seconds
+    }
+  }
+
   // Each step's rows go into the draft, once.
   claim before Draft.record(_, rows) { last Attempt.step returned step and rows == step.rows() }
   claim before Attempt.step(_, _, _, _, _) { Draft.record.calls.size == Attempt.step.calls.size }

@@ -17,6 +17,7 @@ const length = 5 * window
 const retries = 2
 
 type Step = Int where 1 <= it <= window
+data Pace { step: Step, min_step: Step = 1 }
 type Place = Int where 0 <= it <= 3
 type Windows = Int where 1 <= it <= 3
 data Link { from: Place, to: Place, is_water: Bool }
@@ -28,9 +29,9 @@ data Mishap { request: u8, blunder: Blunder }
 type Mishaps = List<Mishap> where it.size <= 6
 
 // Model m0 is the first, and the link at position 0 carries the field f0.
-fn describe(steps: [Step], links: [Link], checkpoint_every: Windows) -> Season {
+fn describe(paces: [Pace], links: [Link], checkpoint_every: Windows) -> Season {
   var models = List<Text>(), exchanges = List<Text>()
-  for place, step in steps {
+  for place, Pace { step, min_step } in paces {
     var outputs = List<Text>()
     for index, link in links {
       if link.from != place { continue }
@@ -40,9 +41,8 @@ fn describe(steps: [Step], links: [Link], checkpoint_every: Windows) -> Season {
     }
 
     limits = `"command":["none"],"memory":"1M","timeout":"1s"`
-    models.push(
-      "\{\"name\":\"m{place}\",\"step\":\"{step}s\",{limits},\"outputs\":[{outputs.join(",")}]}"
-    )
+    pace = "\"step\":\"{step}s\",\"min_step\":\"{min_step}s\""
+    models.push("\{\"name\":\"m{place}\",{pace},{limits},\"outputs\":[{outputs.join(",")}]}")
   }
 
   season.parse("""
@@ -176,8 +176,8 @@ fn rows_of(diaries: [List<Entry>]) -> Text {
   rows
 }
 
-fn check_season(steps: [Step], links: [Link], checkpoint_every: Windows, mishaps: [Mishap]) {
-  plan = describe(steps, links, checkpoint_every)
+fn check_season(paces: [Pace], links: [Link], checkpoint_every: Windows, mishaps: [Mishap]) {
+  plan = describe(paces, links, checkpoint_every)
   var models = Diarists { links, mishaps }
   io.make_folders("run")
   with Models = edit models {
@@ -191,6 +191,9 @@ fn check_season(steps: [Step], links: [Link], checkpoint_every: Windows, mishaps
   expect models.diaries.all(diary => diary.last()?.end == length)
   expect io.read_text("run/results.csv") == rows_of(models.diaries)
   for index, link in links { check_link(link, "f{index}", models.diaries) }
+  for place, Pace { step, min_step } in paces {
+    for entry in models.diaries[place] { expect min_step <= entry.end - entry.start <= step }
+  }
 }
 
 test "in any season, the models get what was sent, and the results are what they saw" (
@@ -199,7 +202,8 @@ test "in any season, the models get what was sent, and the results are what they
   checkpoint_every: Windows,
   mishaps: Mishaps,
 ) {
-  check_season(steps, links.filter(link => link.from != link.to), checkpoint_every, mishaps)
+  paces = steps.map(step => Pace { step })
+  check_season(paces, links.filter(link => link.from != link.to), checkpoint_every, mishaps)
 }
 
 test "water in both directions survives two failures, wherever they fall" {
@@ -211,5 +215,20 @@ test "water in both directions survives two failures, wherever they fall" {
 
   first = Mishap { request: u8(each(0..64)), blunder: :impossible }
   second = each(Mishap { request: 2, blunder: :refuse }, Mishap { request: 40, blunder: :crash })
-  check_season([5, 7, 12, 4], links, 2, [first, second])
+  steps: [Step; 4] = [5, 7, 12, 4]
+  check_season(steps.map(step => Pace { step }), links, 2, [first, second])
+}
+
+test "every step is within its model's limits, or else the season is refused" {
+  step: Step = each(1..=window)
+  min_step: Step = each(1..=step)
+  paces = [Pace { step: 5 }, Pace { step, min_step }, Pace { step: 7 }, Pace { step: window }]
+  links = [Link { from: 0, to: 1, is_water: true }, Link { from: 1, to: 2, is_water: true }]
+  counts = List.filled_by(window, index => index + 1)
+  if counts.any(count => count * min_step <= window <= count * step) {
+    crashes = List.filled(each(0..=retries), Mishap { request: 5, blunder: :crash })
+    check_season(paces, links, 3, crashes)
+  } else {
+    expect describe(paces, links, 3) fails season.Invalid { .. }
+  }
 }
