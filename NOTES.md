@@ -11,8 +11,6 @@
 - Should a model that dies, hangs or talks nonsense as it restores send the run back a checkpoint? It
   doesn't, since going back can cost days. The run gives up, and the report says how to go back.
   One refusal does send it back, though, and could instead be tried a second time.
-- Should a step ever be shorter than `min_step`? The last in a window can be: the example's third
-  retry ends each day with 6s, against a `min_step` of 1m. The window could be divided evenly instead.
 - Should `memory` cover a whole model? It's a limit on each process's private data, so shared memory
   and more processes get past it. A total would need a control group.
 - Should the models restore from a copy? They're given the checkpoint itself, so one that writes
@@ -31,6 +29,8 @@
    to the same checkpoint.
 6. Retries take smaller steps and don't go on for ever. When they run out, I'm told where the
    trouble began.
+7. No model is ever given a step shorter than its `min_step` or longer than its `step`, and its
+   steps cover every window exactly.
 
 ## Other rules
 - Water for a model that's earlier in the list arrives one window later. What's still on its way at

@@ -21,8 +21,8 @@ Words are separated by spaces, and times are whole seconds since the season bega
 | `TAG step TIME LENGTH NAME=VALUE…` | advances by LENGTH, with these inputs | all its outputs |
 | `TAG save TIME FOLDER` | writes its whole state in that empty folder, and closes the files | its levels |
 
-The first request is `start` or `restore`. The coupler chooses each step's LENGTH, which is shorter
-than usual in a retry or at the end of a window.
+The first request is `start` or `restore`. The coupler chooses each step's LENGTH, which is always
+from the model's `min_step` to its `step`. It can be shorter than usual in a retry, or to fit a window.
 
 ## Replies
 A reply is `TAG ok NAME=VALUE…`, or `TAG error` and a reason. It repeats the request's TAG, which is

@@ -35,13 +35,18 @@ Start from [examples/monsoon.json](examples/monsoon.json). To couple a model of 
 | `retries` | How many times to retry before giving up, 3 by default |
 | `exchanges` | Which output goes from which model to which. Each water output goes to exactly one |
 | a model's `command` | Its program and arguments, with no shell. `{monsoon}` is this program |
-| `step`, `min_step` | Its usual step, which needn't divide the window or match any other, and the smallest that retries halve it to (1s by default). A window's last step is cut short, even below that |
+| `step`, `min_step` | Its usual step, which needn't divide the window or match any other, and its shortest (1s by default). A season is refused if steps within those limits can't make up a window |
 | `memory` | The most data that each of its processes may allocate (`ulimit -d`), apart from shared memory |
 | `timeout` | How long it may take over one reply, in real time, before it counts as hung |
 | `outputs` | Each is `water` or a `level`, with a plausible `min` and `max`. Water's are per hour |
 
-Each failure halves every model's step. The usual steps and a full set of retries come back with the
-first checkpoint that's past all the failures.
+Each failure halves every model's step, down to its `min_step`. The usual steps and a full set of
+retries come back with the first checkpoint that's past all the failures.
+
+A window's last step is cut short. If that would take it below `min_step`, the model's window is
+divided evenly instead, to the second and with the longer steps first. It has as many steps as it
+would have had, or as many whole `min_step`s as fit if that's fewer. So a late retry's steps may be
+above `min_step`.
 
 ## What a run leaves
 | In its folder | |
@@ -66,7 +71,9 @@ Proved, for any season that's accepted, and whatever the models reply:
 - **Results.** Each step's rows have the values that it was given and reported, and go once into the
   next checkpoint's draft. They're appended to results.csv only after that has become a checkpoint.
   Copying them there, and taking them out if the checkpoint is set aside, are only tested. So is
-  that each model's steps cover the whole season, with no gap.
+  that the windows cover the whole season, with no gap.
+- **Steps.** No model is given a step that's shorter than its `min_step` or longer than its `step`.
+  Its steps follow one another, and cover each window exactly.
 - **Saving.** A draft becomes a checkpoint only after every model was asked to save into it, and
   answered with levels that are in range and are those being committed. Its files are hashed, its
   manifest written and the whole synced, in that order, before it's renamed. That this survives a
@@ -79,8 +86,8 @@ Proved, for any season that's accepted, and whatever the models reply:
   the lines, and carrying on from that number after a kill, are only tested.
 - **Stopping.** Every attempt ends with a call to stop the models, and there's a retry only if that
   reported success. That the processes really stop is only tested.
-- **Retries.** A run can't retry for ever, and gives up only when its retries have run out. The models
-  are given the policy's steps, which each failure shortens until they're at `min_step`. That a hung
+- **Retries.** A run can't retry for ever, and gives up only when its retries have run out. Windows are
+  divided, as above, by a step that each failure shortens until it's at `min_step`. That a hung
   model is noticed, and what the report says, are only tested.
 
 Checked as it runs, before each restore: that the models' folders have just the files that they

@@ -1,4 +1,5 @@
 // One attempt: the running models, and the clock that they share.
+import ./division { Division }
 import ./models
 import ./protocol { Request, Tag, Values }
 import ./readings { Reading, Rejection }
@@ -98,11 +99,23 @@ pub fn Attempt.run_window<E>(edit self, steps: [Length], record: fn(Str) fails E
     @world.time == old @world.time + @plan.window.seconds and @world.is_between_windows(@plan)
   }
 
-  // Each step is as long as `steps` says, unless the window ends first.
+  // Each step is one of those that `steps` divides its model's window into.
   claim before models.send(index, _, request, _) {
     request is :step(time, length, _)
       and steps.get(index) is some(full)
-      and length == min(full, old @world.time + old @plan.window.seconds - time)
+      and (old @plan).models.get(index) is some(model)
+      and last Division.new(old @plan.window.seconds, model, full) returned divided
+      and divided.has(time - old @world.time, length)
+      and model.min_step.seconds <= length <= max(full, model.step.seconds)
+  }
+
+  // Each model's steps follow one another, and cover the window exactly.
+  claim before Attempt.step(_, index, time, _, _) {
+    (old @plan).models.get(index) is some(model) and time == old @world.time + stepped(model)
+  }
+
+  claim if succeeds {
+    every model in @plan.models { stepped(model) == @plan.window.seconds }
   }
 
   claim if fails Trouble(trouble) {
@@ -137,23 +150,39 @@ pub fn Attempt.run_window<E>(edit self, steps: [Length], record: fn(Str) fails E
     invariant @has_counted(old self)
     invariant every exchange in @plan.exchanges { @adds_up(old self, exchange) }
     invariant every exchange in @plan.exchanges { @is_on_time(old self, exchange, index, false) }
+    invariant every at, model in @plan.models {
+      stepped(model) == if at < index { @plan.window.seconds } else { 0 }
+    }
 
+    division = Division.new(@plan.window.seconds, @plan.models[index], steps[index])
     var time = @world.time
-    while time < end {
-      invariant identical(@plan, old @plan) and @world.time == old @world.time and time <= end
+    for position in 0..division.count {
+      invariant identical(@plan, old @plan) and @world.time == old @world.time
+      invariant time == @world.time + division.start(position)
+      invariant if position < division.count { time < end } else { time == end }
+      invariant every at, model in @plan.models {
+        stepped(model)
+          == (if at < index { end } else if at == index { time } else { @world.time }) - @world.time
+      }
+
       invariant @has_counted(old self)
       invariant every exchange in @plan.exchanges { @adds_up(old self, exchange) }
       invariant every exchange in @plan.exchanges {
         @is_on_time(old self, exchange, index, time == end)
       }
 
-      length = min(steps[index], end - time)
+      length = division.length(position)
       record(@step(index, time, length, opening_levels).rows())
       time += length
     }
   }
 
   @world.time = end
+}
+
+// The total length of the steps that a model has been given.
+spec fn stepped(model: Model) -> Int {
+  Attempt.step.calls.sum(call => call.result?.length_for(model.name) else 0)
 }
 
 // Since `opening`, the exchange's books have moved by the water of the steps that were taken.

@@ -33,6 +33,11 @@ spec fn Step.row(self, direction: [u8], field: [u8], value: [u8]) -> [u8] {
   span + "," + @model + "," + direction + "," + field + "," + value + "\n"
 }
 
+// How far the step took this model.
+pub spec fn Step.length_for(self, model: Name) -> Int {
+  if @model == model { @length } else { 0 }
+}
+
 // The water that the step reported for an exchange, as its sender.
 pub spec fn Step.water_out(self, exchange: Exchange) -> Int {
   if @model != exchange.from { return 0 }

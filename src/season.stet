@@ -30,6 +30,19 @@ pub data Model {
   where command.size > 0, "the command is empty",
     min_step.seconds <= step.seconds, "min_step is longer than step"
 
+// Whether some number of steps, each from `min_step` to `step`, makes up the window.
+pub fn Model.can_divide(self, window: Length) -> Bool {
+  claim result == any count: Int { @can_cover(window, count) }
+
+  (fewest, most) = (window.ceil_div(@step.seconds), window / @min_step.seconds)
+  prove if fewest <= most { @can_cover(window, fewest) }
+  fewest <= most
+}
+
+spec fn Model.can_cover(self, window: Int, count: Int) -> Bool {
+  count * @min_step.seconds <= window <= count * @step.seconds
+}
+
 pub data Exchange { from: Name, field: Name, to: Name }
 
 // The models meet at the end of each window. Within one, they run in the order of `models`.
@@ -88,7 +101,8 @@ pub Memory is Shown, FromText {
 pub data Invalid { reason: Text }
 
 // What the rest of the coupler relies on. No name is ambiguous, each exchange joins two different
-// models, and each output of water goes into exactly one exchange.
+// models, each output of water goes into exactly one exchange, and each model's steps can make up
+// a window.
 pub spec fn Season.is_consistent(self) -> Bool {
   (every index in 0..@models.size { @is_sound_model(index) })
     and every index in 0..@exchanges.size { @is_sound_exchange(index) }
@@ -97,7 +111,7 @@ pub spec fn Season.is_consistent(self) -> Bool {
 spec fn Season.is_sound_model(self, index: Int) -> Bool {
   model = @models.get(index) else return false
   has_own_name = every at, other in @models { at == index or other.name != model.name }
-  has_own_name and every position, output in model.outputs {
+  has_own_name and model.can_divide(@window.seconds) and every position, output in model.outputs {
     is_unique = every at, other in model.outputs { at == position or other.name != output.name }
     is_unique and if output.kind is :water { @has_one_receiver(model.name, output.name) }
   }
@@ -162,6 +176,11 @@ fn Season.check_model(self, model: Model) {
 
   if model.step.seconds > @window.seconds {
     fail Invalid { reason: "the step of {model.name} is longer than the window" }
+  }
+
+  if not model.can_divide(@window.seconds) {
+    limits = "from its min_step of {model.min_step} to its step of {model.step}"
+    fail Invalid { reason: "{model.name} can't divide a window of {@window} into steps {limits}" }
   }
 
   for output in model.outputs {

@@ -43,6 +43,13 @@ test "times fit the window" {
   expect refusal(`"10d"`, `"36h"`).contains("checkpoint_every isn't a whole number of windows")
 }
 
+test "each model's steps can make up a window" {
+  expect refusal(`"1m"`, `"25m"`)
+    == "atmosphere can't divide a window of 1d into steps from its min_step of 25m to its step of 25m"
+  expect refusal(`"1m"`, `"1490s"`).contains("min_step of 24m50s")
+  expect refusal(`"1m"`, `"1489s"`) == "accepted" and refusal(`"10m"`, `"3h"`) == "accepted"
+}
+
 test "ranges and limits make sense" {
   expect refusal(`"max": 35`, `"max": 15`).contains("min is above max")
   expect refusal(`"min": 0, "max": 2e9`, `"min": -1, "max": 2e9`).contains("can't be negative")
