@@ -8,9 +8,6 @@
 - Should a season be refused if its ranges would let more than 63 bits of water arrive in one step?
   It isn't, since a huge `max` is a fair way to say "no limit". The receiver is given the exact sum.
   The toys refuse it, but a model that read it into 64 bits with no check would lose water.
-- Should a model that dies, hangs or talks nonsense as it restores send the run back a checkpoint? It
-  doesn't, since going back can cost days. The run gives up, and the report says how to go back.
-  One refusal does send it back, though, and could instead be tried a second time.
 - Should `memory` cover a whole model? It's a limit on each process's private data, so shared memory
   and more processes get past it. A total would need a control group.
 - Should the models restore from a copy? They're given the checkpoint itself, so one that writes
@@ -31,6 +28,8 @@
    trouble began.
 7. No model is ever given a step shorter than its `min_step` or longer than its `step`, and its
    steps cover every window exactly.
+8. A model that can't restore never costs me a checkpoint or a result until there's a new checkpoint
+   to replace it.
 
 ## Other rules
 - Water for a model that's earlier in the list arrives one window later. What's still on its way at
@@ -39,10 +38,11 @@
   outputs' names and kinds, and the exchanges. A season that's already long enough isn't run again.
 - A checkpoint is set aside if its files have changed, and the run goes back to the one before. If a
   checkpoint's rows are lost, every later one is set aside too.
-- The run also goes back if a model refuses a checkpoint, or comes back from it with levels that
-  are changed, missing or out of range. But the model or the range may be at fault, so nothing is
-  set aside or taken out of the results until the run has made a new checkpoint. If it makes none,
-  the next run tries the latest again.
+- A restored model's levels are wrong if they're changed, missing or out of range.
+- If a run goes back past a checkpoint that a model can't restore, and makes no new one, the next run
+  tries the latest again.
+- Two failed restores only add up if they're in consecutive attempts. An attempt that's killed or
+  interrupted between them may have restored the checkpoint, so it gets its second chance again.
 - Adding a file or a folder to a model's folder in a checkpoint is a change, and so is swapping one
   for a link. A file that's put elsewhere in the checkpoint is ignored, since no model is given it.
 - A run that gave up has all its retries again when it's restarted. One that was killed or

@@ -43,6 +43,11 @@ Start from [examples/monsoon.json](examples/monsoon.json). To couple a model of 
 Each failure halves every model's step, down to its `min_step`. The usual steps and a full set of
 retries come back with the first checkpoint that's past all the failures.
 
+If a model refuses a checkpoint or comes back from it with wrong levels, the run goes back to the
+one before, or to the start. If a model dies, hangs or talks nonsense as it restores, the next
+attempt tries that checkpoint once more, and the run goes back if any model fails to restore it then.
+Either way, nothing is set aside or leaves the results until there's a new checkpoint.
+
 A window's last step is cut short. If that would take it below `min_step`, the model's window is
 divided evenly instead, to the second and with the longer steps first. It has as many steps as it
 would have had, or as many whole `min_step`s as fit if that's fewer. So a late retry's steps may be
@@ -55,7 +60,7 @@ above `min_step`.
 | `checkpoints/` | All of them. To free space, delete `models/` in old ones, but keep the rest. A run can't go back to those, so leave the last few whole |
 | `logs/` | What each model printed in each attempt |
 | `troubles.log`, `report.txt` | Every failed attempt, and the explanation if the run gave up |
-| `set-aside/` | Checkpoints that turned out to be damaged, or were replaced after a model rejected them |
+| `set-aside/` | Checkpoints that turned out to be damaged, or were replaced after a model couldn't restore them |
 
 With the toys, a season of two million steps takes about 35 seconds and 8 MB of memory.
 
@@ -80,7 +85,7 @@ Proved, for any season that's accepted, and whatever the models reply:
   kill or a power cut is only tested.
 - **Restoring.** All the models are asked to restore the checkpoint that has just passed the checks
   below, and must come back with its levels. That it's the latest sound one is only tested. So is
-  going back when a model rejects it, and keeping it until there's one to replace it.
+  going back when a model can't restore it, and keeping it until there's one to replace it.
 - **Tags.** A reply counts only if it came from that model's pipe with the tag of the waiting request.
   A run never uses a tag twice, and saves each attempt's number before using it. Reading and writing
   the lines, and carrying on from that number after a kill, are only tested.

@@ -265,10 +265,11 @@ fn Coupler.note(edit self, trouble: Trouble) {
 
   line = "attempt {trouble.attempt} failed: {explain.trouble_line(trouble)}"
   say(line)
+  must_go_back = @journal.streak.condemns_checkpoint(trouble)
   @journal.streak.add(trouble)
   @journal.save(@top)
   run_folder.log_trouble(@top, line)
-  if retries.condemns_checkpoint(trouble) {
+  if must_go_back {
     @checkpoints.pass_over_latest("{trouble.model} couldn't get its state back from it")
   }
 }

@@ -148,13 +148,34 @@ test "a range that's narrowed by mistake costs no results" {
   expect results() == so_far
 }
 
-test "if a restore only ever fails with no answer, the report says how to go back" {
+test "if the retries run out on a restore, the report says how to go back" {
   expect run_season() is :finished(_)
   Models.river_wakes_with[4 * day] = "forrtl: severe (24)"
-  :gave_up(report) = run_season(six_days) else panic("it finished")
+  few_retries = [(`"retries": 3`, each(`"retries": 0`, `"retries": 1`))]
+  :gave_up(report) = run_season(six_days + few_retries) else panic("it finished")
   expect report.contains("If checkpoints/4d is at fault, and not the model, move it away.")
   io.rename("run/checkpoints/4d", "away")
   expect run_season(six_days) is :finished(_)
+}
+
+test "a failed restore counts towards going back, though the run ends straight after it" {
+  expect run_season() is :finished(_)
+  Models.river_wakes_with[4 * day] = "forrtl: severe (24)"
+  Fs.denied = ["run/troubles.log"]
+  expect run_season(six_days) fails io.Error { reason: :denied, .. }
+  Fs.denied = []
+  expect run_season(six_days) is :finished(_)
+  expect Log.lines.has("attempt 4 starts from 2d, with steps of 1h15m, 45m, 6h")
+}
+
+test "it doesn't once an attempt has restored that checkpoint, even one that was interrupted" {
+  expect run_season() is :finished(_)
+  Models.receive.answer_next(:exited(1))
+  Models.mischief[:ocean] = Mischief { fault: :hang, at: 5 * day, above: 6 * hour }
+  expect tasks.limit_waits(9s, () => run_season(six_days)) fails Interrupted {}
+  Models.receive.answer_next(:exited(1))
+  expect run_season(six_days) is :finished(_) and not io.exists("run/set-aside")
+  expect Log.lines.has("attempt 5 starts from 4d, with steps of 1h15m, 45m, 6h")
 }
 
 test "a finished season isn't run again, but can be made longer" {

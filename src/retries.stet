@@ -78,7 +78,15 @@ pub proof fn each_retry_is_more_careful(model: Model, troubles: Size, next: Size
     or step_after(model, next) == model.min_step.seconds
 }
 
-// Whether a retry from the same checkpoint would be pointless.
-pub fn condemns_checkpoint(trouble: Trouble) -> Bool {
-  trouble.task is :restore and trouble.cause is :changed(_, _, _) | :rejected(_) | :refused(_)
+// Whether a retry from the same checkpoint would be pointless, after `trouble` has followed these.
+// A model that gave no answer may have met a passing fault, so that takes two attempts in a row.
+pub fn Streak.condemns_checkpoint(self, trouble: Trouble) -> Bool {
+  if trouble.task is not :restore { return false }
+  if trouble.cause is :changed(_, _, _) | :rejected(_) | :refused(_) { return true }
+
+  // An interrupted attempt leaves no trouble, and may have restored the checkpoint or replaced it.
+  @troubles.last() is some(previous)
+    and previous.attempt + 1 == trouble.attempt
+    and previous.task is :restore
+    and previous.time == trouble.time
 }

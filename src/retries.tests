@@ -33,10 +33,10 @@ test "a failed save is behind the save that replaces it" {
   expect streak.troubles.is_empty()
 }
 
-test "a checkpoint is condemned only when a model has found it wrong" {
-  expect condemns_checkpoint(
-    trouble_at(9, :restore, each(:refused("bad"), :changed("a", 1.0, 2.0)))
-  )
-  expect not condemns_checkpoint(trouble_at(9, :restore, each(:hung("1s"), :killed(9))))
-  expect not condemns_checkpoint(trouble_at(9, :save, :refused("bad")))
+test "one failure condemns a checkpoint only when a model has found it wrong" {
+  expect Streak.new()
+    .condemns_checkpoint(trouble_at(9, :restore, each(:refused("bad"), :changed("a", 1.0, 2.0))))
+  expect not Streak.new()
+    .condemns_checkpoint(trouble_at(9, :restore, each(:hung("1s"), :killed(9))))
+  expect not Streak.new().condemns_checkpoint(trouble_at(9, :save, :refused("bad")))
 }

@@ -26,4 +26,4 @@ assert done.stdout == summary("4d", 7, 1166400) and not os.path.exists("once/set
 done = try_river("always", "if [ $verb = restore ]; then exit 1; fi", 1)
 assert done.stdout == "" and "Attempt 4: river, restoring the checkpoint at 1d:" in done.stderr, done
 assert sorted(os.listdir("always/checkpoints")) == ["1d", "2d"] and "sound up to 2d" in done.stderr
-assert results("always") == results("once").split("172800,216000,")[0]
+assert results("always") == results("once").split("172800,194400,")[0]
