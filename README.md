@@ -84,8 +84,9 @@ Proved, for any season that's accepted, and whatever the models reply:
   manifest written and the whole synced, in that order, before it's renamed. That this survives a
   kill or a power cut is only tested.
 - **Restoring.** All the models are asked to restore the checkpoint that has just passed the checks
-  below, and must come back with its levels. That it's the latest sound one is only tested. So is
-  going back when a model can't restore it, and keeping it until there's one to replace it.
+  below, and must come back with its levels. That it's the latest sound one is only tested, and so
+  is when the run goes back. A run that has gone back for a model's sake sets nothing aside, and
+  takes nothing out of the results, until a new checkpoint's files are on disk.
 - **Tags.** A reply counts only if it came from that model's pipe with the tag of the waiting request.
   A run never uses a tag twice, and saves each attempt's number before using it. Reading and writing
   the lines, and carrying on from that number after a kill, are only tested.

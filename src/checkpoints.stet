@@ -208,6 +208,11 @@ pub fn Checkpoints.latest_sound(edit self) -> Checkpoint? {
       and checkpoint.models_folder == models_folder(checkpoint.world.time)
   }
 
+  // Once a checkpoint has been passed over, this withdraws nothing.
+  claim before Checkpoints.set_aside(_, _, _) { (old @passed_over).is_empty() }
+  claim before Checkpoints.rewrite_results(_) { (old @passed_over).is_empty() }
+  claim if not (old @passed_over).is_empty() { not @passed_over.is_empty() }
+
   may_withdraw = @passed_over.is_empty()
   checkpoint = @go_back_to_sound()
   if may_withdraw { @withdraw_passed_over() }
@@ -229,7 +234,9 @@ fn Checkpoints.go_back_to_sound(edit self) -> Checkpoint? {
 }
 
 // Has the run go on from the checkpoint before.
-pub fn Checkpoints.pass_over_latest(edit self, reason: Str) {
+pub fn Checkpoints.pass_over_latest(edit self, reason: Str) uses nothing {
+  claim not @passed_over.is_empty()
+
   time = @chain.pop() else panic("there's a checkpoint to pass over")
   @passed_over.push(PassedOver { time, reason })
 }
@@ -304,8 +311,9 @@ pub fn Checkpoints.commit(edit self, take draft: Draft, world: World) {
       and identical(saved, world)
   }
 
-  // No checkpoint makes way until its replacement is durable.
+  // No checkpoint or result makes way until its replacement is durable.
   claim before Checkpoints.set_aside(_, _, _) { Draft.seal returned _ }
+  claim before Checkpoints.rewrite_results(_) { Draft.seal returned _ }
 
   draft.seal(@plan, @time(), world)
   @withdraw_passed_over()

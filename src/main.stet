@@ -30,6 +30,13 @@ claim never uses checkpoints.Checkpoints.set_aside except [
   checkpoints.Checkpoints.commit,
 ]
 
+// The same goes for its rows in the results.
+claim never uses checkpoints.Checkpoints.rewrite_results except [
+  checkpoints.Checkpoints.open,
+  checkpoints.Checkpoints.latest_sound,
+  checkpoints.Checkpoints.commit,
+]
+
 // There's also one way to move water, to record rows, and to start or ask a model.
 claim never uses water.Channel.send except [world.World.accept_outputs]
 claim never uses water.Channel.receive except [world.World.draw_inputs]
