@@ -3,7 +3,7 @@
 import sys
 from pathlib import Path
 
-from common import describe, living_models, run
+from common import describe, describe_counting, living_models, run
 
 # A lone model with no outputs. Each case fills in what it does first, with a request, and last.
 MODEL = """
@@ -71,3 +71,14 @@ assert "began with a, saving the checkpoint at 1d: it exited with code 7" in log
 try_models("longest", 0, model("a", request="reply = reply.ljust(1 << 20)"))
 log, _ = try_models("too_long", 1, model("a", request="reply = reply.ljust((1 << 20) + 1)"))
 assert "a line with no end" in log, log
+
+# A huge value is quoted only in part.
+for digits in 5_200, 900_000:
+    name = f"huge{digits}"
+    value = f"$(printf '%0199d7%0{digits - 200}d' 0 0 | tr 0 9)"
+    quirks = f'if [ $verb = step ]; then out="steps={value} starts=0"; fi'
+    describe_counting(name, "1d", "1d", "1h", quirks, retries=0)
+    done = run(name, 1)
+    assert done.stdout == ""
+    for text in done.stderr, *(Path(name, file).read_text() for file in ["report.txt", "troubles.log"]):
+        assert f"steps was {'9' * 199}7..., and" in text and len(text) < 2000, len(text)
