@@ -322,3 +322,49 @@ test "water that's on its way is rolled back with the models" {
   )
   expect Models.launch.calls.size == 2
 }
+
+// What should be quoted of a word, worked out a character at a time.
+fn quotation(word: Str) -> Text {
+  var kept = ""
+  for letter in word.chars {
+    if kept.size + letter.utf8_size() > 200 { return kept + "..." }
+    kept.push_char(letter)
+  }
+
+  kept
+}
+
+// Runs a season that gives up, and returns each account of why.
+fn accounts() -> List<Text> {
+  :gave_up(report) = run_season() else panic("it finished")
+  [report, io.read_text("run/report.txt"), io.read_text("run/troubles.log"), Log.lines.join("\n")]
+}
+
+test "a value or a name is quoted up to 200 bytes, in whole characters" {
+  word = "x".repeat(each(195..=200)) + each("9", "é", "雨", "🌧").repeat(each(1, 2, 1000))
+  (reply, expected) = each(
+    ("ok storage={word}", "storage was {quotation(word)}, and must be"),
+    ("ok {word}=1", "its reply had {quotation(word)}, which"),
+  )
+  Models.river_wakes_with[0] = reply
+  for account in accounts() { expect account.contains(expected) }
+}
+
+test "wherever a reply has a huge word, every account of it is short" {
+  shape = each("ok storage=#", "ok #=1", "ok #=#", "ok #", "ok #=1 #=2", "error #", "#")
+  Models.river_wakes_with[0] = shape.replace("#", "9".repeat(10_000))
+  for account in accounts() { expect account.size < 2000 }
+}
+
+test "a huge value that an earlier run saved in its journal is quoted in part too" {
+  (word, task): (Text, trouble.Task) =
+    ("9".repeat(10_000), each(:start, :restore, :step(1, Map(), Map()), :save))
+  var journal = Journal { attempts: 1, streak: Streak.new() }
+  cause = trouble.Cause.rejected(each(:impossible("storage", word, "less"), :undeclared(word)))
+  journal.streak.add(Trouble { attempt: 1, model: "river", time: 0, task, cause })
+  io.make_folders("run")
+  journal.save("run")
+  Models.river_wakes_with[0] = "error no"
+  report = accounts()[0]
+  expect report.contains(" {quotation(word)}, ") and report.size < 2000
+}
