@@ -52,5 +52,7 @@
   first have the longest `timeout` to exit by themselves.
 - A retry waits for the killed models to go. If one is still there after five minutes, the run stops.
 - A reply of over a mebibyte is a failure of the model's.
+- A rejected value or an undeclared name in a reply is quoted up to its first 200 bytes, less any
+  split character, and then `...` if there was more. A refusal or nonsense is cut there with no mark.
 - A run refuses a folder that another run is using, or that has files in it and isn't a run's.
 - results.csv is rebuilt from the checkpoints at the start of each run, so edits to it are lost.

@@ -20,9 +20,10 @@ fn place(trouble: Trouble) -> Text {
 
 fn cause_text(cause: Cause) -> Text {
   match cause {
-    :rejected(:impossible(name, value, expected)) => "{name} was {value}, and must be {expected}"
+    :rejected(:impossible(name, value, expected)) =>
+      "{name} was {abridged(value)}, and must be {expected}"
     :rejected(:missing(name)) => "its reply had no {name}"
-    :rejected(:undeclared(name)) => "its reply had {name}, which wasn't expected there"
+    :rejected(:undeclared(name)) => "its reply had {abridged(name)}, which wasn't expected there"
     :changed(name, was, now) => "{name} was {now}, but had been {was} at that same time"
     :refused(reason) => "it said \"{reason}\""
     :garbled(line) => "it sent \"{line}\", which isn't the reply"
@@ -31,6 +32,13 @@ fn cause_text(cause: Cause) -> Text {
     :exited(code) => "it exited with code {code}"
     :killed(signal) => "it was killed by signal {signal}"
   }
+}
+
+const max_quoted_bytes = 200
+
+// One word of a model's reply can be a mebibyte long.
+fn abridged(word: Str) -> Text {
+  if word.size > max_quoted_bytes { "{word.first_bytes(max_quoted_bytes)}..." } else { word }
 }
 
 // The trouble that's earliest in the season, or the first to be met of several.
