@@ -1,19 +1,7 @@
 # Notes
 
 ## Open questions
-- SPEC.md doesn't say whose steps shrink in a retry. Every model's do, since the one that fails may
-  only be the victim of the one before it.
-- SPEC.md doesn't say whether the models compute at the same time. They take turns, so that the
-  river gets today's rain today and a season's results can be repeated exactly.
-- Should a season be refused if its ranges would let more than 63 bits of water arrive in one step?
-  It isn't, since a huge `max` is a fair way to say "no limit". The receiver is given the exact sum.
-  The toys refuse it, but a model that read it into 64 bits with no check would lose water.
-- Should `memory` cover a whole model? It's a limit on each process's private data, so shared memory
-  and more processes get past it. A total would need a control group.
-- Should the models restore from a copy? They're given the checkpoint itself, so one that writes
-  there spoils it, and the next retry goes back further. A copy would cost time and space.
-- Should a model's death be noticed while another is stepping? It's only noticed at the model's next
-  request, and the report names that request. Nothing wrong is kept, but the wait is wasted.
+None.
 
 ## Rules that must always hold
 1. The rain that one model sends is the rain that the next receives, to the last unit, whatever
@@ -34,6 +22,8 @@
 ## Other rules
 - Water for a model that's earlier in the list arrives one window later. What's still on its way at
   the end is reported, and is delivered if the season is made longer.
+- An input of water is the exact sum, even past 63 bits. No season is refused because its ranges
+  would allow that.
 - Between runs in one folder, anything may change but the window, the models' names and order, their
   outputs' names and kinds, and the exchanges. A season that's already long enough isn't run again.
 - A checkpoint is set aside if its files have changed, and the run goes back to the one before. If a
@@ -43,11 +33,14 @@
   tries the latest again.
 - Two failed restores only add up if they're in consecutive attempts. An attempt that's killed or
   interrupted between them may have restored the checkpoint, so it gets its second chance again.
+- Models restore from the checkpoint itself, and mustn't write there. If one does, the checkpoint's
+  files have changed, whether or not the restore succeeded.
 - Adding a file or a folder to a model's folder in a checkpoint is a change, and so is swapping one
   for a link. A file that's put elsewhere in the checkpoint is ignored, since no model is given it.
 - A run that gave up has all its retries again when it's restarted. One that was killed or
   interrupted keeps its count and its smaller steps.
 - Where the trouble began is the failure that's earliest in the season, among those not yet got past.
+- A waiting model's death is noticed at its next request, and the report names that request.
 - An abandoned model gets SIGTERM, and SIGKILL a second later. At the end of a season, the models
   first have the longest `timeout` to exit by themselves.
 - A retry waits for the killed models to go. If one is still there after five minutes, the run stops.

@@ -58,9 +58,12 @@ above `min_step`.
 |-|-|
 | `results.csv` | Each step's inputs and outputs, up to the last checkpoint, with times in seconds |
 | `checkpoints/` | All of them. To free space, delete `models/` in old ones, but keep the rest. A run can't go back to those, so leave the last few whole |
-| `logs/` | What each model printed in each attempt |
+| `logs/` | What each model printed in each attempt. Logs have no size limit |
 | `troubles.log`, `report.txt` | Every failed attempt, and the explanation if the run gave up |
 | `set-aside/` | Checkpoints that turned out to be damaged, or were replaced after a model couldn't restore them |
+
+Models are trusted to use only their own pipes and the folders that their requests name, and to keep
+out of the rest of the run's folder. Nothing enforces that.
 
 With the toys, a season of two million steps takes about 35 seconds and 8 MB of memory.
 
@@ -103,8 +106,9 @@ are only tested.
 
 Tested on a simulated disk: a power cut or a disk error at each write of a season, and each fault in
 each toy, with results that must equal a clean run's. Generated seasons, with any exchanges, steps
-and failures, must give the results that their models saw. Tested with real processes: each fault,
-memory limits, the signals and the time that a model gets to stop, helpers that escape a process
+and failures, must give the results that their models saw. After any run of failed restores, each
+attempt must start from the right checkpoint. Tested with real processes: each fault, memory limits,
+huge replies, the signals and the time that a model gets to stop, helpers that escape a process
 group, models that are slow to die, and killing the coupler in the middle of a save.
 
 The coupler can't tell if a model loses water inside itself, or saves a wrong state that still has
