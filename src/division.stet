@@ -39,7 +39,9 @@ pub fn Division.new(window: Length, model: Model, step: Length) -> Division {
 
 pub fn Division.length(self, position: Size) -> Length {
   claim result == @start(position + 1) - @start(position)
-  claim if position + 1 < @count { @start(position + 1) < @start(@count) }
+
+  // Only the last step reaches the end of the window.
+  claim if position + 1 < @count { @start(position) + result < @start(@count) }
 
   if position < @long_count { @long } else { @short }
 }
