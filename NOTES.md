@@ -18,17 +18,25 @@ None.
    steps cover every window exactly.
 8. A model that can't restore never costs me a checkpoint or a result until there's a new checkpoint
    to replace it.
+9. No step that takes a model beyond its tolerance ever reaches another model, a checkpoint or my
+   results.
+10. Each budget's figures are exactly what the opening stores and my results add up to, whatever was
+    retried, rolled back or killed on the way.
 
 ## Other rules
 - Water for a model that's earlier in the list arrives one window later. What's still on its way at
   the end is reported, and is delivered if the season is made longer.
 - An input of water is the exact sum, even past 63 bits. No season is refused because its ranges
   would allow that.
+- A store is compared with its range to the last unit, however large they are.
+- A `tolerance` may be past 63 bits if it's written in digits. Below that, `1e6` will do too.
+- A budget is checked only after a step. So if a `tolerance` is lowered below what's already
+  unexplained, the checkpoint restores, and the next step fails unless it comes back within it.
 - Between runs in one folder, anything may change but the window, the models' names and order, their
   outputs' names and kinds, and the exchanges. A season that's already long enough isn't run again.
 - A checkpoint is set aside if its files have changed, and the run goes back to the one before. If a
   checkpoint's rows are lost, every later one is set aside too.
-- A restored model's levels are wrong if they're changed, missing or out of range.
+- A restored model's levels and stores are wrong if they're changed, missing or out of range.
 - If a run goes back past a checkpoint that a model can't restore, and makes no new one, the next run
   tries the latest again.
 - Two failed restores only add up if they're in consecutive attempts. An attempt that's killed or
@@ -49,3 +57,4 @@ None.
   split character, and then `...` if there was more. A refusal or nonsense is cut there with no mark.
 - A run refuses a folder that another run is using, or that has files in it and isn't a run's.
 - results.csv is rebuilt from the checkpoints at the start of each run, so edits to it are lost.
+- When a toy leaks half of an odd amount, the odd unit goes too.
