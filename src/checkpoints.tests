@@ -234,6 +234,13 @@ test "a checkpoint keeps every digit of a level" (drawn: F64) {
   expect checkpoints.latest_sound()?.world == world
 }
 
+test "a checkpoint keeps every unit of a store" (drawn: water.Amount) {
+  var checkpoints = committed(0), world = world_at(day)
+  world.stores["ocean"] = Map.of_pairs([("fresh_water", each(drawn, 0, Int.max_value()))])
+  checkpoints.commit(saved_draft(day), world)
+  expect checkpoints.latest_sound()?.world == world
+}
+
 // A build that encoded a manifest in another way would take every checkpoint for a damaged one.
 test "a checkpoint that an earlier build wrote is still sound" {
   for model in short_season().models { io.make_folders("run/checkpoints/1d/models/{model.name}") }

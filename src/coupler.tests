@@ -368,3 +368,22 @@ test "a huge value that an earlier run saved in its journal is quoted in part to
   report = accounts()[0]
   expect report.contains(" {quotation(word)}, ") and report.size < 2000
 }
+
+const river_store: List<(Str, Str)> = [(`"storage", "kind": "level"`, `"storage", "kind": "store"`)]
+
+test "the run goes back if a store is restored one unit out" {
+  expect run_season(river_store) is :finished(_)
+  saved = total(results(), "river,in,rain") - total(results(), "river,out,runoff")
+  wrong = saved + each(-1, 1)
+  Models.river_wakes_with[4 * day] = "ok storage={wrong}"
+  expect run_season(river_store + six_days) is :finished(_)
+  expect io.read_text("run/troubles.log").lines() == [
+    "attempt 2 failed: river, restoring the checkpoint at 4d: storage was {wrong}, but had been {saved} at that same time",
+  ]
+  expect io.list_names("run/set-aside") == ["4d.1"]
+}
+
+test "a level can't become a store between runs" {
+  expect run_season() is :finished(_)
+  expect run_season(river_store) fails checkpoints.OtherSeason {}
+}

@@ -25,6 +25,7 @@ fn cause_text(cause: Cause) -> Text {
     :rejected(:missing(name)) => "its reply had no {name}"
     :rejected(:undeclared(name)) => "its reply had {abridged(name)}, which wasn't expected there"
     :changed(name, was, now) => "{name} was {now}, but had been {was} at that same time"
+    :store_changed(name, was, now) => "{name} was {now}, but had been {was} at that same time"
     :refused(reason) => "it said \"{reason}\""
     :garbled(line) => "it sent \"{line}\", which isn't the reply"
     :bad_save(reason) => "it said that it had saved, but {reason}"

@@ -2,12 +2,12 @@
 import ./division { Division }
 import ./models
 import ./protocol { Request, Tag, Values }
-import ./readings { Reading, Rejection }
+import ./readings { Levels, Reading, Rejection, Snapshot, Stores }
 import ./results { Step }
 import ./season { Exchange, Model, Season }
 import ./times { Length, Seconds }
 import ./trouble { Cause, Task, Trouble }
-import ./world { Books, Levels, World, is_drawn, is_filled }
+import ./world { Books, World, is_drawn, is_filled }
 
 // After a failure its models disagree about the time, so drop it.
 pub type Attempt {
@@ -30,8 +30,8 @@ pub fn Attempt.start(plan: Season, number: Size) -> Attempt {
   var attempt = Attempt { plan, number, world: World.new(plan) }
   tags = attempt.ask_all(:start, _ => :start)
   for index, model in plan.models {
-    levels = attempt.await_levels(index, tags[index], :start)
-    attempt.world.levels[model.name] = levels
+    snapshot = attempt.await_snapshot(index, tags[index], :start)
+    attempt.world.start_model(model, snapshot)
   }
 
   attempt
@@ -44,7 +44,7 @@ pub fn Attempt.restore(plan: Season, number: Size, world: World, folder: Str) ->
     identical(result.plan, plan) and identical(result.world, world)
   }
 
-  // It succeeds only once every model has come back from its own folder with the world's levels.
+  // It succeeds only once every model has come back from its own folder with the world's values.
   claim if succeeds {
     every index, model in plan.models {
       has_confirmed(index, :restore(world.time, folder_of(folder, model)))
@@ -61,7 +61,7 @@ pub fn Attempt.restore(plan: Season, number: Size, world: World, folder: Str) ->
 pub fn Attempt.save(edit self, folder: Str) {
   claim identical(@plan, old @plan) and identical(@world, old @world)
 
-  // It succeeds only once every model has said that it has saved there, with the world's levels.
+  // It succeeds only once every model has said that it has saved there, with the world's values.
   claim if succeeds {
     every index, model in @plan.models {
       has_confirmed(index, :save(@world.time, folder_of(folder, model)))
@@ -144,7 +144,7 @@ pub fn Attempt.run_window<E>(edit self, steps: [Length], record: fn(Str) fails E
   claim if succeeds { @has_counted(old self) }
 
   end = @world.time + @plan.window.seconds
-  opening_levels = copy @world.levels
+  opening_values = Map.of(@plan.models, model => (Text(model.name), @world.values_of(model)))
   for index in 0..@plan.models.size {
     invariant identical(@plan, old @plan) and @world.time == old @world.time
     invariant @has_counted(old self)
@@ -172,7 +172,7 @@ pub fn Attempt.run_window<E>(edit self, steps: [Length], record: fn(Str) fails E
       }
 
       length = division.length(position)
-      record(@step(index, time, length, opening_levels).rows())
+      record(@step(index, time, length, opening_values).rows())
       time += length
     }
   }
@@ -227,7 +227,7 @@ fn Attempt.step(
   index: Size,
   time: Seconds,
   length: Length,
-  opening_levels: Map<Text, Levels>,
+  opening_values: Map<Text, Values>,
 ) -> Step {
   spec own = (old @plan).models[index]
 
@@ -279,8 +279,8 @@ fn Attempt.step(
 
   tag = @next_tag()
   model = @plan.models[index]
-  inputs = @world.draw_inputs(@plan, model, time + length, opening_levels)
-  task = Task.step(length, inputs, as_values(@world.levels[model.name]))
+  inputs = @world.draw_inputs(@plan, model, time + length, opening_values)
+  task = Task.step(length, inputs, @world.values_of(model))
   outputs = @blaming(model, time, task, () => {
     models.send(index, tag, :step(time, length, inputs), model.timeout)
     readings.check(model.outputs, models.await_reply(index, tag, model.timeout), length)
@@ -346,15 +346,16 @@ fn Attempt.ask_all(edit self, task: Task, request: fn(Model) -> Request) -> List
 
 // Waits for a model to show that it has the state that the coupler knows it by.
 fn Attempt.confirm(self, index: Size, tag: Tag, task: Task) {
-  // Its reply has each of its levels, in range and equal to the world's.
+  // Its reply has each of its levels and stores, in range and equal to the world's.
   spec own = @plan.models[index]
   claim if succeeds {
     last models.await_reply(index, tag, _) returned reply
       and readings.gives_levels(own.outputs, reply, @world.levels.get(own.name) else Levels())
+      and readings.gives_stores(own.outputs, reply, @world.stores.get(own.name) else Stores())
   }
 
   model = @plan.models[index]
-  levels = @await_levels(index, tag, task)
+  Snapshot { levels, stores } = @await_snapshot(index, tag, task)
   for name, now in levels {
     invariant every done, level in levels {
       _rest.has(done) or (@world.levels.get(model.name) is some(known) and known.get(done) == level)
@@ -362,21 +363,33 @@ fn Attempt.confirm(self, index: Size, tag: Tag, task: Task) {
 
     was = @world.levels[model.name][name]
     if now != was {
-      cause = Cause.changed(name, was, now)
-      fail Trouble { attempt: @number, model: model.name, time: @world.time, task, cause }
+      fail @trouble(model, @world.time, task, :changed(name, was, now))
+    }
+  }
+
+  for name, now in stores {
+    invariant every done, amount in stores {
+      _rest.has(done)
+        or (@world.stores.get(model.name) is some(known) and known.get(done) == amount)
+    }
+
+    was = @world.stores[model.name][name]
+    if now != was {
+      fail @trouble(model, @world.time, task, :store_changed(name, was, now))
     }
   }
 }
 
-fn Attempt.await_levels(self, index: Size, tag: Tag, task: Task) -> Levels {
+fn Attempt.await_snapshot(self, index: Size, tag: Tag, task: Task) -> Snapshot {
   claim if succeeds {
     last models.await_reply(index, tag, _) returned reply
-      and readings.gives_levels(@plan.models[index].outputs, reply, result)
+      and readings.gives_levels(@plan.models[index].outputs, reply, result.levels)
+      and readings.gives_stores(@plan.models[index].outputs, reply, result.stores)
   }
 
   model = @plan.models[index]
   @blaming(model, @world.time, task, () => {
-    readings.check_levels(model.outputs, models.await_reply(index, tag, model.timeout))
+    readings.check_snapshot(model.outputs, models.await_reply(index, tag, model.timeout))
   })
 }
 
@@ -410,10 +423,10 @@ fn Attempt.blaming<T: Owned, E>(
       else => fail failure
     }
 
-    fail Trouble { attempt: @number, model: model.name, time, task, cause }
+    fail @trouble(model, time, task, cause)
   }
 }
 
-fn as_values(levels: Levels) -> Values {
-  Map.of_pairs(levels.map((name, level) => (name, "{level}")))
+fn Attempt.trouble(self, model: Model, time: Seconds, task: Task, cause: Cause) -> Trouble {
+  Trouble { attempt: @number, model: model.name, time, task, cause }
 }

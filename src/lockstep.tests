@@ -113,3 +113,16 @@ test "a model that comes back in another state is caught" {
     ..,
   }
 }
+
+test "another model is given a store as it was at the start of the window" {
+  exchange = `{ "from": "river", "field": "storage", "to": "ocean" }`
+  plan = short_season([
+    (`"storage", "kind": "level"`, `"storage", "kind": "store"`),
+    (`"exchanges": [`, "\"exchanges\": [{exchange},"),
+  ])
+  (attempt, rows) = run_windows(plan, [86_400, 86_400, 43_200], 2)
+  held = total(rows, "86400,river,out,storage")
+  given = rows.lines().filter_map(row => row.cut_text(",ocean,in,storage,").1?.to_int())
+  expect held > 0 and given == [0, 0, held, held]
+  expect attempt.world.channels.keys() == ["atmosphere.rain", "river.runoff"]
+}

@@ -1,20 +1,34 @@
 // Checks the values that a model reports against their plausible ranges.
 import ./protocol { Values }
-import ./season { Output }
+import ./season { Kind, Output }
 import ./times { Length }
 import ./water { Amount }
 
-pub type Value = water(Amount) | level(F64)
+pub type Value = water(Amount) | level(F64) | store(Amount)
 pub data Reading { name: Text, value: Value }
 
 pub Value is Shown {
   fn text(self) -> Text {
     match self {
-      :water(amount) => "{amount}"
+      :water(amount) | :store(amount) => "{amount}"
       :level(level) => "{level}"
     }
   }
 }
+
+pub spec fn Value.kind(self) -> Kind {
+  match self {
+    :water(_) => :water
+    :level(_) => :level
+    :store(_) => :store
+  }
+}
+
+pub type Levels = Map<Text, F64>
+pub type Stores = Map<Text, Amount>
+
+// What a model reports of an instant.
+pub data Snapshot { levels: Levels, stores: Stores }
 
 pub type Rejection =
   | missing(name: Text)
@@ -24,8 +38,7 @@ pub type Rejection =
 // There's a reading of the right kind for each output, in order.
 pub spec fn are_for(outputs: [Output], readings: [Reading]) -> Bool {
   readings.size == outputs.size and every index, output in outputs {
-    readings[index].name == output.name
-      and (readings[index].value is :water(_)) == (output.kind is :water)
+    readings[index].name == output.name and readings[index].value.kind() == output.kind
   }
 }
 
@@ -47,7 +60,7 @@ pub spec fn are_checked(
 spec fn is_written_as(value: Value, text: Str) -> Bool {
   match value {
     :level(level) => text.to_float() == level
-    :water(amount) => text.to_int() == amount
+    :water(amount) | :store(amount) => text.to_int() == amount
   }
 }
 
@@ -67,23 +80,27 @@ pub fn check(outputs: [Output], values: Values, length: Length) -> List<Reading>
   })
 }
 
-// The same for a reply that covers no time, and so has no water.
-pub fn check_levels(outputs: [Output], values: Values) -> Map<Text, F64> {
-  claim if succeeds { gives_levels(outputs, values, result) }
-
-  wanted = outputs.filter(output => output.kind is :level)
-  var levels = Map<Text, F64>()
-  for index, Reading { name, value } in check(wanted, values, 1) {
-    invariant gives_levels(wanted[..index], values, levels)
-
-    if value is :level(level) { levels[name] = level }
+// The same for a reply that covers no time, and so has no flows.
+pub fn check_snapshot(outputs: [Output], values: Values) -> Snapshot {
+  claim if succeeds {
+    gives_levels(outputs, values, result.levels) and gives_stores(outputs, values, result.stores)
   }
 
-  levels
+  wanted = outputs.filter(output => not output.kind.is_flow)
+  var levels = Levels(), stores = Stores()
+  for index, Reading { name, value } in check(wanted, values, 1) {
+    invariant gives_levels(wanted[..index], values, levels)
+    invariant gives_stores(wanted[..index], values, stores)
+
+    if value is :level(level) { levels[name] = level }
+    if value is :store(amount) { stores[name] = amount }
+  }
+
+  Snapshot { levels, stores }
 }
 
 // For each output that's a level, `reply` gave the value in `levels`, and that's in range.
-pub spec fn gives_levels(outputs: [Output], reply: Values, levels: Map<Text, F64>) -> Bool {
+pub spec fn gives_levels(outputs: [Output], reply: Values, levels: Levels) -> Bool {
   every output in outputs {
     if output.kind is :level {
       levels.get(output.name) is some(level)
@@ -93,11 +110,22 @@ pub spec fn gives_levels(outputs: [Output], reply: Values, levels: Map<Text, F64
   }
 }
 
+// The same for each store.
+pub spec fn gives_stores(outputs: [Output], reply: Values, stores: Stores) -> Bool {
+  every output in outputs {
+    if output.kind is :store {
+      stores.get(output.name) is some(amount)
+        and reply.get(output.name)?.to_int() == amount
+        and output.min <= F64(amount) <= output.max
+    }
+  }
+}
+
 spec fn is_plausible(output: Output, value: Value, length: Length) -> Bool {
-  match value {
-    :level(level) => output.kind is :level and output.min <= level <= output.max
-    :water(amount) => output.kind is :water
-      and least_water(output, length) <= F64(amount) <= most_water(output, length)
+  value.kind() == output.kind and match value {
+    :level(level) => output.min <= level <= output.max
+    :store(amount) => output.min <= F64(amount) <= output.max
+    :water(amount) => least_water(output, length) <= F64(amount) <= most_water(output, length)
   }
 }
 
@@ -115,6 +143,10 @@ fn plausible_value(output: Output, text: Str, length: Length) -> Value? {
     :level => {
       level = try text.to_float()
       if output.min <= level <= output.max { :level(level) } else { none }
+    }
+    :store => {
+      amount = try Amount.of(try text.to_int())
+      if output.min <= F64(amount) <= output.max { :store(amount) } else { none }
     }
     :water => {
       amount = try Amount.of(try text.to_int())
@@ -136,6 +168,7 @@ fn most_water(output: Output, length: Length) -> F64 {
 fn expectation(output: Output, length: Length) -> Text {
   match output.kind {
     :level => "a number from {output.min} to {output.max}"
+    :store => "a whole number from {output.min} to {output.max}"
     :water => "a whole number from {least_water(output, length)} to {most_water(output, length)}"
   }
 }

@@ -49,10 +49,33 @@ test "the range of water follows the step, and is rounded outward" {
 test "a reply has the declared outputs and no others" {
   only_heat: Values = Map.of_pairs([("heat", "20")])
   expect check(outputs(), only_heat, 60) fails Rejection.missing("rain")
-  expect check_levels(outputs(), only_heat).size == 1
-  expect check_levels(outputs(), reply("1", "20")) fails Rejection.undeclared("rain")
+  expect check_snapshot(outputs(), only_heat).levels.size == 1
+  expect check_snapshot(outputs(), reply("1", "20")) fails Rejection.undeclared("rain")
 }
 
 test "a level keeps every digit when it's passed on" (level: F64) {
   if level.is_finite() { expect "{Value.level(level)}".to_float() == level }
+}
+
+fn lake() -> List<Output> {
+  [Output { name: "lake", kind: :store, min: 10.0, max: 9e18 }]
+}
+
+fn holding(amount: Str) -> Values { Map.of_pairs([("lake", amount)]) }
+
+test "a store keeps every unit, and has the same range in any step" {
+  amount = each(10, 6_000_000_000_000_000_001, 9_000_000_000_000_000_000)
+  expect check(lake(), holding("{amount}"), each(1, 3600, 86_400))[0].value == :store(amount)
+  expect check_snapshot(lake(), holding("{amount}")).stores["lake"] == amount
+}
+
+test "an impossible store is rejected, with or without a step" {
+  values = holding(each("9", "-5", "12.5", "12.0", "1e3", "NaN", "", "9100000000000000000"))
+  expect check(lake(), values, 60) fails Rejection.impossible(
+    "lake",
+    _,
+    "a whole number from 10 to 9000000000000000000",
+  )
+  expect check_snapshot(lake(), values) fails Rejection.impossible("lake", _, _)
+  expect check_snapshot(lake(), Values()) fails Rejection.missing("lake")
 }

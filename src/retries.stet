@@ -82,7 +82,9 @@ pub proof fn each_retry_is_more_careful(model: Model, troubles: Size, next: Size
 // A model that gave no answer may have met a passing fault, so that takes two attempts in a row.
 pub fn Streak.condemns_checkpoint(self, trouble: Trouble) -> Bool {
   if trouble.task is not :restore { return false }
-  if trouble.cause is :changed(_, _, _) | :rejected(_) | :refused(_) { return true }
+  if trouble.cause is :changed(_, _, _) | :store_changed(_, _, _) | :rejected(_) | :refused(_) {
+    return true
+  }
 
   // An interrupted attempt leaves no trouble, and may have restored the checkpoint or replaced it.
   @troubles.last() is some(previous)

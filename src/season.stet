@@ -12,11 +12,16 @@ fn is_name(text: Str) -> Bool {
 }
 
 // Water is an amount that a step hands over. A level, such as a temperature, holds at an instant.
-pub type Kind = water | level
+// So does a store, which is water that the model holds.
+pub table Kind | is_flow: Bool {
+  water        | true
+  level        | false
+  store        | false
+}
 
-// The range of water is an amount for each hour, so that it means the same at any step.
+// The range of a flow is an amount for each hour, so that it means the same at any step.
 pub data Output { name: Name, kind: Kind, min: F64, max: F64 }
-  where min <= max, "min is above max", kind is :level or min >= 0.0, "water can't be negative"
+  where min <= max, "min is above max", kind is not :water or min >= 0.0, "water can't be negative"
 
 pub data Model {
   name: Name,
@@ -29,6 +34,8 @@ pub data Model {
 }
   where command.size > 0, "the command is empty",
     min_step.seconds <= step.seconds, "min_step is longer than step"
+
+pub fn Model.has_store(self) -> Bool { @outputs.any(output => output.kind is :store) }
 
 // Whether some number of steps, each from `min_step` to `step`, makes up the window.
 pub fn Model.can_divide(self, window: Length) -> Bool {
@@ -186,6 +193,12 @@ fn Season.check_model(self, model: Model) {
   for output in model.outputs {
     if model.outputs.count(other => other.name == output.name) > 1 {
       fail Invalid { reason: "{model.name} has two outputs named {output.name}" }
+    }
+
+    if output.kind is not :level and output.min < 0.0 {
+      fail Invalid {
+        reason: "{model.name}.{output.name} is a {output.kind.name}, so its min can't be negative",
+      }
     }
 
     // With no receiver the water would vanish, and with two it would be doubled.

@@ -63,3 +63,8 @@ test "a damaged file is read or refused" (position: u16, byte: u8) {
   source[Int(position) % source.size] = byte
   _ = parse(source) catch _ { return }
 }
+
+test "a store's min can't be negative" {
+  expect refusal(`"level", "min": 0, "max": 90`, `"store", "min": -1, "max": 90`)
+    == "atmosphere.vapor is a store, so its min can't be negative"
+}

@@ -3,6 +3,7 @@ import json { Json }
 import ./protocol { Values }
 import ./readings { Rejection }
 import ./times { Length, Seconds }
+import ./water { Amount }
 
 // `time` is where the model's own clock stood when it was asked.
 pub data Trouble { attempt: Size, model: Text, time: Seconds, task: Task, cause: Cause }
@@ -14,6 +15,7 @@ pub type Task = start | restore | step(length: Length, inputs: Values, levels_be
 pub type Cause =
   | rejected(Rejection)
   | changed(name: Text, was: F64, now: F64)  // A level moved, though no time had passed.
+  | store_changed(name: Text, was: Amount, now: Amount)
   | refused(reason: Text)
   | garbled(line: Text)
   | bad_save(reason: Text)

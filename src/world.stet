@@ -1,19 +1,24 @@
 // What the coupler holds between the models. A checkpoint saves it along with their own states.
 import json { Json }
 import ./protocol { Values }
-import ./readings { Reading }
+import ./readings { Levels, Reading, Snapshot, Stores }
 import ./season { Exchange, Model, Name, Output, Season }
 import ./times { Length, Seconds }
 import ./water { Channel }
 
-pub type Levels = Map<Text, F64>
-
 // - `time` is the start of the window that the models are in.
 // - `levels` has each model's latest, by its name.
 // - `channels` has the water of each exchange, by a name such as atmosphere.rain.
-pub data World { time: Seconds, levels: Map<Text, Levels>, channels: Map<Text, Channel> }
+// - `stores` is like `levels`, for just the models that have a store.
+pub data World {
+  time: Seconds,
+  levels: Map<Text, Levels>,
+  channels: Map<Text, Channel>,
+  stores: Map<Text, Stores> = Map(),
+}
 
-pub World is Json
+// A manifest's checksum covers this JSON, so a season with no stores is written as it always was.
+pub World is Json { omits_defaults = true }
 
 spec fn World.channel(self, exchange: Exchange) -> Channel? {
   @channels.get(channel_name(exchange.from, exchange.field))
@@ -81,6 +86,23 @@ pub fn World.new(plan: Season) -> World {
   world
 }
 
+// Takes in what a model has at the start of the season.
+pub fn World.start_model(edit self, model: Model, snapshot: Snapshot) {
+  @levels[model.name] = snapshot.levels
+  if model.has_store() { @stores[model.name] = snapshot.stores }
+}
+
+// A model's latest levels and stores, as they're written in a request.
+pub fn World.values_of(self, model: Model) -> Values {
+  var values = Values()
+  for Output { name, kind, .. } in model.outputs {
+    if kind is :level { values[name] = "{@levels[model.name][name]}" }
+    if kind is :store { values[name] = "{@stores[model.name][name]}" }
+  }
+
+  values
+}
+
 // The exchange carries water from one of the first `count` models.
 spec fn is_from_first(count: Int, plan: Season, exchange: Exchange) -> Bool {
   any at, model in plan.models {
@@ -119,7 +141,7 @@ pub fn World.draw_inputs(
   plan: Season,
   model: Model,
   end: Seconds,
-  opening_levels: Map<Text, Levels>,
+  opening_values: Map<Text, Values>,
 ) -> Values {
   proved require @fits(plan)
   claim @fits(plan) and @time == old @time and identical(@levels, old @levels)
@@ -147,7 +169,7 @@ pub fn World.draw_inputs(
     if edit @channels.get(channel_name(exchange.from, exchange.field)) is some(channel) {
       inputs[exchange.field] = "{channel.receive(end)}"
     } else {
-      inputs[exchange.field] = "{opening_levels[exchange.from][exchange.field]}"
+      inputs[exchange.field] = opening_values[exchange.from][exchange.field]
     }
   }
 
@@ -214,6 +236,7 @@ pub fn World.accept_outputs(
 
     match value {
       :level(level) => @levels[model.name][name] = level
+      :store(amount) => @stores[model.name][name] = amount
       :water(amount) => {
         proof channel_names_differ(plan.exchanges, model.name, model.outputs[index].name)
         arrival = start + plan.water_delay(model.name, name)
