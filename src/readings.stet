@@ -1,4 +1,5 @@
 // Checks the values that a model reports against their plausible ranges.
+import json
 import ./protocol { Values }
 import ./season { Kind, Output }
 import ./times { Length }
@@ -105,7 +106,7 @@ pub spec fn gives_levels(outputs: [Output], reply: Values, levels: Levels) -> Bo
     if output.kind is :level {
       levels.get(output.name) is some(level)
         and reply.get(output.name)?.to_float() == level
-        and output.min <= level <= output.max
+        and output.min.nearest <= level <= output.max.nearest
     }
   }
 }
@@ -116,15 +117,15 @@ pub spec fn gives_stores(outputs: [Output], reply: Values, stores: Stores) -> Bo
     if output.kind is :store {
       stores.get(output.name) is some(amount)
         and reply.get(output.name)?.to_int() == amount
-        and output.min <= F64(amount) <= output.max
+        and can_hold(output, amount)
     }
   }
 }
 
 spec fn is_plausible(output: Output, value: Value, length: Length) -> Bool {
   value.kind() == output.kind and match value {
-    :level(level) => output.min <= level <= output.max
-    :store(amount) => output.min <= F64(amount) <= output.max
+    :level(level) => output.min.nearest <= level <= output.max.nearest
+    :store(amount) => can_hold(output, amount)
     :water(amount) => least_water(output, length) <= F64(amount) <= most_water(output, length)
   }
 }
@@ -142,11 +143,11 @@ fn plausible_value(output: Output, text: Str, length: Length) -> Value? {
   match output.kind {
     :level => {
       level = try text.to_float()
-      if output.min <= level <= output.max { :level(level) } else { none }
+      if output.min.nearest <= level <= output.max.nearest { :level(level) } else { none }
     }
     :store => {
       amount = try Amount.of(try text.to_int())
-      if output.min <= F64(amount) <= output.max { :store(amount) } else { none }
+      if can_hold(output, amount) { :store(amount) } else { none }
     }
     :water => {
       amount = try Amount.of(try text.to_int())
@@ -156,18 +157,24 @@ fn plausible_value(output: Output, text: Str, length: Length) -> Value? {
   }
 }
 
+fn can_hold(store: Output, amount: Amount) -> Bool {
+  exact = json.Number.from_int(amount)
+  exact.compare(store.min.written) is some(0 | 1)
+    and exact.compare(store.max.written) is some(-1 | 0)
+}
+
 // These two round outward, since a model can only send whole units, however short its step.
 fn least_water(output: Output, length: Length) -> F64 {
-  (output.min * F64(length) / F64(times.hour)).floor()
+  (output.min.nearest * F64(length) / F64(times.hour)).floor()
 }
 
 fn most_water(output: Output, length: Length) -> F64 {
-  (output.max * F64(length) / F64(times.hour)).ceil()
+  (output.max.nearest * F64(length) / F64(times.hour)).ceil()
 }
 
 fn expectation(output: Output, length: Length) -> Text {
   match output.kind {
-    :level => "a number from {output.min} to {output.max}"
+    :level => "a number from {output.min.nearest} to {output.max.nearest}"
     :store => "a whole number from {output.min} to {output.max}"
     :water => "a whole number from {least_water(output, length)} to {most_water(output, length)}"
   }

@@ -1,8 +1,13 @@
+fn bound(text: Str) -> season.Bound {
+  season.Bound { written: json.Number.of(text) else never, nearest: text.to_float() else never }
+}
+
+fn output(name: season.Name, kind: Kind, min: Str, max: Str) -> Output {
+  Output { name, kind, min: bound(min), max: bound(max) }
+}
+
 fn outputs() -> List<Output> {
-  [
-    Output { name: "rain", kind: :water, min: 10.0, max: 1000.0 },
-    Output { name: "heat", kind: :level, min: -2.0, max: 35.0 },
-  ]
+  [output("rain", :water, "10", "1000"), output("heat", :level, "-2", "35")]
 }
 
 fn reply(rain: Str, heat: Str) -> Values { Map.of_pairs([("heat", heat), ("rain", rain)]) }
@@ -57,9 +62,7 @@ test "a level keeps every digit when it's passed on" (level: F64) {
   if level.is_finite() { expect "{Value.level(level)}".to_float() == level }
 }
 
-fn lake() -> List<Output> {
-  [Output { name: "lake", kind: :store, min: 10.0, max: 9e18 }]
-}
+fn lake() -> List<Output> { [output("lake", :store, "10", "9e18")] }
 
 fn holding(amount: Str) -> Values { Map.of_pairs([("lake", amount)]) }
 
@@ -70,7 +73,9 @@ test "a store keeps every unit, and has the same range in any step" {
 }
 
 test "an impossible store is rejected, with or without a step" {
-  values = holding(each("9", "-5", "12.5", "12.0", "1e3", "NaN", "", "9100000000000000000"))
+  values = holding(
+    each("9", "-5", "12.5", "12.0", "1e3", "NaN", "", "9100000000000000000", "9000000000000000001")
+  )
   expect check(lake(), values, 60) fails Rejection.impossible(
     "lake",
     _,
@@ -78,4 +83,13 @@ test "an impossible store is rejected, with or without a step" {
   )
   expect check_snapshot(lake(), values) fails Rejection.impossible("lake", _, _)
   expect check_snapshot(lake(), Values()) fails Rejection.missing("lake")
+}
+
+test "a store's range is exact, however large it is" (drawn: Amount) {
+  edge = each(drawn, 1 << 53, (1 << 53) + 1, 6_000_000_000_000_000_001, Int.max_value())
+  fixed = [output("lake", :store, "{edge}", "{edge}")]
+  expect check(fixed, holding("{edge}"), 60)[0].value == :store(edge)
+  expect check(fixed, holding("{i128(edge) + each(-1, 1)}"), 60) fails Rejection.impossible(
+    _, _, expected,
+  ) and expected == "a whole number from {edge} to {edge}"
 }

@@ -20,8 +20,30 @@ pub table Kind | is_flow: Bool {
 }
 
 // The range of a flow is an amount for each hour, so that it means the same at any step.
-pub data Output { name: Name, kind: Kind, min: F64, max: F64 }
-  where min <= max, "min is above max", kind is not :water or min >= 0.0, "water can't be negative"
+pub data Output { name: Name, kind: Kind, min: Bound, max: Bound }
+  where min.nearest <= max.nearest, "min is above max",
+    kind is not :water or min.nearest >= 0.0, "water can't be negative"
+
+// One end of a range. A large store needs it as it's written, since the nearest float can be
+// hundreds of units away.
+pub data Bound { written: json.Number, nearest: F64 }
+
+pub Bound is StandIn {
+  rejection = "must be a number"
+  fn stand_in(self) -> json.RawJson { json.encode_raw(@written) }
+
+  fn from_stand_in(take raw: json.RawJson) -> Bound? {
+    written = try json.Number.of(raw.json())
+    nearest = try written.float()
+    Bound { written, nearest }
+  }
+}
+
+pub Bound is Shown {
+  fn text(self) -> Text {
+    if @written.int() is some(whole) { "{whole}" } else { "{@nearest}" }
+  }
+}
 
 pub data Model {
   name: Name,
@@ -195,7 +217,7 @@ fn Season.check_model(self, model: Model) {
       fail Invalid { reason: "{model.name} has two outputs named {output.name}" }
     }
 
-    if output.kind is not :level and output.min < 0.0 {
+    if output.kind is not :level and output.min.nearest < 0.0 {
       fail Invalid {
         reason: "{model.name}.{output.name} is a {output.kind.name}, so its min can't be negative",
       }
