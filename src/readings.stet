@@ -5,13 +5,13 @@ import ./season { Kind, Output }
 import ./times { Length }
 import ./water { Amount }
 
-pub type Value = water(Amount) | level(F64) | store(Amount)
+pub type Value = water(Amount) | gain(Amount) | loss(Amount) | store(Amount) | level(F64)
 pub data Reading { name: Text, value: Value }
 
 pub Value is Shown {
   fn text(self) -> Text {
     match self {
-      :water(amount) | :store(amount) => "{amount}"
+      :water(amount) | :gain(amount) | :loss(amount) | :store(amount) => "{amount}"
       :level(level) => "{level}"
     }
   }
@@ -20,8 +20,10 @@ pub Value is Shown {
 pub spec fn Value.kind(self) -> Kind {
   match self {
     :water(_) => :water
-    :level(_) => :level
+    :gain(_) => :gain
+    :loss(_) => :loss
     :store(_) => :store
+    :level(_) => :level
   }
 }
 
@@ -61,7 +63,7 @@ pub spec fn are_checked(
 spec fn is_written_as(value: Value, text: Str) -> Bool {
   match value {
     :level(level) => text.to_float() == level
-    :water(amount) | :store(amount) => text.to_int() == amount
+    :water(amount) | :gain(amount) | :loss(amount) | :store(amount) => text.to_int() == amount
   }
 }
 
@@ -126,7 +128,8 @@ spec fn is_plausible(output: Output, value: Value, length: Length) -> Bool {
   value.kind() == output.kind and match value {
     :level(level) => output.min.nearest <= level <= output.max.nearest
     :store(amount) => can_hold(output, amount)
-    :water(amount) => least_water(output, length) <= F64(amount) <= most_water(output, length)
+    :water(amount) | :gain(amount) | :loss(amount) =>
+      least_water(output, length) <= F64(amount) <= most_water(output, length)
   }
 }
 
@@ -149,12 +152,16 @@ fn plausible_value(output: Output, text: Str, length: Length) -> Value? {
       amount = try Amount.of(try text.to_int())
       if can_hold(output, amount) { :store(amount) } else { none }
     }
-    :water => {
-      amount = try Amount.of(try text.to_int())
-      fits = least_water(output, length) <= F64(amount) <= most_water(output, length)
-      if fits { :water(amount) } else { none }
-    }
+    :water => :water(try plausible_flow(output, text, length))
+    :gain => :gain(try plausible_flow(output, text, length))
+    :loss => :loss(try plausible_flow(output, text, length))
   }
+}
+
+fn plausible_flow(output: Output, text: Str, length: Length) -> Amount? {
+  amount = try Amount.of(try text.to_int())
+  fits = least_water(output, length) <= F64(amount) <= most_water(output, length)
+  if fits { amount } else { none }
 }
 
 fn can_hold(store: Output, amount: Amount) -> Bool {
@@ -176,6 +183,7 @@ fn expectation(output: Output, length: Length) -> Text {
   match output.kind {
     :level => "a number from {output.min.nearest} to {output.max.nearest}"
     :store => "a whole number from {output.min} to {output.max}"
-    :water => "a whole number from {least_water(output, length)} to {most_water(output, length)}"
+    :water | :gain | :loss =>
+      "a whole number from {least_water(output, length)} to {most_water(output, length)}"
   }
 }

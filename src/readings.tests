@@ -93,3 +93,15 @@ test "a store's range is exact, however large it is" (drawn: Amount) {
     _, _, expected,
   ) and expected == "a whole number from {edge} to {edge}"
 }
+
+test "a gain or a loss is read and checked as water is" {
+  (kind, expected): (Kind, Value) = each((:gain, :gain(500)), (:loss, :loss(500)))
+  flow = [output("lake", kind, "10", "1000")]
+  expect check(flow, holding("500"), 1800)[0].value == expected
+  expect check(flow, holding(each("501", "4", "12.5")), 1800) fails Rejection.impossible(
+    "lake",
+    _,
+    "a whole number from 5 to 500",
+  )
+  expect check_snapshot(flow, holding("0")) fails Rejection.undeclared("lake")
+}

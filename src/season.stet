@@ -11,12 +11,13 @@ fn is_name(text: Str) -> Bool {
   not text.is_empty() and text.bytes.all(byte => byte is 'a'..='z' | '0'..='9' | '_')
 }
 
-// Water is an amount that a step hands over. A level, such as a temperature, holds at an instant.
-// So does a store, which is water that the model holds.
+// A flow is an amount for a whole step, and the other kinds hold at an instant.
 pub table Kind | is_flow: Bool {
-  water        | true
-  level        | false
-  store        | false
+  water        | true   // It's handed to another model.
+  gain         | true   // Water that enters the model from outside, such as glacier melt.
+  loss         | true   // Water that leaves for the outside, such as evaporation.
+  store        | false  // Water that the model holds, such as soil moisture.
+  level        | false  // Any other number, such as a temperature.
 }
 
 // The range of a flow is an amount for each hour, so that it means the same at any step.
@@ -223,6 +224,12 @@ fn Season.check_model(self, model: Model) {
       }
     }
 
+    if output.kind is :gain | :loss and not model.has_store() {
+      fail Invalid {
+        reason: "{model.name}.{output.name} is a {output.kind.name}, but {model.name} has no store",
+      }
+    }
+
     // With no receiver the water would vanish, and with two it would be doubled.
     receivers = @exchanges.count(each => each.from == model.name and each.field == output.name)
     if output.kind is :water and receivers != 1 {
@@ -246,8 +253,9 @@ fn Season.check_exchange(self, exchange: Exchange) {
   }
 
   if from == to { fail Invalid { reason: "{from} sends {field} to itself" } }
-  if @source(exchange) is none {
-    fail Invalid { reason: "{from} has no output named {field}" }
+  source = @source(exchange) else fail Invalid { reason: "{from} has no output named {field}" }
+  if source.kind is :gain | :loss {
+    fail Invalid { reason: "{from}.{field} is a {source.kind.name}, so it can't go to a model" }
   }
 
   if @exchanges.count(other => other.to == to and other.field == field) > 1 {

@@ -66,7 +66,26 @@ test "a damaged file is read or refused" (position: u16, byte: u8) {
   _ = parse(source) catch _ { return }
 }
 
-test "a store's min can't be negative" {
-  expect refusal(`"level", "min": 0, "max": 90`, `"store", "min": -1, "max": 90`)
-    == "atmosphere.vapor is a store, so its min can't be negative"
+test "the min of a store, a gain or a loss can't be negative" {
+  kind = each("store", "gain", "loss")
+  expect refusal(`"level", "min": 0, "max": 90`, "\"{kind}\", \"min\": -0.5, \"max\": 90")
+    == "atmosphere.vapor is a {kind}, so its min can't be negative"
+}
+
+test "only a model with a store has a gain or a loss" {
+  kind = each("gain", "loss")
+  vapor = `"level", "min": 0, "max": 90 }`
+  flow = vapor.replace("level", kind)
+  expect refusal(vapor, flow) == "atmosphere.vapor is a {kind}, but atmosphere has no store"
+  expect refusal(vapor, flow + `, { "name": "cloud", "kind": "store", "min": 0, "max": 9 }`)
+    == "accepted"
+}
+
+test "a store may be given to another model, but a gain or a loss may not" {
+  kind = each("gain", "loss")
+  warmth = `"level", "min": 20, "max": 35 }`
+  ice = `, { "name": "ice", "kind": "store", "min": 0, "max": 9 }`
+  expect refusal(warmth, warmth.replace("level", "store")) == "accepted"
+  expect refusal(warmth, warmth.replace("level", kind) + ice)
+    == "ocean.sea_temperature is a {kind}, so it can't go to a model"
 }

@@ -237,6 +237,7 @@ pub fn World.accept_outputs(
     match value {
       :level(level) => @levels[model.name][name] = level
       :store(amount) => @stores[model.name][name] = amount
+      :gain(_) | :loss(_) => {}
       :water(amount) => {
         proof channel_names_differ(plan.exchanges, model.name, model.outputs[index].name)
         arrival = start + plan.water_delay(model.name, name)
