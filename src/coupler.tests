@@ -387,3 +387,13 @@ test "a level can't become a store between runs" {
   expect run_season() is :finished(_)
   expect run_season(river_store) fails checkpoints.OtherSeason {}
 }
+
+test "the summary ends with each budget, also when the season was already finished" {
+  Models.mischief[:ocean] = Mischief { fault: :crash, at: 3 * day, above: 12 * hour }
+  :finished(summary) = run_season(river_store) else panic("it gave up")
+  (rain, runoff) = (total(results(), "river,in,rain"), total(results(), "river,out,runoff"))
+  flows = "{rain} received, 0 gained, {runoff} sent, 0 lost"
+  expect summary.lines()[3..]
+    == ["river budget: 0 at the start, {flows}, {rain - runoff} at the end, 0 unexplained"]
+  expect run_season(river_store) == :finished(summary)
+}

@@ -1,4 +1,5 @@
 // Puts troubles and results into words for the researcher.
+import ./budget { Budget }
 import ./protocol { values_text }
 import ./season { Season }
 import ./times { Seconds, show }
@@ -102,5 +103,12 @@ pub fn finishing(world: World) -> Text {
     text.add("\n")
   }
 
+  for model, budget in world.budgets { text.add("{model} budget: {budget_text(budget)}\n") }
   text
+}
+
+fn budget_text(budget: Budget) -> Text {
+  Budget { opening, received, gained, sent, lost, held } = budget
+  flows = "{received} received, {gained} gained, {sent} sent, {lost} lost"
+  "{opening} at the start, {flows}, {held} at the end, {budget.unexplained()} unexplained"
 }

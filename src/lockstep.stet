@@ -279,13 +279,14 @@ fn Attempt.step(
 
   tag = @next_tag()
   model = @plan.models[index]
-  inputs = @world.draw_inputs(@plan, model, time + length, opening_values)
+  (inputs, received) = @world.draw_inputs(@plan, model, time + length, opening_values)
   task = Task.step(length, inputs, @world.values_of(model))
   outputs = @blaming(model, time, task, () => {
     models.send(index, tag, :step(time, length, inputs), model.timeout)
     readings.check(model.outputs, models.await_reply(index, tag, model.timeout), length)
   })
 
+  if model.has_store() { @world.budgets[model.name].add_step(received, outputs) }
   @world.accept_outputs(@plan, model, time, length, outputs)
   Step { model: model.name, start: time, length, inputs, outputs }
 }

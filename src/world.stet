@@ -1,5 +1,6 @@
 // What the coupler holds between the models. A checkpoint saves it along with their own states.
 import json { Json }
+import ./budget { Budget }
 import ./protocol { Values }
 import ./readings { Levels, Reading, Snapshot, Stores }
 import ./season { Exchange, Model, Name, Output, Season }
@@ -10,11 +11,13 @@ import ./water { Channel }
 // - `levels` has each model's latest, by its name.
 // - `channels` has the water of each exchange, by a name such as atmosphere.rain.
 // - `stores` is like `levels`, for just the models that have a store.
+// - `budgets` has the same models, in the season's order.
 pub data World {
   time: Seconds,
   levels: Map<Text, Levels>,
   channels: Map<Text, Channel>,
   stores: Map<Text, Stores> = Map(),
+  budgets: Map<Text, Budget> = Map(),
 }
 
 // A manifest's checksum covers this JSON, so a season with no stores is written as it always was.
@@ -89,7 +92,10 @@ pub fn World.new(plan: Season) -> World {
 // Takes in what a model has at the start of the season.
 pub fn World.start_model(edit self, model: Model, snapshot: Snapshot) {
   @levels[model.name] = snapshot.levels
-  if model.has_store() { @stores[model.name] = snapshot.stores }
+  if model.has_store() {
+    @stores[model.name] = snapshot.stores
+    @budgets[model.name] = Budget.new(snapshot.stores)
+  }
 }
 
 // A model's latest levels and stores, as they're written in a request.
@@ -135,25 +141,26 @@ pub spec fn is_drawn(before: Books, after: Books, end: Int, given: Text?) -> Boo
     and if before.due <= end { after.due == 0 }
 }
 
-// Returns a model's inputs for a step that ends at `end`, and takes that water from its channels.
+// Returns a model's inputs for a step that ends at `end`, and the total of those that are water. It
+// takes that water from the model's channels.
 pub fn World.draw_inputs(
   edit self,
   plan: Season,
   model: Model,
   end: Seconds,
   opening_values: Map<Text, Values>,
-) -> Values {
+) -> (Values, i128) {
   proved require @fits(plan)
   claim @fits(plan) and @time == old @time and identical(@levels, old @levels)
   claim every exchange in plan.exchanges {
     if exchange.to == model.name and plan.carries_water(exchange) {
-      is_drawn((old self).books(exchange), @books(exchange), end, result.get(exchange.field))
+      is_drawn((old self).books(exchange), @books(exchange), end, result.0.get(exchange.field))
     } else {
       @books(exchange) == (old self).books(exchange)
     }
   }
 
-  var inputs = Values()
+  var inputs = Values(), received: i128 = 0
   for index, exchange in plan.exchanges {
     invariant @fits(plan) and @time == old @time and identical(@levels, old @levels)
     invariant every at, each in plan.exchanges {
@@ -167,13 +174,15 @@ pub fn World.draw_inputs(
     if exchange.to != model.name { continue }
     proof channel_names_differ(plan.exchanges, exchange.from, exchange.field)
     if edit @channels.get(channel_name(exchange.from, exchange.field)) is some(channel) {
-      inputs[exchange.field] = "{channel.receive(end)}"
+      amount = channel.receive(end)
+      inputs[exchange.field] = "{amount}"
+      received += amount
     } else {
       inputs[exchange.field] = opening_values[exchange.from][exchange.field]
     }
   }
 
-  inputs
+  (inputs, received)
 }
 
 // The channel takes in the amount that the sender reported for `field`, exactly once.
@@ -237,7 +246,7 @@ pub fn World.accept_outputs(
     match value {
       :level(level) => @levels[model.name][name] = level
       :store(amount) => @stores[model.name][name] = amount
-      :gain(_) | :loss(_) => {}
+      :gain(_) | :loss(_) => {}  // Only the budget counts these.
       :water(amount) => {
         proof channel_names_differ(plan.exchanges, model.name, model.outputs[index].name)
         arrival = start + plan.water_delay(model.name, name)

@@ -1,0 +1,31 @@
+// The water of a model that has a store, counted from the start of the season.
+import ./readings { Reading, Stores }
+
+// `opening` is what its stores held at the start, and `held` is what they hold now.
+pub data Budget { opening: i128, received: i128, gained: i128, sent: i128, lost: i128, held: i128 }
+
+pub fn Budget.new(stores: Stores) -> Budget {
+  var opening: i128 = 0
+  for _, amount in stores { opening += amount }
+  Budget { opening, received: 0, gained: 0, sent: 0, lost: 0, held: opening }
+}
+
+// A leak is negative.
+pub fn Budget.unexplained(self) -> i128 {
+  @held - @opening - (@received + @gained) + (@sent + @lost)
+}
+
+// Counts a step in which the model was given `received` and reported `outputs`.
+pub fn Budget.add_step(edit self, received: i128, outputs: [Reading]) {
+  @received += received
+  @held = 0
+  for output in outputs {
+    match output.value {
+      :water(amount) => @sent += amount
+      :gain(amount) => @gained += amount
+      :loss(amount) => @lost += amount
+      :store(amount) => @held += amount
+      :level(_) => {}
+    }
+  }
+}
