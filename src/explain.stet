@@ -27,6 +27,8 @@ fn cause_text(cause: Cause) -> Text {
     :rejected(:undeclared(name)) => "its reply had {abridged(name)}, which wasn't expected there"
     :changed(name, was, now) => "{name} was {now}, but had been {was} at that same time"
     :store_changed(name, was, now) => "{name} was {now}, but had been {was} at that same time"
+    :unbalanced(unexplained, tolerance, _) =>
+      "its water budget was off by {unexplained}, and its tolerance is {tolerance}"
     :refused(reason) => "it said \"{reason}\""
     :garbled(line) => "it sent \"{line}\", which isn't the reply"
     :bad_save(reason) => "it said that it had saved, but {reason}"
@@ -71,6 +73,10 @@ pub fn giving_up(plan: Season, troubles: [Trouble], checkpoint: Seconds, log_tai
     }
   }
 
+  if first.cause is :unbalanced(_, _, balanced_at) {
+    text.add("  Its budget last balanced at {show(balanced_at)}.\n")
+  }
+
   if first.cause is :exited(_) | :killed(_)
       and plan.models.first_where(model => model.name == first.model) is some(model) {
     text.add("  Its memory is limited to {model.memory}.\n")
@@ -108,7 +114,7 @@ pub fn finishing(world: World) -> Text {
 }
 
 fn budget_text(budget: Budget) -> Text {
-  Budget { opening, received, gained, sent, lost, held } = budget
+  Budget { opening, received, gained, sent, lost, held, .. } = budget
   flows = "{received} received, {gained} gained, {sent} sent, {lost} lost"
   "{opening} at the start, {flows}, {held} at the end, {budget.unexplained()} unexplained"
 }

@@ -51,3 +51,16 @@ test "of two troubles at the same time, it's the first that was met" {
     in_river(3, day, :exited(1)),
   ]).attempt == 2
 }
+
+test "the report says when a budget last balanced, if that's where the trouble began" {
+  leak = in_river(1, 2 * day, :unbalanced(-4, 3, day))
+  later_leak = in_river(2, 3 * day, :unbalanced(5, 3, 2 * day))
+  expect giving_up(short_season(), [later_leak, leak], 0, []).contains("""
+    in the step from 2d to 2d3h: its water budget was off by -4, and its tolerance is 3.
+      It was given rain=70 by atmosphere.
+      Before that step it had storage=5.
+      Its budget last balanced at 1d.
+    """)
+  expect not giving_up(short_season(), [leak, in_river(2, day, :exited(1))], 0, [])
+    .contains("balanced")
+}

@@ -1,4 +1,5 @@
 // One attempt: the running models, and the clock that they share.
+import ./budget { Budget }
 import ./division { Division }
 import ./models
 import ./protocol { Request, Tag, Values }
@@ -286,9 +287,20 @@ fn Attempt.step(
     readings.check(model.outputs, models.await_reply(index, tag, model.timeout), length)
   })
 
-  if model.has_store() { @world.budgets[model.name].add_step(received, outputs) }
+  if model.has_store() {
+    @world.budgets[model.name].add_step(received, outputs, time + length)
+    @blaming(model, time, task, () => check_budget(model, @world.budgets[model.name]))
+  }
+
   @world.accept_outputs(@plan, model, time, length, outputs)
   Step { model: model.name, start: time, length, inputs, outputs }
+}
+
+fn check_budget(model: Model, budget: Budget) {
+  tolerance = model.tolerance?.units else 0
+  if budget.unexplained().abs() > tolerance {
+    fail Cause.unbalanced(budget.unexplained(), tolerance, budget.balanced_at)
+  }
 }
 
 // What one step does to one exchange.

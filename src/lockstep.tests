@@ -126,3 +126,17 @@ test "another model is given a store as it was at the start of the window" {
   expect held > 0 and given == [0, 0, held, held]
   expect attempt.world.channels.keys() == ["atmosphere.rain", "river.runoff"]
 }
+
+test "a step beyond the tolerance is blamed on its model, and goes no further" {
+  plan = short_season([(`"storage", "kind": "level"`, `"storage", "kind": "store"`)])
+  Models.river_wakes_with[0] = "ok storage=4"  // It really starts with none.
+  expect run_windows(plan, usual_steps, 1) fails Trouble {
+    model: "river",
+    time: 0,
+    task: :step(10_800, _, _),
+    cause: :unbalanced(-4, 0, 0),
+    ..,
+  }
+
+  expect not Models.send.calls.any(call => call.args.line.contains("runoff="))
+}

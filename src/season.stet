@@ -53,10 +53,13 @@ pub data Model {
   min_step: Span = Span { seconds: 1 },
   memory: Memory,
   timeout: Timeout,
+  tolerance: Tolerance? = none,
   outputs: List<Output>,
 }
   where command.size > 0, "the command is empty",
     min_step.seconds <= step.seconds, "min_step is longer than step"
+
+pub Model is Json { null_is_none = false }
 
 pub fn Model.has_store(self) -> Bool { @outputs.any(output => output.kind is :store) }
 
@@ -127,6 +130,24 @@ pub Memory is Shown, FromText {
     if bytes > 0 { Memory { bytes } } else { none }
   }
 }
+
+// How far from zero a model's unexplained water may be.
+pub data Tolerance { units: i128 }
+
+pub Tolerance is StandIn {
+  rejection = "must be a whole number"
+  fn stand_in(self) -> json.RawJson { json.RawJson.read_json("{@units}") else never }
+
+  fn from_stand_in(take raw: json.RawJson) -> Tolerance? {
+    number = try json.Number.of(raw.json())
+    units =
+      json.try_decode<i128>(number.source) else try json.try_decode<Whole>(number.source)?.units
+    Tolerance { units }
+  }
+}
+
+// This reads a whole number that's written like a range's, such as 1e6.
+type Whole = Decimal(0)
 
 pub data Invalid { reason: Text }
 
@@ -211,6 +232,16 @@ fn Season.check_model(self, model: Model) {
   if not model.can_divide(@window.seconds) {
     limits = "from its min_step of {model.min_step} to its step of {model.step}"
     fail Invalid { reason: "{model.name} can't divide a window of {@window} into steps {limits}" }
+  }
+
+  if model.tolerance is some(Tolerance { units }) {
+    if units < 0 {
+      fail Invalid { reason: "the tolerance of {model.name} can't be negative" }
+    }
+
+    if not model.has_store() {
+      fail Invalid { reason: "{model.name} has a tolerance, but no store" }
+    }
   }
 
   for output in model.outputs {

@@ -89,3 +89,28 @@ test "a store may be given to another model, but a gain or a loss may not" {
   expect refusal(warmth, warmth.replace("level", kind) + ice)
     == "ocean.sea_temperature is a {kind}, so it can't go to a model"
 }
+
+fn with_tolerance(text: Str) -> Season {
+  source = example.replace(`"vapor", "kind": "level"`, `"vapor", "kind": "store"`)
+  parse(source.replace(`"step": "25m"`, "\"tolerance\": {text}, \"step\": \"25m\""))
+}
+
+test "a tolerance is a whole number, and isn't negative" {
+  (text, units): (Str, i128) = each(
+    ("0", 0),
+    ("1e6", 1_000_000),
+    ("9007199254740993.0", 9_007_199_254_740_993),
+    ("100000000000000000001", 100_000_000_000_000_000_001),
+  )
+  expect with_tolerance(text).models[0].tolerance?.units == units
+  expect with_tolerance("-1") fails Invalid {
+    reason: "the tolerance of atmosphere can't be negative",
+  }
+
+  for wrong in ["1.5", `"3"`, "null", "true"] { expect with_tolerance(wrong) fails Invalid { .. } }
+}
+
+test "only a model with a store has a tolerance, even of 0" {
+  expect refusal(`"step": "25m"`, "\"tolerance\": {each(0, 3)}, \"step\": \"25m\"")
+    == "atmosphere has a tolerance, but no store"
+}

@@ -16,6 +16,7 @@ pub type Cause =
   | rejected(Rejection)
   | changed(name: Text, was: F64, now: F64)  // A level moved, though no time had passed.
   | store_changed(name: Text, was: Amount, now: Amount)
+  | unbalanced(unexplained: i128, tolerance: i128, balanced_at: Seconds)
   | refused(reason: Text)
   | garbled(line: Text)
   | bad_save(reason: Text)
