@@ -25,7 +25,7 @@
       "timeout": "10s",
       "outputs": [
         { "name": "runoff", "kind": "water", "min": 0, "max": 1e9 },
-        { "name": "storage", "kind": "level", "min": 0, "max": 2e11 }
+        { "name": "storage", "kind": "store", "min": 0, "max": 2e11 }
       ]
     },
     {
@@ -37,7 +37,7 @@
       "timeout": "10s",
       "outputs": [
         { "name": "sea_temperature", "kind": "level", "min": 20, "max": 35 },
-        { "name": "fresh_water", "kind": "level", "min": 0, "max": 1e15 }
+        { "name": "fresh_water", "kind": "store", "min": 0, "max": 1e15 }
       ]
     }
   ],

@@ -1,5 +1,5 @@
 import system { FakeDisk }
-import ./helpers { short_season }
+import ./helpers { no_stores, short_season }
 import ./times { day }
 import ./water
 
@@ -246,7 +246,7 @@ test "a checkpoint that an earlier build wrote is still sound" {
   for model in short_season().models { io.make_folders("run/checkpoints/1d/models/{model.name}") }
   for (name, contents) in golden { io.save(below("run/checkpoints/1d", name), contents) }
 
-  var plan = short_season()
+  var plan = short_season(no_stores)
   plan.models.reverse()
   var checkpoints = Checkpoints.open("run", plan)
   checkpoint = checkpoints.latest_sound() else panic("it was set aside")

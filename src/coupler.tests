@@ -1,6 +1,6 @@
 import sim
 import system { FakeDisk, FakeLog }
-import ./helpers { FakeModels, short_season, total }
+import ./helpers { FakeModels, no_stores, short_season, total }
 import ./physics { Part }
 import ./times { day, hour }
 import ./toy { Fault, Mischief }
@@ -132,8 +132,9 @@ test "the run goes back past a checkpoint that restores as NaN" {
 }
 
 test "it goes back if a model answers a restore with anything but the saved levels" (level: F64) {
-  three_days = daily + [(`"4d"`, `"3d"`)]
-  expect run_season(daily + [(`"4d"`, `"2d"`)]) is :finished(_)
+  kinds = each(no_stores, [])
+  three_days = kinds + daily + [(`"4d"`, `"3d"`)]
+  expect run_season(kinds + daily + [(`"4d"`, `"2d"`)]) is :finished(_)
   saved = results().lines().filter_map(row => row.cut_text(",storage,").1?.to_float()).last()
   if saved == level { return }
   Models.river_wakes_with[2 * day] =
@@ -278,13 +279,15 @@ fn restart_machine(seed: Int) {
 
 test "wherever the power fails in a season with a retry, the next run ends the same" {
   Models.mischief[:river] = Mischief { fault: :late, at: 3 * day, above: 2 * hour }
-  expected = clean_results()
+  expected = (run_season(), results())
+  io.remove_tree("run")
+  expect expected.0 is :finished(_)
   expect Disk.changes_tried < 256  // So every change can be reached.
   Disk.power_loss_after = each(0..256)
   _ = run_season() catch _ { :gave_up("the power failed") }
   restart_machine(each(0..3))
   Disk.power_loss_after = -1
-  expect run_season() is :finished(_) and results() == expected
+  expect (run_season(), results()) == expected
 }
 
 test "a disk that fails once never spoils the results" {
@@ -369,14 +372,12 @@ test "a huge value that an earlier run saved in its journal is quoted in part to
   expect report.contains(" {quotation(word)}, ") and report.size < 2000
 }
 
-const river_store: List<(Str, Str)> = [(`"storage", "kind": "level"`, `"storage", "kind": "store"`)]
-
 test "the run goes back if a store is restored one unit out" {
-  expect run_season(river_store) is :finished(_)
+  expect run_season() is :finished(_)
   saved = total(results(), "river,in,rain") - total(results(), "river,out,runoff")
   wrong = saved + each(-1, 1)
   Models.river_wakes_with[4 * day] = "ok storage={wrong}"
-  expect run_season(river_store + six_days) is :finished(_)
+  expect run_season(six_days) is :finished(_)
   expect io.read_text("run/troubles.log").lines() == [
     "attempt 2 failed: river, restoring the checkpoint at 4d: storage was {wrong}, but had been {saved} at that same time",
   ]
@@ -384,16 +385,43 @@ test "the run goes back if a store is restored one unit out" {
 }
 
 test "a level can't become a store between runs" {
-  expect run_season() is :finished(_)
-  expect run_season(river_store) fails checkpoints.OtherSeason {}
+  expect run_season(no_stores) is :finished(_)
+  expect run_season() fails checkpoints.OtherSeason {}
 }
 
 test "the summary ends with each budget, also when the season was already finished" {
   Models.mischief[:ocean] = Mischief { fault: :crash, at: 3 * day, above: 12 * hour }
-  :finished(summary) = run_season(river_store) else panic("it gave up")
+  :finished(summary) = run_season() else panic("it gave up")
   (rain, runoff) = (total(results(), "river,in,rain"), total(results(), "river,out,runoff"))
   flows = "{rain} received, 0 gained, {runoff} sent, 0 lost"
-  expect summary.lines()[3..]
-    == ["river budget: 0 at the start, {flows}, {rain - runoff} at the end, 0 unexplained"]
-  expect run_season(river_store) == :finished(summary)
+  expect summary.lines()[3..] == [
+    "river budget: 0 at the start, {flows}, {rain - runoff} at the end, 0 unexplained",
+    "ocean budget: 0 at the start, {runoff} received, 0 gained, 0 sent, 0 lost, {runoff} at the end, 0 unexplained",
+  ]
+  expect run_season() == :finished(summary)
+}
+
+test "a leak that smaller steps get past leaves no trace in the results or the summary" {
+  part: Part = each(:river, :ocean)
+  two_days = [(`"4d"`, `"2d"`)]
+  expected = (run_season(halved + two_days), results())
+  io.remove_tree("run")
+  Models.mischief[part] = Mischief { fault: :leak, at: day, above: usual_step(part) / 2 }
+  expect (run_season(two_days), results()) == expected
+  expect io.read_text("run/troubles.log").contains("its water budget was off by -")
+}
+
+test "a model with no store has no budget to catch its leak" {
+  Models.mischief[:river] = Mischief { fault: :leak, at: day }
+  :finished(summary) = run_season(no_stores) else panic("it gave up")
+  expect not summary.contains("budget") and not io.exists("run/troubles.log")
+}
+
+test "a leak that an interrupted run met is still reported in full" {
+  Models.mischief[:river] = Mischief { fault: :leak, at: 3 * day }
+  Fs.denied = ["run/troubles.log"]
+  expect run_season() fails io.Error { reason: :denied, .. }
+  Fs.denied = []
+  :gave_up(report) = run_season([(`"retries": 3`, `"retries": 0`)]) else panic("it finished")
+  expect report.contains("  Its budget last balanced at 3d.\n") and Models.launch.calls.size == 1
 }

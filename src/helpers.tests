@@ -17,6 +17,9 @@ pub fn short_season(changes: [(Str, Str)] = []) -> Season {
   season.parse(source) catch e { panic("{e.reason}") }
 }
 
+// The replacement that makes it a season with no stores.
+pub const no_stores: List<(Str, Str)> = [(`"store"`, `"level"`)]
+
 // Adds up the values of the results' rows that have these columns.
 pub fn total(rows: Str, columns: Str) -> Int {
   rows.lines().filter_map(row => row.cut_text(",{columns},").1?.to_int()).sum()

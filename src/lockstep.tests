@@ -26,8 +26,8 @@ test "whatever the steps, the water that's sent is the water that's received" (
   expect runoff > 0 and total(rows, "ocean,in,runoff") == runoff
 
   // The models' own books agree.
-  expect attempt.world.levels["river"]["storage"] == F64(rain - runoff)
-  expect attempt.world.levels["ocean"]["fresh_water"] == F64(runoff)
+  expect attempt.world.stores["river"]["storage"] == rain - runoff
+  expect attempt.world.stores["ocean"]["fresh_water"] == runoff
 }
 
 test "the last step of a window is cut short" {
@@ -109,17 +109,24 @@ test "a model that comes back in another state is caught" {
   expect restored(saved_after_a_day().world) fails Trouble {
     model: "river",
     task: :restore,
-    cause: :changed("storage", _, _),
+    cause: :store_changed("storage", _, _),
+    ..,
+  }
+}
+
+test "so is one that has no store" {
+  Models.mischief[:atmosphere] = Mischief { fault: :wrong_save, at: 0 }
+  expect restored(saved_after_a_day().world) fails Trouble {
+    model: "atmosphere",
+    task: :restore,
+    cause: :changed("vapor", _, _),
     ..,
   }
 }
 
 test "another model is given a store as it was at the start of the window" {
   exchange = `{ "from": "river", "field": "storage", "to": "ocean" }`
-  plan = short_season([
-    (`"storage", "kind": "level"`, `"storage", "kind": "store"`),
-    (`"exchanges": [`, "\"exchanges\": [{exchange},"),
-  ])
+  plan = short_season([(`"exchanges": [`, "\"exchanges\": [{exchange},")])
   (attempt, rows) = run_windows(plan, [86_400, 86_400, 43_200], 2)
   held = total(rows, "86400,river,out,storage")
   given = rows.lines().filter_map(row => row.cut_text(",ocean,in,storage,").1?.to_int())
@@ -128,9 +135,8 @@ test "another model is given a store as it was at the start of the window" {
 }
 
 test "a step beyond the tolerance is blamed on its model, and goes no further" {
-  plan = short_season([(`"storage", "kind": "level"`, `"storage", "kind": "store"`)])
   Models.river_wakes_with[0] = "ok storage=4"  // It really starts with none.
-  expect run_windows(plan, usual_steps, 1) fails Trouble {
+  expect run_windows(short_season(), usual_steps, 1) fails Trouble {
     model: "river",
     time: 0,
     task: :step(10_800, _, _),

@@ -67,6 +67,15 @@ pub fn State.step(edit self, time: Seconds, length: Length, inputs: Values) -> V
   outputs
 }
 
+// Loses half of the water that it holds.
+pub fn State.leak(edit self) {
+  self = match self {
+    :atmosphere(vapor) => :atmosphere(vapor / 2.0)
+    :river(storage) => :river(storage / 2)
+    :ocean(warmth, fresh) => :ocean(warmth, fresh / 2)
+  }
+}
+
 // The wind's strength from 0 to 1. It peaks in the middle of 122 days, with a break every 30.
 fn monsoon(time: Seconds) -> F64 {
   days = F64(time) / F64(day)

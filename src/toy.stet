@@ -8,6 +8,7 @@ import ./times { Seconds }
 pub type Fault =
   | nan           // report NaN
   | spike         // report a value that's far too large
+  | leak          // lose half of the water that it holds, and report what's left
   | garble        // reply with nonsense
   | crash         // exit
   | hang          // never reply, and ignore SIGTERM
@@ -61,6 +62,10 @@ fn Toy.spoil_step(edit self, fault: Fault, tag: Tag, reply: Reply) -> Action {
   match fault {
     :nan => :say(reply_line(tag, with_first_value(reply, "NaN")))
     :spike => :say(reply_line(tag, with_first_value(reply, "900000000000000000")))
+    :leak => {
+      @saved.state.leak()
+      :say(reply_line(tag, with_values(reply, @saved.state.levels())))
+    }
     :garble => :say("forrtl: severe (174)\n")
     :crash => :crash
     :hang => :hang
@@ -91,6 +96,14 @@ fn Toy.spoil_save(self, fault: Fault, tag: Tag, reply: Reply, folder: Str) -> Ac
 
 fn with_first_value(take reply: Reply, value: Str) -> Reply {
   if edit reply is :ok(values) { values[values.keys()[0]] = value }
+  reply
+}
+
+fn with_values(take reply: Reply, changed: protocol.Values) -> Reply {
+  if edit reply is :ok(values) {
+    for name, value in changed { values[name] = value }
+  }
+
   reply
 }
 

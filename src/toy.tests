@@ -67,3 +67,17 @@ test "a crash in a save leaves half a file, which can't be restored" {
   expect dry_step(edit river, 0, 60) is :say(_) and river.act(tag, :save(60, "saved")) == :crash
   expect io.exists("run/saved/state.json") and river.answer(:restore(60, "saved")) is :error(_)
 }
+
+test "a leak takes half of what's held at the end of its step, for good, and nothing else" {
+  (part, name): (Part, Str) =
+    each((:atmosphere, "vapor"), (:river, "storage"), (:ocean, "fresh_water"))
+  inputs: protocol.Values =
+    Map.of_pairs([("rain", "900000"), ("runoff", "700001"), ("sea_temperature", "28.7")])
+  var sound = Toy.new(part, "run"), leaky = Toy.new(part, "run", Mischief { fault: :leak, at: 0 })
+  :ok(outputs) = sound.answer(:step(0, 3600, inputs)) else panic("the toy refused")
+  half = (outputs[name].to_float() else never) / 2.0
+  var expected = outputs
+  expected[name] = "{if part is :atmosphere { half } else { half.floor() }}"
+  expect leaky.act(tag, :step(0, 3600, inputs)) == :say(reply_line(tag, :ok(expected)))
+  expect leaky.saved.state.levels()[name] == expected[name]
+}

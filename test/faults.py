@@ -8,6 +8,7 @@ from common import PROGRAM, check_water, describe, living_models, results, run, 
 CAUSES = {
     "nan": "runoff was NaN, and must be a whole number from 0 to 3000000000",
     "spike": "runoff was 900000000000000000",
+    "leak": "its water budget was off by -",
     "garble": 'it sent "forrtl: severe (174)"',
     "crash": "it exited with code 1",
     "hog": "it exited with code 102",
