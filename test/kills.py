@@ -21,7 +21,7 @@ def wait_until(condition):
 
 
 describe("clean")
-run("clean")
+summary = run("clean").stdout
 expected = results("clean")
 
 # The signal comes when two models have saved, and the third is halfway through.
@@ -57,7 +57,7 @@ for _ in range(40):
     if Path("battered/results.csv").exists():
         assert expected.startswith(results("battered"))
 
-run("battered")
+assert run("battered").stdout == summary
 assert results("battered") == expected and not living_models("battered")
 assert not Path("battered/set-aside").exists() and not Path("battered/troubles.log").exists()
 

@@ -1,0 +1,136 @@
+#!/usr/bin/env python3
+"""The water budgets of real models."""
+import subprocess
+from pathlib import Path
+
+from common import PROGRAM, check_water, describe, results, run, toy
+
+# A model that saves its stores. STEP works out the next ones, and puts its flows in $out.
+SCRIPT = """
+OPENING
+while read tag verb time last inputs; do
+  out= state="$MONSOON_FOLDER/$last/state"
+  if [ $verb = save ]; then echo "STORES" > "$state"; fi
+  if [ $verb = restore ]; then . "$state"; fi
+  if [ $verb = step ]; then eval "$inputs"; STEP; fi
+  echo "$tag ok $out STORES"
+done < "$MONSOON_REQUESTS" > "$MONSOON_REPLIES"
+"""
+
+
+def model(name, work=":", stores={}, flows={}, step="1d", most=1_000_000, **settings):
+    """`stores` has each store's opening amount, and `flows` has each other output's kind."""
+    script = SCRIPT.replace("OPENING", " ".join(f"{store}={held}" for store, held in stores.items()))
+    script = script.replace("STORES", " ".join(f"{store}=${store}" for store in stores))
+    kinds = {**dict.fromkeys(stores, "store"), **flows}
+    outputs = [dict(name=field, kind=kind, min=0, max=most) for field, kind in kinds.items()]
+    limits = dict(step=step, min_step="1h", memory="64M", timeout="5s")
+    command = ["sh", "-c", script.replace("STEP", work)]
+    return dict(name=name, command=command, outputs=outputs, **limits, **settings)
+
+
+def sky(step="1d"):
+    return model("sky", "out=rain=100", flows={"rain": "water"}, step=step)
+
+
+def describe_basin(name, length, models, *exchanges):
+    routes = [dict(zip(["from", "field", "to"], exchange.split())) for exchange in exchanges]
+    describe(name, length=length, checkpoint_every="1d", retries=2, models=models, exchanges=routes)
+
+
+# Every kind of output. The sea is told the soil's value, which isn't water.
+sea = model("sea", "volume=$((volume + runoff))", {"volume": 1000})
+land = model(
+    "land",
+    "snow=$((snow + 7 - 10)) soil=$((soil + rain + 10 - 30 - 120))"
+    "; out='snowfall=7 evaporation=30 runoff=120'",
+    {"soil": 500, "snow": 90},
+    {"snowfall": "gain", "evaporation": "loss", "runoff": "water"},
+    step="12h",
+)
+describe_basin("kinds", "3d", [sky("6h"), sea, land], "sky rain land", "land runoff sea", "land soil sea")
+assert run("kinds").stdout == run("kinds").stdout == """\
+Finished at 3d.
+sky.rain: 1200 sent, 1200 received
+land.runoff: 720 sent, 480 received, 240 still on its way
+sea budget: 1000 at the start, 480 received, 0 gained, 0 sent, 0 lost, 1480 at the end, 0 unexplained
+land budget: 590 at the start, 1200 received, 42 gained, 720 sent, 180 lost, 932 at the end, 0 unexplained
+"""
+for row in "soil,560", "snow,87", "snowfall,7", "evaporation,30":
+    assert f"\n0,43200,land,out,{row}\n" in results("kinds"), row
+assert "\n86400,172800,sea,in,soil,620\n" in results("kinds")
+
+
+def describe_seepage(length, tolerance):
+    """From the second day on, the river loses 1 in each step and doesn't say so."""
+    work = "storage=$((storage + rain - 60 - (time >= 86400))); out=runoff=60"
+    river = model("river", work, {"storage": 50}, {"runoff": "water"}, tolerance=tolerance)
+    models = [sky(), river, model("sea")]
+    describe_basin("seeps", length, models, "sky rain river", "river runoff sea")
+
+
+describe_seepage("4d", 3)
+summary = run("seeps").stdout
+assert summary == """\
+Finished at 4d.
+sky.rain: 400 sent, 400 received
+river.runoff: 240 sent, 240 received
+river budget: 50 at the start, 400 received, 0 gained, 240 sent, 0 lost, 207 at the end, -3 unexplained
+"""
+
+# A tolerance applies to the steps from then on, so a lower one takes nothing away.
+so_far = results("seeps")
+describe_seepage("4d", 0)
+assert run("seeps").stdout == summary
+for tolerance in 3, 0:
+    describe_seepage("6d", tolerance)
+    done = run("seeps", 1)
+    assert f"from 4d to 5d: its water budget was off by -4, and its tolerance is {tolerance}." in done.stderr
+    assert "Its budget last balanced at 1d." in done.stderr and done.stdout == ""
+    assert results("seeps") == so_far and not Path("seeps/set-aside").exists()
+
+describe_seepage("6d", 5)
+assert run("seeps").stdout == """\
+Finished at 6d.
+sky.rain: 600 sent, 600 received
+river.runoff: 360 sent, 360 received
+river budget: 50 at the start, 600 received, 0 gained, 360 sent, 0 lost, 285 at the end, -5 unexplained
+"""
+
+
+def describe_huge(name, above):
+    """One unit comes from nowhere as the second day begins, if that step is longer than `above`."""
+    work = f"deep=$((deep + rain + 1 + (time == 86400 && last > {above}))) ice=$((ice - 1))"
+    sea = model("sea", work, {"deep": 6 * 10**18 + 1, "ice": 5 * 10**18 + 3}, most=9e18)
+    describe_basin(name, "3d", [sky(), sea], "sky rain sea")
+
+
+describe_huge("recovers", 43200)
+assert run("recovers").stdout == """\
+Finished at 3d.
+sky.rain: 400 sent, 400 received
+sea budget: 11000000000000000004 at the start, 400 received, 0 gained, 0 sent, 0 lost, \
+11000000000000000404 at the end, 0 unexplained
+"""
+describe_huge("hopeless", 0)
+done = run("hopeless", 1)
+assert "its water budget was off by 1, and its tolerance is 0" in done.stderr and done.stdout == ""
+
+marsh = model("marsh", stores={"soil": 0}, flows={"evaporation": "loss"})
+describe_basin("refused", "3d", [model("sky"), marsh], "marsh evaporation sky")
+checked = subprocess.run([PROGRAM, "check", "refused.json"], capture_output=True, text=True)
+for done in checked, run("refused", 2):
+    assert done.returncode == 2 and done.stdout == "" and "marsh" in done.stderr, done
+
+# The second retry gets past the toy's leak.
+describe("toys", length="30d", river=toy("river", "leak", "--at", "23d", "--above", "1h"))
+assert run("toys").stdout == """\
+Finished at 30d.
+atmosphere.rain: 137159081443 sent, 137159081443 received
+river.runoff: 105216825811 sent, 105216825811 received
+river budget: 0 at the start, 137159081443 received, 0 gained, 105216825811 sent, 0 lost, \
+31942255632 at the end, 0 unexplained
+ocean budget: 0 at the start, 105216825811 received, 0 gained, 0 sent, 0 lost, \
+105216825811 at the end, 0 unexplained
+"""
+check_water("toys")
