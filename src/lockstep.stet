@@ -1,5 +1,5 @@
 // One attempt: the running models, and the clock that they share.
-import ./budget { Budget }
+import ./budget { Budget, is_counted }
 import ./division { Division }
 import ./models
 import ./protocol { Request, Tag, Values }
@@ -240,6 +240,21 @@ fn Attempt.step(
 
   claim if succeeds { is_checked_reply(index, own, length, result.outputs) }
 
+  // Nor is anything passed on or recorded if it leaves the model beyond its tolerance.
+  claim before World.accept_outputs(world, _, _, _, _, _) { is_within_tolerance(world, own) }
+  claim if succeeds { is_within_tolerance(@world, own) }
+
+  // Its budget counts just what's recorded of the step, and no other budget changes.
+  claim if succeeds and own.has_store() {
+    (old @world).budgets.get(own.name) is some(was)
+      and @world.budgets.get(own.name) is some(now)
+      and is_counted(was, now, result.water_received(@plan), result.outputs, time + length)
+  }
+
+  claim every other: Text {
+    other == own.name or @world.budgets.get(other) == (old @world).budgets.get(other)
+  }
+
   // The model is asked once, with the inputs that are recorded.
   claim models.send.calls.size <= 1
   claim if succeeds {
@@ -296,7 +311,16 @@ fn Attempt.step(
   Step { model: model.name, start: time, length, inputs, outputs }
 }
 
+spec fn is_within_tolerance(world: World, model: Model) -> Bool {
+  if model.has_store() {
+    world.budgets.get(model.name) is some(budget)
+      and budget.is_within(model.tolerance?.units else 0)
+  }
+}
+
 fn check_budget(model: Model, budget: Budget) {
+  claim succeeds == budget.is_within(model.tolerance?.units else 0)
+
   tolerance = model.tolerance?.units else 0
   if budget.unexplained().abs() > tolerance {
     fail Cause.unbalanced(budget.unexplained(), tolerance, budget.balanced_at)

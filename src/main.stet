@@ -5,6 +5,7 @@ import io
 import sockets
 import system
 import tasks
+import ./budget
 import ./checkpoints
 import ./coupler
 import ./lockstep
@@ -37,11 +38,12 @@ claim never uses checkpoints.Checkpoints.rewrite_results except [
   checkpoints.Checkpoints.commit,
 ]
 
-// There's also one way to move water, to record rows, and to start or ask a model.
+// There's also one way to move or count water, to record rows, and to start or ask a model.
 claim never uses water.Channel.send except [world.World.accept_outputs]
 claim never uses water.Channel.receive except [world.World.draw_inputs]
 claim never uses world.World.accept_outputs except [lockstep.Attempt.step]
 claim never uses world.World.draw_inputs except [lockstep.Attempt.step]
+claim never uses budget.Budget.add_step except [lockstep.Attempt.step]
 claim never uses lockstep.Attempt.step except [lockstep.Attempt.run_window]
 claim never uses checkpoints.Draft.record except [coupler.Coupler.advance]
 claim never uses Models.launch except [coupler.Coupler.attempt]

@@ -27,6 +27,15 @@ pub spec fn Value.kind(self) -> Kind {
   }
 }
 
+// The sum of the readings of one kind of water.
+pub spec fn total(readings: [Reading], kind: Kind) -> Int {
+  readings.sum(reading => match reading.value {
+    :water(amount) | :gain(amount) | :loss(amount) | :store(amount)
+      if reading.value.kind() == kind => amount
+    else => 0
+  })
+}
+
 pub type Levels = Map<Text, F64>
 pub type Stores = Map<Text, Amount>
 

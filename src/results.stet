@@ -1,7 +1,7 @@
 // The rows of results.csv.
 import ./protocol { Values }
 import ./readings { Reading }
-import ./season { Exchange, Name }
+import ./season { Exchange, Name, Season }
 import ./times { Length, Seconds }
 
 pub const csv_header = "start,end,model,direction,field,value\n"
@@ -50,4 +50,9 @@ pub spec fn Step.water_in(self, exchange: Exchange) -> Int {
   if @model != exchange.to { return 0 }
   text = @inputs.get(exchange.field) else return 0
   parsed_int(text) else 0
+}
+
+// All the water that the step was given. Another model's store or level isn't any.
+pub spec fn Step.water_received(self, plan: Season) -> Int {
+  plan.exchanges.sum(exchange => if plan.carries_water(exchange) { @water_in(exchange) } else { 0 })
 }

@@ -141,6 +141,21 @@ pub spec fn is_drawn(before: Books, after: Books, end: Int, given: Text?) -> Boo
     and if before.due <= end { after.due == 0 }
 }
 
+// The water that an exchange has let go to this model, since the World was `before`.
+pub spec fn World.drawn(
+  self,
+  before: World,
+  plan: Season,
+  model: Model,
+  exchange: Exchange,
+) -> Int {
+  if exchange.to == model.name and plan.carries_water(exchange) {
+    @books(exchange).received - before.books(exchange).received
+  } else {
+    0
+  }
+}
+
 // Returns a model's inputs for a step that ends at `end`, and the total of those that are water. It
 // takes that water from the model's channels.
 pub fn World.draw_inputs(
@@ -160,6 +175,9 @@ pub fn World.draw_inputs(
     }
   }
 
+  claim identical(@budgets, old @budgets)
+  claim result.1 == plan.exchanges.sum(exchange => @drawn(old self, plan, model, exchange))
+
   var inputs = Values(), received: i128 = 0
   for index, exchange in plan.exchanges {
     invariant @fits(plan) and @time == old @time and identical(@levels, old @levels)
@@ -171,18 +189,46 @@ pub fn World.draw_inputs(
       }
     }
 
+    invariant received == plan.exchanges[..index].sum(each => @drawn(old self, plan, model, each))
+
     if exchange.to != model.name { continue }
-    proof channel_names_differ(plan.exchanges, exchange.from, exchange.field)
-    if edit @channels.get(channel_name(exchange.from, exchange.field)) is some(channel) {
-      amount = channel.receive(end)
+    spec before = self
+    if @draw_water(plan, index, end) is some(amount) {
       inputs[exchange.field] = "{amount}"
       received += amount
     } else {
       inputs[exchange.field] = opening_values[exchange.from][exchange.field]
     }
+
+    proof sum_same(
+      plan.exchanges[..index],
+      each => before.drawn(old self, plan, model, each),
+      each => @drawn(old self, plan, model, each),
+    )
   }
 
   (inputs, received)
+}
+
+// Takes what has flowed by `end` from the exchange at `index`, or returns none if it isn't water.
+fn World.draw_water(edit self, plan: Season, index: Size, end: Seconds) -> i128? {
+  proved require @fits(plan) and index < plan.exchanges.size
+  spec own = plan.exchanges[index]
+  claim @fits(plan) and identical(self, World { ..old self, channels: @channels })
+  claim (result is not none) == plan.carries_water(own)
+  claim every at, each in plan.exchanges {
+    if at == index and result is some(amount) {
+      amount == @books(each).received - (old self).books(each).received
+        and is_drawn((old self).books(each), @books(each), end, "{amount}")
+    } else {
+      @books(each) == (old self).books(each)
+    }
+  }
+
+  exchange = plan.exchanges[index]
+  proof channel_names_differ(plan.exchanges, exchange.from, exchange.field)
+  edit channel = @channels.get(channel_name(exchange.from, exchange.field)) else return none
+  channel.receive(end)
 }
 
 // The channel takes in the amount that the sender reported for `field`, exactly once.
@@ -210,7 +256,7 @@ pub fn World.accept_outputs(
 ) {
   proved require @fits(plan) and readings.are_for(model.outputs, outputs)
   proved require plan.models.any(each => identical(each, model))
-  claim @fits(plan) and @time == old @time
+  claim @fits(plan) and @time == old @time and identical(@budgets, old @budgets)
   claim every exchange in plan.exchanges {
     if exchange.from == model.name and plan.carries_water(exchange) {
       is_filled(
