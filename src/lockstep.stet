@@ -5,7 +5,7 @@ import ./models
 import ./protocol { Request, Tag, Values }
 import ./readings { Levels, Reading, Rejection, Snapshot, Stores }
 import ./results { Step }
-import ./season { Exchange, Model, Season }
+import ./season { Exchange, Kind, Model, Season }
 import ./times { Length, Seconds }
 import ./trouble { Cause, Task, Trouble }
 import ./world { Books, World, is_drawn, is_filled }
@@ -128,6 +128,13 @@ pub fn Attempt.run_window<E>(edit self, steps: [Length], record: fn(Str) fails E
     every exchange in @plan.exchanges { @adds_up(old self, exchange) }
   }
 
+  // So do the budgets, and each ends the window within its tolerance.
+  claim if succeeds {
+    every model in @plan.models {
+      @budget_adds_up(old self, model) and is_within_tolerance(@world, model)
+    }
+  }
+
   // A model that's later in the list has been given all that was sent to it, and one that's earlier
   // has been given all that was sent before this window.
   claim if succeeds {
@@ -155,6 +162,9 @@ pub fn Attempt.run_window<E>(edit self, steps: [Length], record: fn(Str) fails E
       stepped(model) == if at < index { @plan.window.seconds } else { 0 }
     }
 
+    invariant every model in @plan.models { @budget_adds_up(old self, model) }
+    invariant every at, model in @plan.models { at >= index or is_within_tolerance(@world, model) }
+
     division = Division.new(@plan.window.seconds, @plan.models[index], steps[index])
     var time = @world.time
     for position in 0..division.count {
@@ -170,6 +180,11 @@ pub fn Attempt.run_window<E>(edit self, steps: [Length], record: fn(Str) fails E
       invariant every exchange in @plan.exchanges { @adds_up(old self, exchange) }
       invariant every exchange in @plan.exchanges {
         @is_on_time(old self, exchange, index, time == end)
+      }
+
+      invariant every model in @plan.models { @budget_adds_up(old self, model) }
+      invariant every at, model in @plan.models {
+        if at < index or (at == index and position > 0) { is_within_tolerance(@world, model) }
       }
 
       length = division.length(position)
@@ -195,6 +210,26 @@ spec fn Attempt.adds_up(self, opening: Attempt, exchange: Exchange) -> Bool {
   if @plan.carries_water(exchange) {
     now.sent == was.sent + reported and now.received == was.received + given
   }
+}
+
+// Since `opening`, the model's budget has moved by the flows of the steps that it has taken.
+spec fn Attempt.budget_adds_up(self, opening: Attempt, model: Model) -> Bool {
+  if model.has_store() and opening.world.budgets.get(model.name) is some(was) {
+    @world.budgets.get(model.name) is some(now)
+      and now.opening == was.opening
+      and now.received == was.received + total_received(opening.plan, model)
+      and now.gained == was.gained + total_reported(model, :gain)
+      and now.sent == was.sent + total_reported(model, :water)
+      and now.lost == was.lost + total_reported(model, :loss)
+  }
+}
+
+spec fn total_received(plan: Season, model: Model) -> Int {
+  Attempt.step.calls.sum(call => call.result?.received_by(model.name, plan) else 0)
+}
+
+spec fn total_reported(model: Model, kind: Kind) -> Int {
+  Attempt.step.calls.sum(call => call.result?.reported_by(model.name, kind) else 0)
 }
 
 // Where an exchange's water should be, in the window that began with `opening`. `turn` is the model
@@ -248,7 +283,7 @@ fn Attempt.step(
   claim if succeeds and own.has_store() {
     (old @world).budgets.get(own.name) is some(was)
       and @world.budgets.get(own.name) is some(now)
-      and is_counted(was, now, result.water_received(@plan), result.outputs, time + length)
+      and is_counted(was, now, result.received_by(own.name, @plan), result.outputs, time + length)
   }
 
   claim every other: Text {

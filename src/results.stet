@@ -1,7 +1,7 @@
 // The rows of results.csv.
 import ./protocol { Values }
 import ./readings { Reading }
-import ./season { Exchange, Name, Season }
+import ./season { Exchange, Kind, Name, Season }
 import ./times { Length, Seconds }
 
 pub const csv_header = "start,end,model,direction,field,value\n"
@@ -52,7 +52,13 @@ pub spec fn Step.water_in(self, exchange: Exchange) -> Int {
   parsed_int(text) else 0
 }
 
-// All the water that the step was given. Another model's store or level isn't any.
-pub spec fn Step.water_received(self, plan: Season) -> Int {
+// All the water that the step gave this model. Another model's store or level isn't any.
+pub spec fn Step.received_by(self, model: Name, plan: Season) -> Int {
+  if @model != model { return 0 }
   plan.exchanges.sum(exchange => if plan.carries_water(exchange) { @water_in(exchange) } else { 0 })
+}
+
+// All the water of one kind that this model reported in the step.
+pub spec fn Step.reported_by(self, model: Name, kind: Kind) -> Int {
+  if @model == model { readings.total(@outputs, kind) } else { 0 }
 }
