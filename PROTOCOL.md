@@ -16,10 +16,10 @@ Words are separated by spaces, and times are whole seconds since the season bega
 
 | Request | The model | It replies with |
 |-|-|-|
-| `TAG start` | sets up the start of the season | its levels |
-| `TAG restore TIME FOLDER` | loads what it saved, and changes and adds nothing there | its levels |
+| `TAG start` | sets up the start of the season | its levels and stores |
+| `TAG restore TIME FOLDER` | loads what it saved, and changes and adds nothing there | its levels and stores |
 | `TAG step TIME LENGTH NAME=VALUE…` | advances by LENGTH, with these inputs | all its outputs |
-| `TAG save TIME FOLDER` | writes its whole state in that empty folder, and closes the files | its levels |
+| `TAG save TIME FOLDER` | writes its whole state in that empty folder, and closes the files | its levels and stores |
 
 The first request is `start` or `restore`. The coupler chooses each step's LENGTH, which is always
 from the model's `min_step` to its `step`. It can be shorter than usual in a retry, or to fit a window.
@@ -38,6 +38,14 @@ the attempt's number, a dot and the request's number. A line from another attemp
   the sum of several of the sender's steps, so leave room for that too.
 - **A level** is a decimal number, such as `28.4` or `1.5e-3`. As an input, it has the value that it
   had at the start of the window.
-- The levels in a reply to `save` have to be those of the last step, and so do those in a later
-  reply to `restore`. That's how the coupler knows that it has the same state back.
+- **A store** is water that the model holds at the end of the step. It's written as water is, in the
+  same unit, and is exact. As an input, it has the value that it had at the start of the window, and
+  brings no water.
+- **A gain** is water that entered the model from outside in the step, and **a loss** is water that
+  left for the outside. Both are written as water is, and are never inputs.
+- If a model has a store, its stores have to change by what it received and gained, less what it
+  sent and lost. The differences add up from its reply to `start`, and a step that takes their total
+  beyond the model's `tolerance` is a failure.
+- The levels and stores in a reply to `save` have to be those of the last step, and so do those in a
+  later reply to `restore`. That's how the coupler knows that it has the same state back.
 - A save has at least one file, and nothing but plain files and folders.

@@ -1,15 +1,16 @@
 # Monsoon Models in Lockstep
 `monsoon` runs separate atmosphere, river and ocean programs on one simulated clock, and passes
-their values over named pipes. When one reports an impossible value, hangs or dies, it stops them
-all, restores the last sound checkpoint and retries with smaller steps. It's for Linux.
+their values over named pipes. When one reports an impossible value, leaks water, hangs or dies, it
+stops them all, restores the last sound checkpoint and retries with smaller steps. It's for Linux.
 
 ## Try it
     stet build
     tmp/main check examples/monsoon.json
     tmp/main run examples/monsoon.json run/calm
 
-That runs three toy models for 122 days, and ends with the water that each sent and received. A run
-that's stopped or killed goes on from its last checkpoint when you give the same command again.
+That runs three toy models for 122 days, and ends with the water that each sent and received, and the
+river's and the ocean's water budgets. A run that's stopped or killed goes on from its last
+checkpoint when you give the same command again.
 
 Now have the river fail on day 23 until its step is an hour or less, and then at any step:
 
@@ -18,8 +19,20 @@ Now have the river fail on day 23 until its step is an hour or less, and then at
     sed 's/"toy", "river"/&, "--fault", "nan", "--at", "23d"/' examples/monsoon.json > run/flood.json
     tmp/main run run/flood.json run/flood
 
-The first recovers. The second gives up, and says where the trouble began. `tmp/main toy --help`
-lists the other faults.
+The first recovers. The second gives up, and says where the trouble began. A river that loses half of
+its water inside itself is caught in that same step:
+
+    sed 's/"toy", "river"/&, "--fault", "leak", "--at", "23d"/' examples/monsoon.json > run/leak.json
+    tmp/main run run/leak.json run/leak
+
+Its report says:
+
+    The trouble began with river, in the step from 23d to 23d3h: its water budget was off by -12867497875, and its tolerance is 0.
+      It was given rain=493141299 by atmosphere.
+      Before that step it had storage=25783624032.
+      Its budget last balanced at 23d.
+
+`tmp/main toy --help` lists the other faults.
 
 The exit code is 0 if the season finished and 1 if the retries ran out. It's 2 if the description is
 wrong or a model can't be started, and 3 if the folder or the system failed.
@@ -33,18 +46,26 @@ Start from [examples/monsoon.json](examples/monsoon.json). To couple a model of 
 | `window` | How often the models meet. In each window they take turns, in the order that they're listed |
 | `length`, `checkpoint_every` | Whole numbers of windows. There's also a checkpoint at the end |
 | `retries` | How many times to retry before giving up, 3 by default |
-| `exchanges` | Which output goes from which model to which. Each water output goes to exactly one |
+| `exchanges` | Which output goes from which model to which. Each `water` output goes to exactly one, and a `gain` or a `loss` to none |
 | a model's `command` | Its program and arguments, with no shell. `{monsoon}` is this program |
 | `step`, `min_step` | Its usual step, which needn't divide the window or match any other, and its shortest (1s by default). A season is refused if steps within those limits can't make up a window |
 | `memory` | The most data that each of its processes may allocate (`ulimit -d`), apart from shared memory |
 | `timeout` | How long it may take over one reply, in real time, before it counts as hung |
-| `outputs` | Each is `water` or a `level`, with a plausible `min` and `max`. Water's are per hour |
+| `tolerance` | How far from zero its unexplained water may be, if it has a store. It's a whole number, 0 by default |
+| `outputs` | Each has a `kind`, and a plausible `min` and `max`. Only a level's can be negative |
+
+| Kind | What it is | Its range is |
+|-|-|-|
+| `water` | Water that a step sends to another model | per hour |
+| `gain`, `loss` | Water that enters from outside or leaves for it, such as glacier melt or evaporation. The model needs a store | per hour |
+| `store` | Water that the model holds, such as soil moisture. Other models may be given its value, which moves no water | for an instant |
+| `level` | Any other number, such as a temperature. Other models may be given its value | for an instant |
 
 Each failure halves every model's step, down to its `min_step`. The usual steps and a full set of
 retries come back with the first checkpoint that's past all the failures.
 
-If a model refuses a checkpoint or comes back from it with wrong levels, the run goes back to the
-one before, or to the start. If a model dies, hangs or talks nonsense as it restores, the next
+If a model refuses a checkpoint or comes back from it with wrong levels or stores, the run goes back
+to the one before, or to the start. If a model dies, hangs or talks nonsense as it restores, the next
 attempt tries that checkpoint once more, and the run goes back if any model fails to restore it then.
 Either way, nothing is set aside or leaves the results until there's a new checkpoint.
 
@@ -52,6 +73,18 @@ A window's last step is cut short. If that would take it below `min_step`, the m
 divided evenly instead, to the second and with the longer steps first. It has as many steps as it
 would have had, or as many whole `min_step`s as fit if that's fewer. So a late retry's steps may be
 above `min_step`.
+
+## Water budgets
+A model with a store has a budget. Its unexplained water is what its stores hold now, less what they
+held at the season's start, less all that it has received and gained, plus all that it has sent and
+lost. So a leak is negative. Water that's still on its way has been sent, but not received.
+
+A step that leaves this further from zero than the model's `tolerance` is a failure, with the usual
+rollback and retries. The count runs from the season's start, through every checkpoint and restart.
+You can change a `tolerance` between runs, and it applies to the steps from then on. The summary ends
+with a line for each budget:
+
+    river budget: 50 at the start, 400 received, 0 gained, 240 sent, 0 lost, 207 at the end, -3 unexplained
 
 ## What a run leaves
 | In its folder | |
@@ -69,13 +102,19 @@ With the toys, a season of two million steps takes about 35 seconds and 8 MB of 
 
 ## What's proved, and what's tested
 Proved, for any season that's accepted, and whatever the models reply:
-- **Water.** Each amount that a model reports goes into its exchange exactly once, and the receiver's
+- **Water.** Each amount that a model sends goes into its exchange exactly once, and the receiver's
   requests carry exactly what comes out. At the end of a window, a model that's later in the list has
   been given all that was sent to it, and an earlier one all that was sent before that window. How
   the water is shared among the receiver's steps is only tested.
+- **Budgets.** Each step adds just its recorded water, gains and losses to its own model's budget,
+  and sets what's held to the sum of its stores. Its outputs are passed on and recorded only if that
+  budget is then within the tolerance, and the check refuses no budget that's within it. Starting a
+  budget from the reply to `start`, reading it back from a checkpoint, reading the `tolerance`, and
+  what the summary says are only tested.
 - **Values.** A step's outputs are passed on and recorded only if they're the numbers in that model's
   reply to that request, and each is in that model's range for a step of that length. Scaling water's
-  range to the step, accepting good replies, and which level a model is given are only tested.
+  range to the step, comparing a store with its range, accepting good replies, and which level or
+  store a model is given are only tested.
 - **Results.** Each step's rows have the values that it was given and reported, and go once into the
   next checkpoint's draft. They're appended to results.csv only after that has become a checkpoint.
   Copying them there, and taking them out if the checkpoint is set aside, are only tested. So is
@@ -83,13 +122,13 @@ Proved, for any season that's accepted, and whatever the models reply:
 - **Steps.** No model is given a step that's shorter than its `min_step` or longer than its `step`.
   Its steps follow one another, and cover each window exactly.
 - **Saving.** A draft becomes a checkpoint only after every model was asked to save into it, and
-  answered with levels that are in range and are those being committed. Its files are hashed, its
-  manifest written and the whole synced, in that order, before it's renamed. That this survives a
-  kill or a power cut is only tested.
+  answered with levels and stores that are in range and are those being committed. Its files are
+  hashed, its manifest written and the whole synced, in that order, before it's renamed. That this
+  survives a kill or a power cut is only tested.
 - **Restoring.** All the models are asked to restore the checkpoint that has just passed the checks
-  below, and must come back with its levels. That it's the latest sound one is only tested, and so
-  is when the run goes back. A run that has gone back for a model's sake sets nothing aside, and
-  takes nothing out of the results, until a new checkpoint's files are on disk.
+  below, and must come back with its levels and stores. That it's the latest sound one is only
+  tested, and so is when the run goes back. A run that has gone back for a model's sake sets nothing
+  aside, and takes nothing out of the results, until a new checkpoint's files are on disk.
 - **Tags.** A reply counts only if it came from that model's pipe with the tag of the waiting request.
   A run never uses a tag twice, and saves each attempt's number before using it. Reading and writing
   the lines, and carrying on from that number after a kill, are only tested.
@@ -105,11 +144,13 @@ water rely on the second. Listing and hashing the files, and reading back what t
 are only tested.
 
 Tested on a simulated disk: a power cut or a disk error at each write of a season, and each fault in
-each toy, with results that must equal a clean run's. Generated seasons, with any exchanges, steps
-and failures, must give the results that their models saw. After any run of failed restores, each
-attempt must start from the right checkpoint. Tested with real processes: each fault, memory limits,
-huge replies, the signals and the time that a model gets to stop, helpers that escape a process
-group, models that are slow to die, and killing the coupler in the middle of a save.
+each toy, with results that must equal a clean run's (a leak, only in the toys with a store).
+Generated seasons, with any exchanges, steps and failures, must give the results that their models
+saw. With generated leaks, just the steps beyond a tolerance must fail, and each budget must be what
+the results add up to. After any run of failed restores, each attempt must start from the right
+checkpoint. Tested with real processes: each fault, budgets past 63 bits, memory limits, huge
+replies, the signals and the time that a model gets to stop, helpers that escape a process group,
+models that are slow to die, and killing the coupler in the middle of a save.
 
-The coupler can't tell if a model loses water inside itself, or saves a wrong state that still has
-the right levels.
+The coupler can't tell if a model with no store loses water inside itself, or if a model saves a
+wrong state that still has the right levels and stores.
