@@ -401,6 +401,8 @@ fn Attempt.ask_all(edit self, task: Task, request: fn(Model) -> Request) -> List
   var tags = List<Tag>()
   for index in 0..@plan.models.size {
     invariant @has_counted(old self) and tags.size == index
+
+    // Each tag so far is the one that its model was asked with.
     invariant every at in 0..index { was_asked(at, tags[at], request(@plan.models[at])) }
 
     tags.push(@next_tag())
