@@ -4,8 +4,8 @@
 None.
 
 ## Rules that must always hold
-1. The rain that one model sends is the rain that the next receives, to the last unit, whatever
-   their steps.
+1. The rain that one model sends is the rain that its receivers get between them, to the last unit,
+   whatever their steps.
 2. A checkpoint counts only once every model has finished saving and its values have passed the
    checks, even if the coupler is killed midway.
 3. Nothing from an abandoned attempt, not even a late message in a pipe, reaches my results.
@@ -22,10 +22,15 @@ None.
    results.
 10. Each budget's figures are exactly what the opening stores and my results add up to, whatever was
     retried, rolled back or killed on the way.
+11. Each receiver's part of an output follows its share, whatever the models' steps are.
 
 ## Other rules
 - Water for a model that's earlier in the list arrives one window later. What's still on its way at
   the end is reported, and is delivered if the season is made longer.
+- Shares divide all that an output has sent since the season began, so rounding never adds up. Which
+  receiver gets an odd unit depends on the models' order, and not on that of the exchanges.
+- A `share` may be written as `3.0` or `1e6`. Any change to its value is a change to the exchanges,
+  even from 3 and 1 to 6 and 2, and so is adding or removing a lone receiver's.
 - An input of water is the exact sum, even past 63 bits. No season is refused because its ranges
   would allow that.
 - A store is compared with its range to the last unit, however large they are.
