@@ -1,0 +1,24 @@
+// Divides an output's water among its receivers, in whole units.
+//
+// It's the total since the season began that's divided, and not each step's amount. So rounding
+// never adds up, and the parts don't depend on the steps.
+import ./water { Amount }
+
+pub type Weight = Int where 1 <= it <= 1_000_000
+
+// Returns each receiver's part of `amount`, for an output that has already sent `so_far`.
+//
+// The receivers are halved until they're alone. Neither half's part can shrink as the total grows,
+// whereas rounding each receiver's by itself would sometimes have to take a unit back.
+pub fn divide(so_far: i128, amount: Amount, weights: [Weight]) -> List<Amount> {
+  require so_far >= 0 and weights.size > 0
+
+  if weights.size == 1 { return [amount] }
+  (front, back) = (weights[..weights.size / 2], weights[weights.size / 2..])
+  had = portion(so_far, front.sum(), weights.sum())
+  more = Amount(portion(so_far + amount, front.sum(), weights.sum()) - had)
+  divide(had, more, front) + divide(so_far - had, amount - more, back)
+}
+
+// The fraction `weight / whole` of `total`, to the nearest unit.
+fn portion(total: i128, weight: Int, whole: Int) -> i128 { (total * weight + whole / 2) / whole }
