@@ -2,6 +2,7 @@
 import json { Json }
 import settings
 import time
+import ./shares { Weight }
 import ./times { Length, Seconds }
 
 // A name goes into file names, messages and CSV cells, and needs no quoting in any of them.
@@ -76,7 +77,9 @@ spec fn Model.can_cover(self, window: Int, count: Int) -> Bool {
   count * @min_step.seconds <= window <= count * @step.seconds
 }
 
-pub data Exchange { from: Name, field: Name, to: Name }
+pub data Exchange { from: Name, field: Name, to: Name, share: Share? = none }
+
+pub Exchange is Json { null_is_none = false }
 
 // The models meet at the end of each window. Within one, they run in the order of `models`.
 pub data Season {
@@ -143,6 +146,20 @@ pub Tolerance is StandIn {
     units =
       json.try_decode<i128>(number.source) else try json.try_decode<Whole>(number.source)?.units
     Tolerance { units }
+  }
+}
+
+// How much of an output's water a receiver gets, against the output's other receivers.
+pub data Share { weight: Weight }
+
+pub Share is StandIn {
+  rejection = "must be a whole number from 1 to 1000000"
+  fn stand_in(self) -> json.RawJson { json.encode_raw(@weight) }
+
+  fn from_stand_in(take raw: json.RawJson) -> Share? {
+    number = try json.Number.of(raw.json())
+    whole = try json.try_decode<Whole>(number.source)
+    Share { weight: try Weight.of(whole.units) }
   }
 }
 
@@ -278,7 +295,7 @@ fn Season.check_exchange(self, exchange: Exchange) {
     }
   }
 
-  Exchange { from, field, to } = exchange
+  Exchange { from, field, to, share } = exchange
   for name in [from, to] {
     if @position(name) is none { fail Invalid { reason: "no model is named {name}" } }
   }
@@ -287,6 +304,10 @@ fn Season.check_exchange(self, exchange: Exchange) {
   source = @source(exchange) else fail Invalid { reason: "{from} has no output named {field}" }
   if source.kind is :gain | :loss {
     fail Invalid { reason: "{from}.{field} is a {source.kind.name}, so it can't go to a model" }
+  }
+
+  if share is not none and source.kind is not :water {
+    fail Invalid { reason: "{from}.{field} is a {source.kind.name}, so it can't have a share" }
   }
 
   if @exchanges.count(other => other.to == to and other.field == field) > 1 {
@@ -302,7 +323,13 @@ pub fn Season.layout(self) -> List<Text> {
     facts.push("model {model.name}{outputs.join("")}")
   }
 
-  facts + @exchanges.map(each => "exchange {each.from}.{each.field} {each.to}").sorted()
+  facts
+    + @exchanges
+      .map(each => {
+        share = if each.share is some(Share { weight }) { " share {weight}" } else { "" }
+        "exchange {each.from}.{each.field} {each.to}{share}"
+      })
+      .sorted()
 }
 
 // Water for a model that has already had its turn arrives one window later.

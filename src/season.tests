@@ -114,3 +114,35 @@ test "only a model with a store has a tolerance, even of 0" {
   expect refusal(`"step": "25m"`, "\"tolerance\": {each(0, 3)}, \"step\": \"25m\"")
     == "atmosphere has a tolerance, but no store"
 }
+
+const to_river = `"to": "river"`
+
+fn with_share(text: Str) -> Season {
+  parse(example.replace(to_river, "{to_river}, \"share\": {text}"))
+}
+
+test "a share is a whole number from 1 to 1000000" {
+  (text, weight) = each(("1", 1), ("3.0", 3), ("1e6", 1_000_000), ("1000000", 1_000_000))
+  expect with_share(text).exchanges[0].share?.weight == weight
+}
+
+test "any other share is refused" {
+  numbers = ["0", "-1", "1000001", "1.5", "0.4", "1.0000000000000000001", "1e30", "1e999"]
+  for text in numbers[..] + [`"3"`, "null", "true", "[3]", `{"weight": 3}`] {
+    expect with_share(text) fails Invalid { reason } and reason.contains("share")
+  }
+}
+
+test "only water has a share" {
+  warmth = `"field": "sea_temperature"`
+  expect refusal(warmth, "{warmth}, \"share\": 1")
+    == "ocean.sea_temperature is a level, so it can't have a share"
+  expect refusal(warmth, `"field": "fresh_water", "share": 1`)
+    == "ocean.fresh_water is a store, so it can't have a share"
+}
+
+test "a checkpoint depends on a share's value, and not on how it's written" {
+  expect with_share("3").layout() == with_share("3.0").layout()
+  expect with_share("3").layout() != with_share("4").layout()
+  expect with_share("1").layout() != parse(example).layout()
+}
