@@ -64,3 +64,22 @@ test "the report says when a budget last balanced, if that's where the trouble b
   expect not giving_up(short_season(), [leak, in_river(2, day, :exited(1))], 0, [])
     .contains("balanced")
 }
+
+const rain_to_river = `{ "from": "atmosphere", "field": "rain", "to": "river" }`
+
+test "an output with several receivers has a line for each, in the models' order" {
+  to_river = rain_to_river.replace(" }", `, "share": 3 }`)
+  to_ocean = to_river.replace("river", "ocean")
+  expect finishing(World.new(short_season([(rain_to_river, "{to_ocean}, {to_river}")]))) == """
+    Finished at 0s.
+    atmosphere.rain to river: 0 sent, 0 received
+    atmosphere.rain to ocean: 0 sent, 0 received
+    river.runoff: 0 sent, 0 received
+
+    """
+}
+
+test "a lone receiver's share makes no difference to the summary" {
+  plan = short_season([(rain_to_river, rain_to_river.replace(" }", `, "share": 7 }`))])
+  expect finishing(World.new(plan)) == finishing(World.new(short_season()))
+}

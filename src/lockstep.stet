@@ -8,7 +8,7 @@ import ./results { Step }
 import ./season { Exchange, Kind, Model, Season }
 import ./times { Length, Seconds }
 import ./trouble { Cause, Task, Trouble }
-import ./world { Books, World, is_drawn, is_filled }
+import ./world { World, is_drawn }
 
 // After a failure its models disagree about the time, so drop it.
 pub type Attempt {
@@ -208,7 +208,8 @@ spec fn Attempt.adds_up(self, opening: Attempt, exchange: Exchange) -> Bool {
   reported = Attempt.step.calls.sum(call => call.result?.water_out(exchange) else 0)
   given = Attempt.step.calls.sum(call => call.result?.water_in(exchange) else 0)
   if @plan.carries_water(exchange) {
-    now.sent == was.sent + reported and now.received == was.received + given
+    @world.has_shared(opening.world, @plan, exchange, reported)
+      and now.received == was.received + given
   }
 }
 
@@ -309,16 +310,13 @@ fn Attempt.step(
   // Its inputs are what its channels let go, its outputs go into theirs, and no other water moves.
   claim identical(@plan, old @plan) and @world.time == old @world.time
   claim if succeeds {
-    every exchange in @plan.exchanges {
-      is_booked(@plan, exchange, result, (old @world).books(exchange), @world.books(exchange))
-    }
+    every exchange in @plan.exchanges { is_booked(@plan, exchange, result, old @world, @world) }
   }
 
   claim if succeeds {
     every exchange in @plan.exchanges {
       if @plan.carries_water(exchange) {
-        @world.books(exchange).sent
-            == (old @world).books(exchange).sent + result.water_out(exchange)
+        @world.has_shared(old @world, @plan, exchange, result.water_out(exchange))
           and @world.books(exchange).received
             == (old @world).books(exchange).received + result.water_in(exchange)
       }
@@ -367,16 +365,16 @@ spec fn is_booked(
   plan: Season,
   exchange: Exchange,
   step: Step,
-  before: Books,
-  after: Books,
+  before: World,
+  after: World,
 ) -> Bool {
   end = step.start + step.length
   if plan.carries_water(exchange) and exchange.to == step.model {
-    is_drawn(before, after, end, step.inputs.get(exchange.field))
+    is_drawn(before.books(exchange), after.books(exchange), end, step.inputs.get(exchange.field))
   } else if plan.carries_water(exchange) and exchange.from == step.model {
-    is_filled(before, after, end + plan.delay(exchange), step.outputs, exchange.field)
+    after.is_filled(before, plan, exchange, step.water_out(exchange), end)
   } else {
-    after == before
+    after.books(exchange) == before.books(exchange)
   }
 }
 

@@ -36,6 +36,12 @@ pub spec fn total(readings: [Reading], kind: Kind) -> Int {
   })
 }
 
+// The amount of one output of water.
+pub spec fn water(readings: [Reading], field: Text) -> Int {
+  reading = readings.first_where(each => each.name == field) else return 0
+  if reading.value is :water(amount) { amount } else { 0 }
+}
+
 pub type Levels = Map<Text, F64>
 pub type Stores = Map<Text, Amount>
 

@@ -38,11 +38,9 @@ pub spec fn Step.length_for(self, model: Name) -> Int {
   if @model == model { @length } else { 0 }
 }
 
-// The water that the step reported for an exchange, as its sender.
+// The water that the step reported for an exchange's output, before it was divided.
 pub spec fn Step.water_out(self, exchange: Exchange) -> Int {
-  if @model != exchange.from { return 0 }
-  output = @outputs.first_where(each => each.name == exchange.field) else return 0
-  if output.value is :water(amount) { amount } else { 0 }
+  if @model == exchange.from { readings.water(@outputs, exchange.field) } else { 0 }
 }
 
 // The water that the step was given by an exchange, as its receiver.

@@ -81,6 +81,9 @@ pub data Exchange { from: Name, field: Name, to: Name, share: Share? = none }
 
 pub Exchange is Json { null_is_none = false }
 
+// Only a lone receiver can have no share, and it gets everything whatever its weight.
+pub fn Exchange.weight(self) -> Weight { @share?.weight else 1 }
+
 // The models meet at the end of each window. Within one, they run in the order of `models`.
 pub data Season {
   length: Span,
@@ -169,8 +172,8 @@ type Whole = Decimal(0)
 pub data Invalid { reason: Text }
 
 // What the rest of the coupler relies on. No name is ambiguous, each exchange joins two different
-// models, each output of water goes into exactly one exchange, and each model's steps can make up
-// a window.
+// models, each output of water goes into one exchange or into several with shares, and each model's
+// steps can make up a window.
 pub spec fn Season.is_consistent(self) -> Bool {
   (every index in 0..@models.size { @is_sound_model(index) })
     and every index in 0..@exchanges.size { @is_sound_exchange(index) }
@@ -181,14 +184,16 @@ spec fn Season.is_sound_model(self, index: Int) -> Bool {
   has_own_name = every at, other in @models { at == index or other.name != model.name }
   has_own_name and model.can_divide(@window.seconds) and every position, output in model.outputs {
     is_unique = every at, other in model.outputs { at == position or other.name != output.name }
-    is_unique and if output.kind is :water { @has_one_receiver(model.name, output.name) }
+    is_unique and if output.kind is :water { @has_receivers(model.name, output.name) }
   }
 }
 
-spec fn Season.has_one_receiver(self, sender: Name, field: Name) -> Bool {
+spec fn Season.has_receivers(self, sender: Name, field: Name) -> Bool {
   @exchanges.any(each => each.from == sender and each.field == field) and every i, a in @exchanges {
     every j, b in @exchanges {
-      if a.from == sender and a.field == field and b.from == sender and b.field == field { i == j }
+      if a.from == sender and a.field == field and b.from == sender and b.field == field {
+        i == j or a.share is not none
+      }
     }
   }
 }
@@ -278,13 +283,19 @@ fn Season.check_model(self, model: Model) {
       }
     }
 
-    // With no receiver the water would vanish, and with two it would be doubled.
-    receivers = @exchanges.count(each => each.from == model.name and each.field == output.name)
-    if output.kind is :water and receivers != 1 {
-      fail Invalid {
-        reason: "{model.name}.{output.name} is water, so it must go to one model, not {receivers}",
-      }
-    }
+    if output.kind is :water { @check_receivers(model.name, output.name) }
+  }
+}
+
+// With no receiver the water would vanish, and with several it has to be divided somehow.
+fn Season.check_receivers(self, sender: Name, field: Name) {
+  claim succeeds == @has_receivers(sender, field)
+
+  own = @exchanges.filter(each => each.from == sender and each.field == field)
+  rule = "{sender}.{field} is water, so it must go to one model, not {own.size}"
+  if own.is_empty() { fail Invalid { reason: rule } }
+  if own.size > 1 and own.any(each => each.share is none) {
+    fail Invalid { reason: "{rule}, unless each has a share" }
   }
 }
 
@@ -332,18 +343,25 @@ pub fn Season.layout(self) -> List<Text> {
       .sorted()
 }
 
-// Water for a model that has already had its turn arrives one window later.
-pub fn Season.water_delay(self, sender: Str, field: Str) -> Seconds {
-  proved require @is_consistent()
-  claim every exchange in @exchanges {
-    if exchange.from == sender and exchange.field == field and @carries_water(exchange) {
-      result == @delay(exchange)
-    }
-  }
+// The exchanges that an output goes into. They're in their receivers' order, which can't change
+// from one run to the next, as their own can.
+pub fn Season.routes(self, sender: Str, field: Str) -> List<Exchange> {
+  own = @exchanges.filter(each => each.from == sender and each.field == field)
+  @models.filter_map(model => own.first_where(each => each.to == model.name))
+}
 
-  exchange = @exchanges.first_where(each => each.from == sender and each.field == field)
-    else panic("all water has a receiver")
-  from = @position(sender) else panic("the sender is a model")
+// How much of all that an output has sent belongs to one of its exchanges.
+pub spec fn Season.part(self, exchange: Exchange, total: Int) -> Int {
+  routes = @routes(exchange.from, exchange.field)
+  shares.part(total, routes.map(each => each.weight()), routes.find(exchange) else 0)
+}
+
+// Water for a model that has already had its turn arrives one window later.
+pub fn Season.water_delay(self, exchange: Exchange) -> Seconds {
+  proved require @is_consistent()
+  claim result == @delay(exchange)
+
+  from = @position(exchange.from) else panic("the sender is a model")
   if @models[..from].any(model => model.name == exchange.to) { @window.seconds } else { 0 }
 }
 

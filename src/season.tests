@@ -13,11 +13,18 @@ test "the example is read" {
   expect season.models[0].memory.bytes == 256 << 20 and season.models[0].timeout.duration == 10s
 }
 
-test "water goes to exactly one model" {
+test "water goes to exactly one model, unless each of its exchanges has a share" {
   rain = `{ "from": "atmosphere", "field": "rain", "to": "river" },`
   expect refusal(rain, "") == "atmosphere.rain is water, so it must go to one model, not 0"
-  expect refusal(rain, rain + rain.replace("river", "ocean"))
-    == "atmosphere.rain is water, so it must go to one model, not 2"
+
+  several = "atmosphere.rain is water, so it must go to one model, not 2, unless each has a share"
+  expect refusal(rain, rain + rain.replace("river", "ocean")) == several
+
+  shared = rain.replace(" }", `, "share": 3 }`)
+  expect refusal(rain, shared + rain.replace("river", "ocean")) == several
+  expect refusal(rain, rain + shared.replace("river", "ocean")) == several
+  expect refusal(rain, shared + shared.replace("river", "ocean")) == "accepted"
+  expect refusal(rain, shared + shared) == "river has two inputs named rain"
 }
 
 test "exchanges name models and outputs that exist" {

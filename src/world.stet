@@ -4,12 +4,13 @@ import ./budget { Budget }
 import ./protocol { Values }
 import ./readings { Levels, Reading, Snapshot, Stores }
 import ./season { Exchange, Model, Name, Output, Season }
+import ./shares
 import ./times { Length, Seconds }
-import ./water { Channel }
+import ./water { Amount, Channel }
 
 // - `time` is the start of the window that the models are in.
 // - `levels` has each model's latest, by its name.
-// - `channels` has the water of each exchange, by a name such as atmosphere.rain.
+// - `channels` has the water of each exchange, by its `channel_name`.
 // - `stores` is like `levels`, for just the models that have a store.
 // - `budgets` has the same models, in the season's order.
 pub data World {
@@ -24,7 +25,7 @@ pub data World {
 pub World is Json { omits_defaults = true }
 
 spec fn World.channel(self, exchange: Exchange) -> Channel? {
-  @channels.get(channel_name(exchange.from, exchange.field))
+  @channels.get(channel_name(exchange))
 }
 
 // An exchange's books, which are all 0 if it carries no water.
@@ -35,6 +36,25 @@ pub spec fn World.books(self, exchange: Exchange) -> Books {
 
   channel = @channel(exchange) else return Books { sent: 0, received: 0, due: 0 }
   Books { sent: channel.sent, received: channel.received, due: channel.due() }
+}
+
+// All that the exchange's output has sent, to any receiver.
+pub spec fn World.total_sent(self, plan: Season, exchange: Exchange) -> Int {
+  plan.routes(exchange.from, exchange.field).sum(each => @books(each).sent)
+}
+
+// Since `before`, the exchange's output has sent just `amount`, and the exchange has had its part.
+pub spec fn World.has_shared(
+  self,
+  before: World,
+  plan: Season,
+  exchange: Exchange,
+  amount: Int,
+) -> Bool {
+  (was, now) = (before.total_sent(plan, exchange), @total_sent(plan, exchange))
+  now == was + amount
+    and @books(exchange).sent - before.books(exchange).sent
+      == plan.part(exchange, now) - plan.part(exchange, was)
 }
 
 // The exchanges that have a channel are just those that carry water.
@@ -54,7 +74,7 @@ pub spec fn World.is_between_windows(self, plan: Season) -> Bool {
 pub fn World.can_resume(self, plan: Season) -> Bool {
   claim if plan.is_consistent() { result == @is_between_windows(plan) }
 
-  plan.exchanges.all(exchange => match @channels.get(channel_name(exchange.from, exchange.field)) {
+  plan.exchanges.all(exchange => match @channels.get(channel_name(exchange)) {
     some(channel) => plan.carries_water(exchange) and channel.is_due_by(@time + plan.window.seconds)
     none => not plan.carries_water(exchange)
   })
@@ -79,9 +99,9 @@ pub fn World.new(plan: Season) -> World {
             or makes_water(model.name, model.outputs[..position], exchange))
       }
 
-      proof channel_names_differ(plan.exchanges, model.name, output.name)
-      if output.kind is :water {
-        world.channels[channel_name(model.name, output.name)] = Channel.new()
+      if output.kind is not :water { continue }
+      for route in plan.routes(model.name, output.name) {
+        world.channels[channel_name(route)] = Channel.new()
       }
     }
   }
@@ -121,13 +141,25 @@ spec fn makes_water(sender: Name, outputs: [Output], exchange: Exchange) -> Bool
     and outputs.any(output => output.name == exchange.field and output.kind is :water)
 }
 
-fn channel_name(sender: Str, field: Str) -> Text { "{sender}.{field}" }
+// A name such as "sky.rain", or "sky.rain to land" if the exchange has a share.
+fn channel_name(exchange: Exchange) -> Text {
+  Exchange { from, field, to, share } = exchange
+  if share is none { "{from}.{field}" } else { "{from}.{field} to {to}" }
+}
 
-// Two outputs never share a channel, since a name has no dot in it.
-proof fn channel_names_differ(exchanges: [Exchange], sender: Name, field: Name) {
+// What the summary calls a channel. It names the receiver only if the output has several.
+pub fn World.title(self, name: Str) -> Text {
+  (output, _) = name.cut(' ')
+  if @channels.count((other, _) => other.cut(' ').0 == output) > 1 { name } else { output }
+}
+
+// Two exchanges of water never share a channel, since a name has no dot or space in it.
+proof fn channel_names_differ(exchanges: [Exchange], own: Exchange) {
   claim every exchange in exchanges {
-    if channel_name(exchange.from, exchange.field) == channel_name(sender, field) {
-      exchange.from == sender and exchange.field == field
+    if channel_name(exchange) == channel_name(own) {
+      exchange.from == own.from
+        and exchange.field == own.field
+        and (exchange.to == own.to or (exchange.share is none and own.share is none))
     }
   }
 }
@@ -175,6 +207,7 @@ pub fn World.draw_inputs(
     }
   }
 
+  claim every exchange in plan.exchanges { @has_shared(old self, plan, exchange, 0) }
   claim identical(@budgets, old @budgets)
   claim result.1 == plan.exchanges.sum(exchange => @drawn(old self, plan, model, exchange))
 
@@ -226,24 +259,30 @@ fn World.draw_water(edit self, plan: Season, index: Size, end: Seconds) -> i128?
   }
 
   exchange = plan.exchanges[index]
-  proof channel_names_differ(plan.exchanges, exchange.from, exchange.field)
-  edit channel = @channels.get(channel_name(exchange.from, exchange.field)) else return none
+  proof channel_names_differ(plan.exchanges, exchange)
+  edit channel = @channels.get(channel_name(exchange)) else return none
   channel.receive(end)
 }
 
-// The channel takes in the amount that the sender reported for `field`, exactly once.
-pub spec fn is_filled(
-  before: Books,
-  after: Books,
-  due: Int,
-  outputs: [Reading],
-  field: Name,
+// The exchange's channel has taken in its part of `amount`, which will have flowed by `end`.
+pub spec fn World.is_filled(
+  self,
+  before: World,
+  plan: Season,
+  exchange: Exchange,
+  amount: Int,
+  end: Int,
 ) -> Bool {
-  after.received == before.received
-    and after.due == max(before.due, due)
-    and any output in outputs {
-      output.name == field and output.value is :water(amount) and after.sent == before.sent + amount
-    }
+  (was, now) = (before.books(exchange), @books(exchange))
+  @has_shared(before, plan, exchange, amount)
+    and now.received == was.received
+    and now.due == max(was.due, end + plan.delay(exchange))
+}
+
+// Nothing has happened to the exchange, and its output has sent nothing.
+pub spec fn World.is_idle(self, before: World, plan: Season, exchange: Exchange) -> Bool {
+  @books(exchange) == before.books(exchange)
+    and @total_sent(plan, exchange) == before.total_sent(plan, exchange)
 }
 
 pub fn World.accept_outputs(
@@ -259,15 +298,9 @@ pub fn World.accept_outputs(
   claim @fits(plan) and @time == old @time and identical(@budgets, old @budgets)
   claim every exchange in plan.exchanges {
     if exchange.from == model.name and plan.carries_water(exchange) {
-      is_filled(
-        (old self).books(exchange),
-        @books(exchange),
-        start + length + plan.delay(exchange),
-        outputs,
-        exchange.field,
-      )
+      @is_filled(old self, plan, exchange, readings.water(outputs, exchange.field), start + length)
     } else {
-      @books(exchange) == (old self).books(exchange)
+      @is_idle(old self, plan, exchange)
     }
   }
 
@@ -277,15 +310,10 @@ pub fn World.accept_outputs(
       if exchange.from == model.name
           and plan.carries_water(exchange)
           and outputs[..index].any(each => each.name == exchange.field) {
-        is_filled(
-          (old self).books(exchange),
-          @books(exchange),
-          start + length + plan.delay(exchange),
-          outputs,
-          exchange.field,
-        )
+        amount = readings.water(outputs, exchange.field)
+        @is_filled(old self, plan, exchange, amount, start + length)
       } else {
-        @books(exchange) == (old self).books(exchange)
+        @is_idle(old self, plan, exchange)
       }
     }
 
@@ -293,11 +321,36 @@ pub fn World.accept_outputs(
       :level(level) => @levels[model.name][name] = level
       :store(amount) => @stores[model.name][name] = amount
       :gain(_) | :loss(_) => {}  // Only the budget counts these.
-      :water(amount) => {
-        proof channel_names_differ(plan.exchanges, model.name, model.outputs[index].name)
-        arrival = start + plan.water_delay(model.name, name)
-        @channels[channel_name(model.name, name)].send(arrival, arrival + length, amount)
-      }
+      :water(amount) => @send_water(plan, model.name, name, start, length, amount)
     }
+  }
+}
+
+// Divides what one output sent in a step among its channels.
+fn World.send_water(
+  edit self,
+  plan: Season,
+  sender: Str,
+  field: Str,
+  start: Seconds,
+  length: Length,
+  amount: Amount,
+) {
+  proved require @fits(plan)
+  claim @fits(plan) and identical(self, World { ..old self, channels: @channels })
+  claim every exchange in plan.exchanges {
+    if exchange.from == sender and exchange.field == field {
+      @is_filled(old self, plan, exchange, amount, start + length)
+    } else {
+      @is_idle(old self, plan, exchange)
+    }
+  }
+
+  routes = plan.routes(sender, field)
+  so_far = routes.sum(route => @channels[channel_name(route)].sent)
+  parts = shares.divide(so_far, amount, routes.map(route => route.weight()))
+  for index, route in routes {
+    arrival = start + plan.water_delay(route)
+    @channels[channel_name(route)].send(arrival, arrival + length, parts[index])
   }
 }
