@@ -9,6 +9,7 @@ import ./coupler
 import ./models { Models }
 import ./protocol { Request, Tag, Values }
 import ./season { Season }
+import ./shares { Weight }
 
 with Fs, Disk, FileInfo, FileControl = FakeDisk.new(), Log = FakeLog.new()
 
@@ -23,13 +24,21 @@ type Windows = Int where 1 <= it <= 3
 data Link { from: Place, to: Place, is_water: Bool }
 type Links = List<Link> where it.size <= 6
 
+// An output of water that goes to each of the other models that has a share.
+data Fork { from: Place, shares: [Weight?; 4] }
+type Forks = List<Fork> where it.size <= 3
+
+fn Fork.receivers(self) -> List<(Int, Weight)> {
+  [2, 0, 3, 1].filter(place => place != @from).filter_map(place => (place, try @shares[place]))
+}
+
 // An attempt's mishap strikes the reply to one of its requests.
 type Blunder = impossible | crash | refuse
 data Mishap { request: u8, blunder: Blunder }
 type Mishaps = List<Mishap> where it.size <= 6
 
-// Model m0 is the first, and the link at position 0 carries the field f0.
-fn describe(paces: [Pace], links: [Link], checkpoint_every: Windows) -> Season {
+// Model m0 is the first, and the link at position 0 carries the field f0. The first fork's is w0.
+fn describe(paces: [Pace], links: [Link], checkpoint_every: Windows, forks: [Fork] = []) -> Season {
   var models = List<Text>(), exchanges = List<Text>()
   for place, Pace { step, min_step } in paces {
     var outputs = List<Text>()
@@ -38,6 +47,15 @@ fn describe(paces: [Pace], links: [Link], checkpoint_every: Windows) -> Season {
       kind = if link.is_water { "water" } else { "level" }
       outputs.push("\{\"name\":\"f{index}\",\"kind\":\"{kind}\",\"min\":0,\"max\":1e9}")
       exchanges.push("\{\"from\":\"m{place}\",\"field\":\"f{index}\",\"to\":\"m{link.to}\"}")
+    }
+
+    for index, fork in forks {
+      if fork.from != place { continue }
+      outputs.push("\{\"name\":\"w{index}\",\"kind\":\"water\",\"min\":0,\"max\":1e9}")
+      for (to, share) in fork.receivers() {
+        route = "\"from\":\"m{place}\",\"field\":\"w{index}\",\"to\":\"m{to}\""
+        exchanges.push("\{{route},\"share\":{share}}")
+      }
     }
 
     limits = `"command":["none"],"memory":"1M","timeout":"1s"`
@@ -55,6 +73,7 @@ data Entry is Json { start: Int, end: Int, inputs: Values, outputs: Values }
 
 type Diarists {
   links: List<Link>,
+  forks: List<Fork>,
   mishaps: List<Mishap>,
   diaries: List<List<Entry>> = [],
   pipes: List<Deque<Text>> = List.filled(4, Deque<Text>()),
@@ -111,6 +130,14 @@ fn Diarists.obey(edit self, model: Size, request: Request) -> Values {
         }
       }
 
+      // Some forks carry only a drizzle.
+      for index, fork in @forks {
+        most = [1000, 2, 5][index]
+        if fork.from == model {
+          outputs["w{index}"] = "{(@attempt * 131 + @requests * 37) % most}"
+        }
+      }
+
       diary.push(Entry { start, end: start + seconds, inputs, outputs })
       return outputs
     }
@@ -160,6 +187,24 @@ fn check_link(link: Link, field: Str, diaries: [List<Entry>]) {
   }
 }
 
+// Each window's water is handed out in full, and each receiver stays within a unit of its share.
+fn check_fork(fork: Fork, field: Str, diaries: [List<Entry>]) {
+  whole = fork.receivers().sum(((_, share)) => share)
+  for time in window..length by window {
+    sent = flowed_by(diaries[fork.from], field, time)
+    var handed_out = 0
+    for (to, share) in fork.receivers() {
+      arrival = if to < fork.from { time + window } else { time }
+      steps = diaries[to].filter(entry => entry.end <= arrival)
+      received = steps.sum(entry => amount(entry.inputs, field))
+      expect (received * whole - sent * share).abs() < whole
+      handed_out += received
+    }
+
+    expect handed_out == sent
+  }
+}
+
 // The results that the diaries add up to.
 fn rows_of(diaries: [List<Entry>]) -> Text {
   var rows = "start,end,model,direction,field,value\n"
@@ -176,9 +221,15 @@ fn rows_of(diaries: [List<Entry>]) -> Text {
   rows
 }
 
-fn check_season(paces: [Pace], links: [Link], checkpoint_every: Windows, mishaps: [Mishap]) {
-  plan = describe(paces, links, checkpoint_every)
-  var models = Diarists { links, mishaps }
+fn check_season(
+  paces: [Pace],
+  links: [Link],
+  checkpoint_every: Windows,
+  mishaps: [Mishap],
+  forks: [Fork] = [],
+) {
+  plan = describe(paces, links, checkpoint_every, forks)
+  var models = Diarists { links, forks, mishaps }
   io.make_folders("run")
   with Models = edit models {
     // A run gives up only once it has used its retries, so another will get further.
@@ -191,6 +242,7 @@ fn check_season(paces: [Pace], links: [Link], checkpoint_every: Windows, mishaps
   expect models.diaries.all(diary => diary.last()?.end == length)
   expect io.read_text("run/results.csv") == rows_of(models.diaries)
   for index, link in links { check_link(link, "f{index}", models.diaries) }
+  for index, fork in forks { check_fork(fork, "w{index}", models.diaries) }
   for place, Pace { step, min_step } in paces {
     for entry in models.diaries[place] { expect min_step <= entry.end - entry.start <= step }
   }
@@ -201,9 +253,12 @@ test "in any season, the models get what was sent, and the results are what they
   links: Links,
   checkpoint_every: Windows,
   mishaps: Mishaps,
+  forks: Forks,
 ) {
   paces = steps.map(step => Pace { step })
-  check_season(paces, links.filter(link => link.from != link.to), checkpoint_every, mishaps)
+  sound_links = links.filter(link => link.from != link.to)
+  sound_forks = forks.filter(fork => not fork.receivers().is_empty())
+  check_season(paces, sound_links, checkpoint_every, mishaps, sound_forks)
 }
 
 test "water in both directions survives two failures, wherever they fall" {
@@ -217,6 +272,18 @@ test "water in both directions survives two failures, wherever they fall" {
   second = each(Mishap { request: 2, blunder: :refuse }, Mishap { request: 40, blunder: :crash })
   steps: [Step; 4] = [5, 7, 12, 4]
   check_season(steps.map(step => Pace { step }), links, 2, [first, second])
+}
+
+test "shared water follows its shares through two failures, wherever they fall" {
+  forks = [
+    Fork { from: 1, shares: [3, none, 1, 7] },
+    Fork { from: 2, shares: [1, 1, none, 1] },
+    Fork { from: 0, shares: [none, 1_000_000, none, 1] },
+  ]
+  first = Mishap { request: u8(each(0..64)), blunder: :impossible }
+  steps: [Step; 4] = [5, 7, 1, 12]
+  mishaps = [first, Mishap { request: 90, blunder: :crash }]
+  check_season(steps.map(step => Pace { step }), [], 1, mishaps, forks)
 }
 
 test "every step is within its model's limits, or else the season is refused" {
