@@ -346,6 +346,25 @@ pub fn Season.layout(self) -> List<Text> {
 // The exchanges that an output goes into. They're in their receivers' order, which can't change
 // from one run to the next, as their own can.
 pub fn Season.routes(self, sender: Str, field: Str) -> List<Exchange> {
+  claim every route in result {
+    @exchanges.has(route) and route.from == sender and route.field == field
+  }
+
+  // None is left out, and none is there twice.
+  claim if @is_consistent() {
+    every each in @exchanges {
+      if each.from == sender and each.field == field { result.has(each) }
+    }
+  }
+
+  claim if @is_consistent() {
+    every i, a in result {
+      every j, b in result {
+        if a.to == b.to { i == j }
+      }
+    }
+  }
+
   own = @exchanges.filter(each => each.from == sender and each.field == field)
   @models.filter_map(model => own.first_where(each => each.to == model.name))
 }
@@ -354,6 +373,34 @@ pub fn Season.routes(self, sender: Str, field: Str) -> List<Exchange> {
 pub spec fn Season.part(self, exchange: Exchange, total: Int) -> Int {
   routes = @routes(exchange.from, exchange.field)
   shares.part(total, routes.map(each => each.weight()), routes.find(exchange) else 0)
+}
+
+// An exchange of water gets its share of any total, to within half a unit for each time that its
+// output's receivers can be halved. One with no share gets it all.
+pub proof fn part_follows_share(plan: Season, exchange: Exchange, total: Int, halvings: Int) {
+  require plan.is_consistent(), plan.exchanges.has(exchange), plan.carries_water(exchange)
+  require total >= 0, halvings >= 0
+
+  spec routes = plan.routes(exchange.from, exchange.field)
+  claim if routes.size == 1 or exchange.share is none { plan.part(exchange, total) == total }
+  claim if routes.size <= 1 << halvings and exchange.share is some(Share { weight }) {
+    whole = routes.sum(each => each.share?.weight else 0)
+    shares.is_near(plan.part(exchange, total), total, weight, whole, halvings)
+  }
+
+  (weights, index) = (routes.map(each => each.weight()), routes.find(exchange) else 0)
+  prove index < routes.size and routes[index] == exchange
+  prove plan.has_receivers(exchange.from, exchange.field)
+  prove if exchange.share is none {
+    every each in routes { each == exchange }
+  }
+
+  prove if exchange.share is none and routes.size > 1 { routes[0].to == routes[1].to }
+  if routes.size <= 1 << halvings and exchange.share is not none {
+    prove every each in routes { each.share is not none }
+    prove weights.sum() == routes.sum(each => each.share?.weight else 0)
+    shares.part_is_near(total, weights, index, halvings)
+  }
 }
 
 // Water for a model that has already had its turn arrives one window later.

@@ -44,3 +44,49 @@ pub spec fn part(total: Int, weights: [Weight], index: Int) -> Int {
 spec fn nearest(dividend: Int, divisor: Int) -> Int {
   if divisor > 0 { (dividend + divisor / 2) / divisor } else { 0 }
 }
+
+// `amount` is no more than `halves` half units from the fraction `weight / whole` of `total`.
+pub spec fn is_near(amount: Int, total: Int, weight: Int, whole: Int, halves: Int) -> Bool {
+  -halves * whole <= 2 * (amount * whole - total * weight) <= halves * whole
+}
+
+// However large the total, each halving of the receivers moves a part by half a unit at most.
+pub proof fn part_is_near(total: Int, weights: [Weight], index: Int, halvings: Int) {
+  require total >= 0, 0 <= index < weights.size, halvings >= 0, weights.size <= 1 << halvings
+  claim is_near(part(total, weights, index), total, weights[index], weights.sum(), halvings)
+  decreases weights.size
+
+  if weights.size > 1 {
+    half = weights.size / 2
+    (front, back, whole) = (weights[..half], weights[half..], weights.sum())
+    prove front.sum() + back.sum() == whole and front.sum() > 0 and back.sum() > 0
+    first = nearest(total * front.sum(), whole)
+    prove 0 <= first <= total and is_near(first, total, front.sum(), whole, 1)
+    (group, given, at) = if index < half {
+      (front, first, index)
+    } else {
+      (back, total - first, index - half)
+    }
+
+    prove is_near(given, total, group.sum(), whole, 1)
+    part_is_near(given, group, at, halvings - 1)
+    errors_add_up(part(given, group, at), given, total, group[at], group.sum(), whole, halvings - 1)
+  }
+}
+
+proof fn errors_add_up(
+  amount: Int,
+  given: Int,
+  total: Int,
+  weight: Int,
+  group: Int,
+  whole: Int,
+  halves: Int,
+) {
+  require 0 < weight <= group <= whole
+  require is_near(amount, given, weight, group, halves), is_near(given, total, group, whole, 1)
+  claim is_near(amount, total, weight, whole, halves + 1)
+
+  prove group * (amount * whole - total * weight)
+    == whole * (amount * group - given * weight) + weight * (given * whole - total * group)
+}

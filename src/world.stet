@@ -99,14 +99,40 @@ pub fn World.new(plan: Season) -> World {
             or makes_water(model.name, model.outputs[..position], exchange))
       }
 
-      if output.kind is not :water { continue }
-      for route in plan.routes(model.name, output.name) {
-        world.channels[channel_name(route)] = Channel.new()
-      }
+      if output.kind is :water { world.open_channels(plan, model.name, output.name) }
     }
   }
 
   world
+}
+
+// Gives an output of water a channel for each receiver.
+fn World.open_channels(edit self, plan: Season, sender: Str, field: Str) {
+  proved require plan.is_consistent()
+  claim @time == old @time
+  claim every exchange in plan.exchanges {
+    if exchange.from == sender and exchange.field == field {
+      @channel(exchange) is not none and @books(exchange).due == 0
+    } else {
+      identical(@channel(exchange), (old self).channel(exchange))
+    }
+  }
+
+  routes = plan.routes(sender, field)
+  for index, route in routes {
+    invariant every exchange in plan.exchanges {
+      if exchange.from == sender and exchange.field == field {
+        if routes[..index].has(exchange) {
+          @channel(exchange) is not none and @books(exchange).due == 0
+        }
+      } else {
+        identical(@channel(exchange), (old self).channel(exchange))
+      }
+    }
+
+    proof channel_names_differ(plan.exchanges, route)
+    @channels[channel_name(route)] = Channel.new()
+  }
 }
 
 // Takes in what a model has at the start of the season.
@@ -240,7 +266,21 @@ pub fn World.draw_inputs(
     )
   }
 
+  proof totals_stay(plan, old self, self)
   (inputs, received)
+}
+
+// An output's total changes only with what its own exchanges are sent.
+proof fn totals_stay(plan: Season, before: World, after: World) {
+  claim every exchange in plan.exchanges {
+    if plan.exchanges.all(each => {
+      each.from != exchange.from
+        or each.field != exchange.field
+        or after.books(each).sent == before.books(each).sent
+    }) {
+      after.total_sent(plan, exchange) == before.total_sent(plan, exchange)
+    }
+  }
 }
 
 // Takes what has flowed by `end` from the exchange at `index`, or returns none if it isn't water.
@@ -264,7 +304,14 @@ fn World.draw_water(edit self, plan: Season, index: Size, end: Seconds) -> i128?
   channel.receive(end)
 }
 
-// The exchange's channel has taken in its part of `amount`, which will have flowed by `end`.
+// The channel takes in `amount` exactly once, and it will have flowed by `due`.
+spec fn is_added(before: Books, after: Books, amount: Int, due: Int) -> Bool {
+  after.sent == before.sent + amount
+    and after.received == before.received
+    and after.due == max(before.due, due)
+}
+
+// The exchange has taken in its part of `amount`, from a step of the sender's that ended at `end`.
 pub spec fn World.is_filled(
   self,
   before: World,
@@ -348,9 +395,54 @@ fn World.send_water(
 
   routes = plan.routes(sender, field)
   so_far = routes.sum(route => @channels[channel_name(route)].sent)
+  prove so_far == routes.sum(route => @books(route).sent)
   parts = shares.divide(so_far, amount, routes.map(route => route.weight()))
   for index, route in routes {
-    arrival = start + plan.water_delay(route)
-    @channels[channel_name(route)].send(arrival, arrival + length, parts[index])
+    invariant @fits(plan) and identical(self, World { ..old self, channels: @channels })
+    invariant every exchange in plan.exchanges {
+      routes.has(exchange) or @books(exchange) == (old self).books(exchange)
+    }
+
+    invariant every at, each in routes {
+      (was, now) = ((old self).books(each), @books(each))
+      if at < index {
+        is_added(was, now, parts[at], start + length + plan.delay(each))
+      } else {
+        now == was
+      }
+    }
+
+    @send_part(plan, route, start, length, parts[index])
   }
+
+  prove routes.map(route => @books(route).sent - (old self).books(route).sent) == parts
+  prove routes.sum(route => @books(route).sent - (old self).books(route).sent) == amount
+  prove routes.sum(route => @books(route).sent) == so_far + amount
+  prove every at, each in routes { routes.find(each) == at }
+  prove every each in routes { @has_shared(old self, plan, each, amount) }
+  proof totals_stay(plan, old self, self)
+}
+
+fn World.send_part(
+  edit self,
+  plan: Season,
+  route: Exchange,
+  start: Seconds,
+  length: Length,
+  amount: Amount,
+) {
+  proved require @fits(plan) and plan.exchanges.has(route)
+  claim @fits(plan) and identical(self, World { ..old self, channels: @channels })
+  claim every each in plan.exchanges {
+    (was, now) = ((old self).books(each), @books(each))
+    if each == route {
+      is_added(was, now, amount, start + length + plan.delay(each))
+    } else {
+      now == was
+    }
+  }
+
+  proof channel_names_differ(plan.exchanges, route)
+  arrival = start + plan.water_delay(route)
+  @channels[channel_name(route)].send(arrival, arrival + length, amount)
 }
