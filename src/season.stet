@@ -391,14 +391,9 @@ pub proof fn part_follows_share(plan: Season, exchange: Exchange, total: Int, ha
   (weights, index) = (routes.map(each => each.weight()), routes.find(exchange) else 0)
   prove index < routes.size and routes[index] == exchange
   prove plan.has_receivers(exchange.from, exchange.field)
-  prove if exchange.share is none {
-    every each in routes { each == exchange }
-  }
-
   prove if exchange.share is none and routes.size > 1 { routes[0].to == routes[1].to }
   if routes.size <= 1 << halvings and exchange.share is not none {
     prove every each in routes { each.share is not none }
-    prove weights.sum() == routes.sum(each => each.share?.weight else 0)
     shares.part_is_near(total, weights, index, halvings)
   }
 }

@@ -61,14 +61,12 @@ pub proof fn part_is_near(total: Int, weights: [Weight], index: Int, halvings: I
     (front, back, whole) = (weights[..half], weights[half..], weights.sum())
     prove front.sum() + back.sum() == whole and front.sum() > 0 and back.sum() > 0
     first = nearest(total * front.sum(), whole)
-    prove 0 <= first <= total and is_near(first, total, front.sum(), whole, 1)
     (group, given, at) = if index < half {
       (front, first, index)
     } else {
       (back, total - first, index - half)
     }
 
-    prove is_near(given, total, group.sum(), whole, 1)
     part_is_near(given, group, at, halvings - 1)
     errors_add_up(part(given, group, at), given, total, group[at], group.sum(), whole, halvings - 1)
   }
@@ -87,6 +85,7 @@ proof fn errors_add_up(
   require is_near(amount, given, weight, group, halves), is_near(given, total, group, whole, 1)
   claim is_near(amount, total, weight, whole, halves + 1)
 
+  // The error is the one within the group, plus at most all of the group's own.
   prove group * (amount * whole - total * weight)
     == whole * (amount * group - given * weight) + weight * (given * whole - total * group)
 }
