@@ -46,7 +46,7 @@ Start from [examples/monsoon.json](examples/monsoon.json). To couple a model of 
 | `window` | How often the models meet. In each window they take turns, in the order that they're listed |
 | `length`, `checkpoint_every` | Whole numbers of windows. There's also a checkpoint at the end |
 | `retries` | How many times to retry before giving up, 3 by default |
-| `exchanges` | Which output goes from which model to which. Each `water` output goes to exactly one, and a `gain` or a `loss` to none |
+| `exchanges` | Which output goes from which model to which. Each `water` output goes to one, or to several if each has a `share`. A `gain` or a `loss` goes to none |
 | a model's `command` | Its program and arguments, with no shell. `{monsoon}` is this program |
 | `step`, `min_step` | Its usual step, which needn't divide the window or match any other, and its shortest (1s by default). A season is refused if steps within those limits can't make up a window |
 | `memory` | The most data that each of its processes may allocate (`ulimit -d`), apart from shared memory |
@@ -56,7 +56,7 @@ Start from [examples/monsoon.json](examples/monsoon.json). To couple a model of 
 
 | Kind | What it is | Its range is |
 |-|-|-|
-| `water` | Water that a step sends to another model | per hour |
+| `water` | Water that a step sends to other models | per hour |
 | `gain`, `loss` | Water that enters from outside or leaves for it, such as glacier melt or evaporation. The model needs a store | per hour |
 | `store` | Water that the model holds, such as soil moisture. Other models may be given its value, which moves no water | for an instant |
 | `level` | Any other number, such as a temperature. Other models may be given its value | for an instant |
@@ -73,6 +73,29 @@ A window's last step is cut short. If that would take it below `min_step`, the m
 divided evenly instead, to the second and with the longer steps first. It has as many steps as it
 would have had, or as many whole `min_step`s as fit if that's fewer. So a late retry's steps may be
 above `min_step`.
+
+## Sharing water
+A `water` output can go to several models, if each of its exchanges has a `share`:
+
+    { "from": "sky", "field": "rain", "to": "land", "share": 3 },
+    { "from": "sky", "field": "rain", "to": "sea", "share": 1 }
+
+A share is a whole number from 1 to 1000000, and the water is divided in proportion. A lone receiver
+gets it all, with or without one. Only water has shares, and they can't change between runs in one
+folder.
+
+Water comes in whole units, so what's divided is all that the output has sent since the season began.
+Even one unit at a time is shared properly, and the same total gives the same parts at any steps. A
+part is within one unit of its exact share if there are up to four receivers, and within half a unit
+more for each doubling of that number.
+
+Each part travels as any water does, so it's a window late only for a receiver that's earlier in the
+list than the sender. The sender's `out` rows and budget have the whole amount, and each receiver's
+`in` rows and budget have its own part. The summary has a line for each receiver, in the models'
+order:
+
+    sky.rain to sea: 200 sent, 100 received, 100 still on its way
+    sky.rain to land: 600 sent, 600 received
 
 ## Water budgets
 A model with a store has a budget. Its unexplained water is what its stores hold now, less what they
@@ -102,10 +125,14 @@ With the toys, a season of two million steps takes about 35 seconds and 8 MB of 
 
 ## What's proved, and what's tested
 Proved, for any season that's accepted, and whatever the models reply:
-- **Water.** Each amount that a model sends goes into its exchange exactly once, and the receiver's
-  requests carry exactly what comes out. At the end of a window, a model that's later in the list has
-  been given all that was sent to it, and an earlier one all that was sent before that window. How
-  the water is shared among the receiver's steps is only tested.
+- **Water.** Each amount that a model sends goes into that output's exchanges exactly once between
+  them, and each receiver's requests carry exactly what comes out of its own. At the end of a window,
+  a model that's later in the list has been given all that was sent to it, and an earlier one all
+  that was sent before that window. How the water is spread over the receiver's steps is only tested.
+- **Shares.** Each step sends a receiver just what its part of the output's total has grown by. That
+  part depends on the total and not on the steps, and is as close to its exact share as is said
+  above. Reading a `share`, refusing one that has changed, starting the totals at zero, reading them
+  back from a checkpoint, and what the summary says are only tested.
 - **Budgets.** Each step adds just its recorded water, gains and losses to its own model's budget,
   and sets what's held to the sum of its stores. Its outputs are passed on and recorded only if that
   budget is then within the tolerance, and the check refuses no budget that's within it. Starting a
@@ -145,12 +172,12 @@ are only tested.
 
 Tested on a simulated disk: a power cut or a disk error at each write of a season, and each fault in
 each toy, with results that must equal a clean run's (a leak, only in the toys with a store).
-Generated seasons, with any exchanges, steps and failures, must give the results that their models
-saw. With generated leaks, just the steps beyond a tolerance must fail, and each budget must be what
-the results add up to. After any run of failed restores, each attempt must start from the right
-checkpoint. Tested with real processes: each fault, budgets past 63 bits, memory limits, huge
-replies, the signals and the time that a model gets to stop, helpers that escape a process group,
-models that are slow to die, and killing the coupler in the middle of a save.
+Generated seasons, with any exchanges, shares, steps and failures, must give the results that their
+models saw. With generated leaks, just the steps beyond a tolerance must fail, and each budget must
+be what the results add up to. After any run of failed restores, each attempt must start from the
+right checkpoint. Tested with real processes: each fault, budgets and shared water past 63 bits,
+memory limits, huge replies, the signals and the time that a model gets to stop, helpers that escape
+a process group, models that are slow to die, and killing the coupler in the middle of a save.
 
 The coupler can't tell if a model with no store loses water inside itself, or if a model saves a
 wrong state that still has the right levels and stores.

@@ -14,7 +14,7 @@ fn is_name(text: Str) -> Bool {
 
 // A flow is an amount for a whole step, and the other kinds hold at an instant.
 pub table Kind | is_flow: Bool {
-  water        | true   // It's handed to another model.
+  water        | true   // It's handed to other models.
   gain         | true   // Water that enters the model from outside, such as glacier melt.
   loss         | true   // Water that leaves for the outside, such as evaporation.
   store        | false  // Water that the model holds, such as soil moisture.
