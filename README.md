@@ -125,50 +125,57 @@ With the toys, a season of two million steps takes about 35 seconds and 8 MB of 
 
 ## What's proved, and what's tested
 Proved, for any season that's accepted, and whatever the models reply:
-- **Water.** Each amount that a model sends goes into that output's exchanges exactly once between
-  them, and each receiver's requests carry exactly what comes out of its own. At the end of a window,
-  a model that's later in the list has been given all that was sent to it, and an earlier one all
-  that was sent before that window. How the water is spread over the receiver's steps is only tested.
-- **Shares.** Each step sends a receiver just what its part of the output's total has grown by. That
-  part depends on the total and not on the steps, and is as close to its exact share as is said
-  above. Reading a `share`, refusing one that has changed, starting the totals at zero, reading them
-  back from a checkpoint, and what the summary says are only tested.
+- **Water.** All that a model sends is divided among that output's receivers, with no unit lost or
+  counted twice. By the end of a window, a receiver that's later in the list than the sender has been
+  given all of its part. An earlier one has been given all that was sent before that window. How the
+  water is spread over the receiver's steps is only tested.
+- **Shares.** A receiver's part depends on the total that the output has sent, and not on the steps.
+  It's as close to its exact share as "Sharing water" says. Starting the totals at zero, and refusing
+  a share that has changed, are only tested.
 - **Budgets.** Each step adds just its recorded water, gains and losses to its own model's budget,
   and sets what's held to the sum of its stores. Its outputs are passed on and recorded only if that
   budget is then within the tolerance, and the check refuses no budget that's within it. Starting a
-  budget from the reply to `start`, reading it back from a checkpoint, reading the `tolerance`, and
-  what the summary says are only tested.
-- **Values.** A step's outputs are passed on and recorded only if they're the numbers in that model's
-  reply to that request, and each is in that model's range for a step of that length. Scaling water's
-  range to the step, comparing a store with its range, accepting good replies, and which level or
-  store a model is given are only tested.
-- **Results.** Each step's rows have the values that it was given and reported, and go once into the
-  next checkpoint's draft. They're appended to results.csv only after that has become a checkpoint.
-  Copying them there, and taking them out if the checkpoint is set aside, are only tested. So is
-  that the windows cover the whole season, with no gap.
+  budget from the reply to `start` is only tested.
+- **Values.** A step's outputs are passed on and recorded only if they're the numbers in the model's
+  reply, and each is in its range. A range per hour is scaled to the step and rounded outward to whole
+  units, so any `max` above 0 allows one unit in each step, however short. That scaling, comparing a
+  store with its range, accepting good replies, and which level or store a model is given are only
+  tested.
+- **Results.** Each step's inputs and outputs are written once, for the next checkpoint. They're added
+  to results.csv only after that checkpoint counts. Copying them there, and taking them out if it's
+  set aside, are only tested. So is that the windows cover the whole season, with no gap.
 - **Steps.** No model is given a step that's shorter than its `min_step` or longer than its `step`.
   Its steps follow one another, and cover each window exactly.
-- **Saving.** A draft becomes a checkpoint only after every model was asked to save into it, and
-  answered with levels and stores that are in range and are those being committed. Its files are
-  hashed, its manifest written and the whole synced, in that order, before it's renamed. That this
-  survives a kill or a power cut is only tested.
-- **Restoring.** All the models are asked to restore the checkpoint that has just passed the checks
-  below, and must come back with its levels and stores. That it's the latest sound one is only
-  tested, and so is when the run goes back. A run that has gone back for a model's sake sets nothing
-  aside, and takes nothing out of the results, until a new checkpoint's files are on disk.
-- **Tags.** A reply counts only if it came from that model's pipe with the tag of the waiting request.
-  A run never uses a tag twice, and saves each attempt's number before using it. Reading and writing
-  the lines, and carrying on from that number after a kill, are only tested.
-- **Stopping.** Every attempt ends with a call to stop the models, and there's a retry only if that
+- **Saving.** A checkpoint counts only after every model has said that it has saved there, and has
+  reported the levels and stores of its last step. Its files are hashed and synced to disk first.
+  That this survives a kill or a power cut is only tested.
+- **Restoring.** All the models are asked to restore the same checkpoint, and must come back with its
+  levels and stores. If the run goes back because a model can't, nothing is set aside or leaves the
+  results until a new checkpoint's files are on disk. A checkpoint whose files have changed can be set
+  aside at once, even if a model changed them. When the run goes back, and that it picks the latest
+  sound checkpoint, are only tested.
+- **Late replies.** A reply counts only if it has the tag of the request that's waiting. A run never
+  uses a tag twice, and saves each attempt's number before using it.
+- **Stopping.** Every attempt ends with an order to stop the models, and there's a retry only if that
   reported success. That the processes really stop is only tested.
-- **Retries.** A run can't retry for ever, and gives up only when its retries have run out. Windows are
-  divided, as above, by a step that each failure shortens until it's at `min_step`. That a hung
-  model is noticed, and what the report says, are only tested.
+- **Retries.** A run can't retry for ever, and gives up only when it has counted more failures than
+  `retries`. Each of those halves the step that windows are divided by, down to `min_step`. That a
+  checkpoint past the failures brings back the retries and the usual steps is only tested. So is that
+  a hung model is noticed.
 
-Checked as it runs, before each restore: that the models' folders have just the files that they
-saved, with the same SHA-256, and that the checkpoint's water suits the season. The proofs about
-water rely on the second. Listing and hashing the files, and reading back what the coupler saved,
-are only tested.
+All of those rely on these jobs, which are only tested:
+- reading the season's description, with its steps, ranges, shares and tolerances
+- writing each request to the right model's pipe, and reading the replies
+- listing and hashing files, and reading back what the coupler saved, such as the water's totals, the
+  budgets and the attempt's number
+- wording the summary and the report
+
+They also assume that nothing else changes the run's folder during a run. So stop a run before you
+move or delete its folder ([REVIEWS.md](REVIEWS.md) shows what can happen).
+
+Checked before each restore: that the models' folders have just the files that they saved, with the
+same SHA-256, and that any water on its way belongs to one of the season's exchanges and is due within
+the next window.
 
 Tested on a simulated disk: a power cut or a disk error at each write of a season, and each fault in
 each toy, with results that must equal a clean run's (a leak, only in the toys with a store).
