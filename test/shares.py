@@ -1,9 +1,10 @@
 #!/usr/bin/env python3
 """Real models that share an output of water."""
+import json
 import subprocess
 
 from basins import describe_basin, model, sky
-from common import PROGRAM, results, run
+from common import EXAMPLES, PROGRAM, describe, results, run
 
 land = model("land", "soil=$((soil + rain))", {"soil": 50}, step="12h")
 sea = model("sea", "volume=$((volume + rain))", {"volume": 1000})
@@ -95,3 +96,28 @@ Finished at 30d.
 sky.rain to land: {to_land} sent, {to_land} received
 sky.rain to sea: {to_sea} sent, {to_sea} received
 """
+
+
+# The toy ocean keeps its part of the rain.
+def toy_with(name, **kinds):
+    outputs = [dict(name=field, kind=kind, min=0, max=1e6) for field, kind in kinds.items()]
+    return {**model(name), "command": ["{monsoon}", "toy", name], "outputs": outputs}
+
+
+river = toy_with("river", runoff="water", storage="store")
+ocean = toy_with("ocean", sea_temperature="level", fresh_water="store")
+steady = model("sky", "out=rain=$((last / 36))", flows={"rain": "water"}, step="6h")
+describe_basin("toys", "2d", [steady, river, ocean], "sky rain river 3", "sky rain ocean 1", "river runoff ocean")
+assert run("toys").stdout == """\
+Finished at 2d.
+sky.rain to river: 3600 sent, 3600 received
+sky.rain to ocean: 1200 sent, 1200 received
+river.runoff: 786 sent, 786 received
+river budget: 0 at the start, 3600 received, 0 gained, 786 sent, 0 lost, 2814 at the end, 0 unexplained
+""" + budget("ocean", 0, 1986)
+
+exchanges = json.loads((EXAMPLES / "monsoon.json").read_text())["exchanges"]
+rain = exchanges.pop(0)
+describe("example", exchanges=[{**rain, "share": 3}, {**rain, "to": "ocean", "share": 1}, *exchanges])
+done = run("example")
+assert done.stdout.count(" 0 unexplained\n") == 2 and "failed" not in done.stderr, done
