@@ -20,6 +20,37 @@ test "the river passes on or keeps every unit" (showers: List<(u32, u16)>) {
   }
 }
 
+type Names = runoff | rain | both
+
+test "the ocean keeps every unit, and answers the same whether it's rain or runoff" (
+  steps: List<(u32, u32, u16, Names)>,
+) {
+  var ocean = Toy.new(:ocean, "run"), plain = Toy.new(:ocean, "run"), time = 0, held = 0
+  for (fallen, flowed, extra_length, names) in steps {
+    var inputs = protocol.Values()
+    if names is :rain | :both { inputs["rain"] = "{fallen}" }
+    if names is :runoff | :both { inputs["runoff"] = "{flowed}" }
+    given = inputs.values().sum(amount => amount.to_int() else never)
+    length = Int(extra_length) + 1
+    reply = ocean.answer(:step(time, length, inputs))
+    expect reply == plain.answer(:step(time, length, Map.of_pairs([("runoff", "{given}")])))
+    held += given
+    time += length
+    expect number(reply, "fresh_water") == held
+  }
+}
+
+test "the ocean refuses rain that it would refuse as runoff" {
+  (name, other): (Str, Str) = each(("rain", "runoff"), ("runoff", "rain"))
+  var ocean = Toy.new(:ocean, "run")
+  expect ocean.answer(:step(0, 60, Map.of_pairs([(name, "1.5"), (other, "0")])))
+    == :error("{name} isn't an amount")
+  expect ocean.answer(:step(60, 60, Map.of_pairs([(other, "{Int.max_value()}")]))) is :ok(_)
+  expect ocean.answer(:step(120, 60, Map.of_pairs([(name, "1"), (other, "0")])))
+    == :error("I can't hold that much {name}")
+  expect ocean.answer(:step(180, 60, Map())) == :error("I need an input named runoff")
+}
+
 test "a restored toy goes on exactly as the saved one does" {
   part = each(Part.all)
   inputs: protocol.Values =
