@@ -63,3 +63,4 @@ None.
 - A run refuses a folder that another run is using, or that has files in it and isn't a run's.
 - results.csv is rebuilt from the checkpoints at the start of each run, so edits to it are lost.
 - When a toy leaks half of an odd amount, the odd unit goes too.
+- The toy ocean takes `rain`, `runoff` or both, and counts them alike. The toy river takes only `rain`.

@@ -10,7 +10,7 @@ pub type Part = atmosphere | river | ocean
 pub type State =
   | atmosphere(vapor: F64)  // In millimeters, if it all fell as rain.
   | river(storage: Amount)
-  | ocean(sea_temperature: F64, fresh_water: Amount)  // That's all the runoff it has had.
+  | ocean(sea_temperature: F64, fresh_water: Amount)  // All the rain and runoff it has had.
 
 pub State is Json
 
@@ -55,8 +55,14 @@ pub fn State.step(edit self, time: Seconds, length: Length, inputs: Values) -> V
       outputs["runoff"] = "{runoff}"
     }
     :ocean(warmth, fresh) => {
+      // It needs rain, runoff or both.
+      var total = fresh
+      if inputs.has("rain") { total = add_water(total, inputs, "rain") }
+      if inputs.has("runoff") or not inputs.has("rain") {
+        total = add_water(total, inputs, "runoff")
+      }
+
       // The wind cools the sea, and a lid of fresh water keeps the heat in.
-      total = add_water(fresh, inputs, "runoff")
       lid = F64(total - fresh) / water_per_millimeter / (F64(length) / F64(hour))
       settled = 30.0 - 4.0 * monsoon(time) + lid
       self = :ocean(warmth + (settled - warmth) * drained(length, 15 * day), total)
