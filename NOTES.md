@@ -53,7 +53,8 @@ None.
 - A run that gave up has all its retries again when it's restarted. One that was killed or
   interrupted keeps its count and its smaller steps.
 - Where the trouble began is the failure that's earliest in the season, among those not yet got past.
-- A waiting model's death is noticed at its next request, and the report names that request.
+- A waiting model's death is noticed at its next request, however long that is, and the report names
+  that request. One that's alive and doesn't read it has hung.
 - An abandoned model gets SIGTERM, and SIGKILL a second later. At the end of a season, the models
   first have the longest `timeout` to exit by themselves.
 - A retry waits for the killed models to go. If one is still there after five minutes, the run stops.

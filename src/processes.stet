@@ -55,14 +55,7 @@ pub Processes is Models {
     :launched
   }
 
-  fn send(edit self, model: Size, line: Str) -> Models.send {
-    match Net.write(@running[model].requests, line) {
-      :sent => :sent
-      :timed_out | :canceled => :canceled
-      :closed | :malformed => :malformed
-    }
-  }
-
+  fn send(edit self, model: Size, line: Str) -> Models.send { @running[model].send(line) }
   fn receive(edit self, model: Size) -> Models.receive { @running[model].receive() }
 
   // The end of its requests tells a model that the season is over, so an abandoned one doesn't get
@@ -146,6 +139,21 @@ fn open_new_pipe(path: Path) -> net.Conn {
 fn own_path() -> Text {
   :ok(path) = Process.program_path() else fail StartFailure { reason: "can't find my own program" }
   path
+}
+
+// A request to a dead model counts as sent, whether or not it fits in the pipe. The wait for its
+// reply then finds whatever the model said last, and how it died.
+fn Running.send(self, line: [u8]) -> Models.send {
+  rest = if Net.write_some(@requests, line) is :sent(count) { line[count..] } else { line }
+  if rest.is_empty() { return :sent }
+  (written, end) =
+    tasks.race(() => Net.write(@requests, rest), () => Exec.wait_without_reaping(@child))
+  if end is :exited { return :sent }
+  match written {
+    :sent => :sent
+    :timed_out | :canceled => :canceled
+    :closed | :malformed => :malformed
+  }
 }
 
 fn Running.receive(edit self) -> Models.receive {
