@@ -1,5 +1,5 @@
 """Seasons of shell models that hold water."""
-from common import describe
+from common import SHELL_MODEL, describe
 
 # A model that saves its stores. STEP works out the next ones, and puts its flows in $out.
 SCRIPT = """
@@ -34,3 +34,12 @@ def describe_basin(name, length, models, *exchanges):
     words = [[int(word) if word.isdigit() else word for word in each.split()] for each in exchanges]
     routes = [dict(zip(["from", "field", "to", "share"], each)) for each in words]
     describe(name, length=length, checkpoint_every="1d", retries=2, models=models, exchanges=routes)
+
+
+def describe_sky_and_land(name, quirks="", length="3d"):
+    """The sky sends the land 100 an hour, and runs `quirks` before each reply."""
+    rains = "if [ $verb = step ]; then out=rain=$((last / 36)); fi\n"
+    models = [sky(), model("land")]
+    for each, lines in zip(models, [rains + quirks, ""]):
+        each["command"] = ["sh", "-c", SHELL_MODEL.replace("QUIRKS", lines)]
+    describe_basin(name, length, models, "sky rain land")
