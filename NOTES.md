@@ -61,6 +61,8 @@ None.
 - A reply of over a mebibyte is a failure of the model's.
 - A rejected value or an undeclared name in a reply is quoted up to its first 200 bytes, less any
   split character, and then `...` if there was more. A refusal or nonsense is cut there with no mark.
+- An unfinished save is removed whatever its permissions, and what its links lead to isn't touched.
+  A finished one that the coupler may not read stops the run with exit code 3.
 - A run refuses a folder that another run is using, or that has files in it and isn't a run's.
 - results.csv is rebuilt from the checkpoints at the start of each run, so edits to it are lost.
 - When a toy leaks half of an odd amount, the odd unit goes too.

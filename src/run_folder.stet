@@ -1,5 +1,6 @@
 // What a run keeps in its folder, apart from checkpoints and results.
 import error
+import file_details
 import file_trees
 import io
 import json { Json }
@@ -39,7 +40,23 @@ pub fn Journal.save(self, top: Path) {
 // Where an attempt has its pipes and drafts.
 pub fn scratch(top: Path, attempt: Size) -> Path { "{top}/scratch/{attempt}" }
 
-pub fn clear_scratch(top: Path) { io.remove_tree("{top}/scratch", durable: false) }
+pub fn clear_scratch(top: Path) {
+  files = io.Folder.open_to_edit(top)
+  files.remove_tree("scratch", durable: false) catch io.Error { reason: :denied, .. } {
+    allow_removal(files, "scratch")
+    files.remove_tree("scratch", durable: false)
+  }
+}
+
+// Gives the owner full rights to a folder and all those below it. It follows no link, and changes
+// no file, since that may be a hard link to one of the researcher's.
+fn allow_removal(files: io.Folder, tree: Str) {
+  file_details.set_metadata(files, tree, mode: 0o700)
+  _ = files.walk(tree, below => {
+    file_details.set_metadata(files, "{tree}/{below}", mode: 0o700)
+    true
+  })
+}
 
 pub fn log_file(top: Path, attempt: Size, model: Str) -> Path { "{top}/logs/{attempt}-{model}.log" }
 
