@@ -1,0 +1,67 @@
+#!/usr/bin/env python3
+"""A run is asked to stop, just as its checkpoints and results change."""
+import shutil
+import signal
+import subprocess
+import time
+from pathlib import Path
+
+from common import SHELL_MODEL, command, describe, living_models, results, run
+
+
+def describe_wordy(name, length, step, quirks=""):
+    """A lone model, with 100 KB of rows in each step, and a checkpoint each day."""
+    script = "levels=$(printf 'heat_%01000d=1 ' $(seq 100))" + SHELL_MODEL.replace("QUIRKS", f"out=$levels; {quirks}")
+    levels = [dict(name=f"heat_{cell:01000}", kind="level", min=0, max=9) for cell in range(1, 101)]
+    sky = dict(name="sky", command=["sh", "-c", script], step=step, memory="64M", timeout="1m", outputs=levels)
+    describe(name, length=length, checkpoint_every="1d", models=[sky], exchanges=[])
+
+
+def checkpoints(name):
+    return sorted(Path(name).glob("checkpoints/*"), key=lambda folder: int(folder.name[:-1]))
+
+
+def stop_when(name, condition, stop):
+    """Returns the run's exit code, once it has checked that the results match the checkpoints."""
+    coupler = subprocess.Popen(command(name), stdout=subprocess.DEVNULL, stderr=subprocess.DEVNULL)
+    try:
+        deadline = time.monotonic() + 60
+        while not condition():
+            assert time.monotonic() < deadline and coupler.poll() is None, name
+        stop(coupler)
+        coupler.wait(60)
+    finally:
+        coupler.kill()
+    rows = "".join((folder / "rows.csv").read_text() for folder in checkpoints(name))
+    found = results(name).removeprefix("start,end,model,direction,field,value\n")
+    assert found == rows, f"{name} has {len(found)} bytes of results, and its checkpoints have {len(rows)}"
+    assert not living_models(name)
+    return coupler.returncode
+
+
+def stop_as_checkpoint_is_made(name, stop):
+    describe_wordy(name, "9d", "5m", "if [ $verb$time = step86400 ]; then sleep 60; fi")
+    exit_code = stop_when(name, Path(name, "checkpoints/1d").exists, stop)
+    shutil.rmtree(name)
+    return exit_code
+
+
+def stop_as_checkpoints_are_replaced(name, stop):
+    """One refused restore goes back to the start, since only the last checkpoint has its models."""
+    shutil.copytree("sixty", name)
+    refuses = 'if [ $verb = restore ]; then echo "$tag error no"; continue; fi'
+    describe_wordy(name, "61d", "1d", f"{refuses}; if [ $verb$time = step86400 ]; then sleep 60; fi")
+    exit_code = stop_when(name, Path(name, "set-aside").exists, stop)
+    assert [folder.name for folder in checkpoints(name)] == ["1d"] and "\n0,43200," in results(name), name
+    shutil.rmtree(name)
+    return exit_code
+
+
+describe_wordy("sixty", "60d", "1d")
+run("sixty")
+for folder in checkpoints("sixty")[:-1]:
+    shutil.rmtree(folder / "models")
+
+for scene in stop_as_checkpoint_is_made, stop_as_checkpoints_are_replaced:
+    for sign in signal.SIGTERM, signal.SIGINT, signal.SIGHUP:
+        assert scene(sign.name, lambda coupler: coupler.send_signal(sign)) == -sign
