@@ -14,6 +14,7 @@ import ./physics { Part }
 import ./processes { Processes }
 import ./run_folder
 import ./season { Season, Span }
+import ./signals
 import ./toy { Fault, Mischief }
 import ./toy_program
 import ./water
@@ -37,6 +38,11 @@ claim never uses checkpoints.Checkpoints.rewrite_results except [
   checkpoints.Checkpoints.latest_sound,
   checkpoints.Checkpoints.commit,
 ]
+
+// A signal to stop can't come between a change to the checkpoints and its change to the results.
+claim before checkpoints.Checkpoints.add(_, _, _) inside signals.defer { true }
+claim before checkpoints.Checkpoints.set_aside(_, _, _) inside signals.defer { true }
+claim before checkpoints.Checkpoints.rewrite_results(_) inside signals.defer { true }
 
 // There's also one way to move or count water, to record rows, and to start or ask a model.
 claim never uses water.Channel.send except [world.World.accept_outputs]

@@ -1,5 +1,6 @@
 #!/usr/bin/env python3
 """A run is asked to stop, just as its checkpoints and results change."""
+import random
 import shutil
 import signal
 import subprocess
@@ -57,6 +58,16 @@ def stop_as_checkpoints_are_replaced(name, stop):
     return exit_code
 
 
+def interrupt_twice(coupler):
+    """The pause makes the second Ctrl-C come in the same piece of work, as it may on a slow disk."""
+    coupler.send_signal(signal.SIGINT)
+    time.sleep(0.002)
+    coupler.send_signal(signal.SIGSTOP)
+    time.sleep(0.3)
+    coupler.send_signal(signal.SIGINT)
+    coupler.send_signal(signal.SIGCONT)
+
+
 describe_wordy("sixty", "60d", "1d")
 run("sixty")
 for folder in checkpoints("sixty")[:-1]:
@@ -65,3 +76,15 @@ for folder in checkpoints("sixty")[:-1]:
 for scene in stop_as_checkpoint_is_made, stop_as_checkpoints_are_replaced:
     for sign in signal.SIGTERM, signal.SIGINT, signal.SIGHUP:
         assert scene(sign.name, lambda coupler: coupler.send_signal(sign)) == -sign
+    assert scene("twice", interrupt_twice) == -signal.SIGINT
+
+# With a checkpoint after each step, a drawn moment is often in one, or in the start of a run.
+describe_wordy("drawn", "1d", "1d")
+run("drawn")
+describe_wordy("drawn", "9999d", "1d")
+draws = random.Random(1)
+for _ in range(60):
+    sign = draws.choice([signal.SIGTERM, signal.SIGINT, signal.SIGHUP])
+    moment = time.monotonic() + draws.uniform(0, 0.1)
+    assert stop_when("drawn", lambda: time.monotonic() > moment, lambda coupler: coupler.send_signal(sign)) == -sign
+assert not Path("drawn/set-aside").exists() and not Path("drawn/troubles.log").exists()
