@@ -23,6 +23,8 @@ None.
 10. Each budget's figures are exactly what the opening stores and my results add up to, whatever was
     retried, rolled back or killed on the way.
 11. Each receiver's part of an output follows its share, whatever the models' steps are.
+12. Asking a run to stop never leaves results.csv out of step with its checkpoints, or a replacement
+    of checkpoints half done.
 
 ## Other rules
 - Water for a model that's earlier in the list arrives one window later. What's still on its way at
@@ -64,6 +66,8 @@ None.
 - An unfinished save is removed whatever its permissions, and what its links lead to isn't touched.
   A finished one that the coupler may not read stops the run with exit code 3.
 - A run refuses a folder that another run is using, or that has files in it and isn't a run's.
+- A signal to stop waits while the results are rebuilt or a checkpoint is made to count, and so does a
+  second Ctrl-C. At other times a second Ctrl-C kills the run, as does taking 30 seconds to stop.
 - results.csv is rebuilt from the checkpoints at the start of each run, so edits to it are lost.
 - When a toy leaks half of an odd amount, the odd unit goes too.
 - The toy ocean takes `rain`, `runoff` or both, and counts them alike. The toy river takes only `rain`.

@@ -11,6 +11,7 @@ import sha256
 import system
 import ./results
 import ./season { Season }
+import ./signals
 import ./times { Seconds }
 import ./world { World }
 
@@ -215,7 +216,7 @@ pub fn Checkpoints.latest_sound(edit self) -> Checkpoint? {
 
   may_withdraw = @passed_over.is_empty()
   checkpoint = @go_back_to_sound()
-  if may_withdraw { @withdraw_passed_over() }
+  if may_withdraw { signals.defer(() => @withdraw_passed_over()) }
   checkpoint
 }
 
@@ -315,9 +316,14 @@ pub fn Checkpoints.commit(edit self, take draft: Draft, world: World) {
   claim before Checkpoints.set_aside(_, _, _) { Draft.seal returned _ }
   claim before Checkpoints.rewrite_results(_) { Draft.seal returned _ }
 
+  // Nor can a signal come between making way and replacing.
+  claim signals.defer.calls.size <= 1
+
   draft.seal(@plan, @time(), world)
-  @withdraw_passed_over()
-  @add(draft.path, world.time)
+  signals.defer(() => {
+    @withdraw_passed_over()
+    @add(draft.path, world.time)
+  })
 }
 
 fn Checkpoints.add(edit self, sealed: Path, time: Seconds) {

@@ -1,9 +1,10 @@
+import sockets { FakeSignals }
 import system { FakeDisk }
 import ./helpers { no_stores, short_season }
 import ./times { day }
 import ./water
 
-with Fs, Disk, FileInfo, FileControl = FakeDisk.new()
+with Fs, Disk, FileInfo, FileControl = FakeDisk.new(), Signals = FakeSignals.new()
 
 // The first day of the example, with its models in reverse order.
 const golden = embed "golden/"

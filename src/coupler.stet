@@ -10,6 +10,7 @@ import ./models { Interrupted, Models }
 import ./retries { Streak, past, step_after }
 import ./run_folder { Journal }
 import ./season { Season }
+import ./signals
 import ./times
 import ./trouble { Trouble }
 
@@ -24,9 +25,13 @@ type Coupler { top: Path, plan: Season, checkpoints: Checkpoints, journal: Journ
 pub fn run(top: Path, plan: Season) -> Outcome {
   proved require plan.is_consistent()
 
-  journal = Journal.load(top)
-  journal.save(top)
-  var coupler = Coupler { top, plan, checkpoints: Checkpoints.open(top, plan), journal }
+  // Once it has begun, even a run that's stopped mends the results that a kill left.
+  var coupler = signals.defer(() => {
+    journal = Journal.load(top)
+    journal.save(top)
+    Coupler { top, plan, checkpoints: Checkpoints.open(top, plan), journal }
+  })
+
   io.remove(run_folder.report_file(top))
   outcome = coupler.run()
   run_folder.clear_scratch(top)

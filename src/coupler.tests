@@ -1,4 +1,5 @@
 import sim
+import sockets { FakeSignals }
 import system { FakeDisk, FakeLog }
 import ./helpers { FakeModels, no_stores, short_season, total }
 import ./physics { Part }
@@ -6,6 +7,7 @@ import ./times { day, hour }
 import ./toy { Fault, Mischief }
 
 with Fs, Disk, FileInfo, FileControl = FakeDisk.new(),
+  Signals = FakeSignals.new(),
   Log = FakeLog.new(),
   Models = FakeModels.new()
 

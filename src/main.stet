@@ -103,13 +103,13 @@ fn couple(plan: Season, top: Path) -> coupler.Outcome {
   with Models = Processes.new(top, plan, lock) { coupler.run(top, plan) }
 }
 
+fn report_interruption() -> u8 { report(system_failure, "interrupted; run it again to go on") }
+
 fn run(file: cli.File, folder: cli.File) -> u8 {
   plan = read_season(file) catch e { return report(bad_input, e.reason) }
   outcome = couple(plan, folder.path()) catch failure {
     // A signal makes whatever is under way fail.
-    if tasks.is_canceled() {
-      return report(system_failure, "interrupted; run it again to go on")
-    }
+    if tasks.is_canceled() { return report_interruption() }
 
     return match failure {
       checkpoints.OtherSeason(_) => report(
@@ -118,6 +118,10 @@ fn run(file: cli.File, folder: cli.File) -> u8 {
       )
       coupler.CannotLaunch(e) => report(bad_input, e.reason)
       models.Interrupted(_) => panic("only a signal interrupts")
+      signals.Deferred(late) => {
+        Signals.exit_with_signal(late.signal)
+        report_interruption()
+      }
       io.Error(e) => report(system_failure, e.unquoted())
       error.Error(e) => io.report(system_failure, "monsoon: {e}")
     }
@@ -136,7 +140,7 @@ fn run(file: cli.File, folder: cli.File) -> u8 {
 }
 
 fn run_until_signal(file: cli.File, folder: cli.File) -> u8 {
-  (exit_code, received) = sockets.until_signal([:int, :term, :hup], 30s, () => run(file, folder))
+  (exit_code, received) = sockets.until_signal(signals.stops, 30s, () => run(file, folder))
   if received is some(signal) { Signals.exit_with_signal(signal) }
   exit_code
 }

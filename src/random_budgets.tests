@@ -2,6 +2,7 @@
 // against a sum of the results.
 import io
 import json { Json }
+import sockets { FakeSignals }
 import system { FakeDisk, FakeLog }
 import ./coupler
 import ./models { Models }
@@ -9,7 +10,9 @@ import ./protocol { Request, Values }
 import ./season { Season }
 import ./times { Seconds }
 
-with Fs, Disk, FileInfo, FileControl = FakeDisk.new(), Log = FakeLog.new()
+with Fs, Disk, FileInfo, FileControl = FakeDisk.new(),
+  Signals = FakeSignals.new(),
+  Log = FakeLog.new()
 
 type Step = Int where 3 <= it <= 12
 type Tolerance = Int where 0 <= it <= 3

@@ -4,6 +4,7 @@
 // is the season with no abandoned attempt in it, and it owes nothing to the coupler's own books.
 import io
 import json { Json }
+import sockets { FakeSignals }
 import system { FakeDisk, FakeLog }
 import ./coupler
 import ./models { Models }
@@ -11,7 +12,9 @@ import ./protocol { Request, Tag, Values }
 import ./season { Season }
 import ./shares { Weight }
 
-with Fs, Disk, FileInfo, FileControl = FakeDisk.new(), Log = FakeLog.new()
+with Fs, Disk, FileInfo, FileControl = FakeDisk.new(),
+  Signals = FakeSignals.new(),
+  Log = FakeLog.new()
 
 const window = 12
 const length = 5 * window
