@@ -1,0 +1,73 @@
+#!/usr/bin/env python3
+"""A run's folder is moved, deleted or replaced while the run is using it."""
+import subprocess
+import time
+from pathlib import Path
+
+from basins import describe_sky_and_land
+from common import PROGRAM, command, living_models, results, run
+
+SUMMARY = "Finished at 3d.\nsky.rain: 7200 sent, 7200 received\n"
+
+
+def on_second_day(action):
+    return f'if [ "$verb $time $attempt" = "step 86400 1" ]; then {action}; fi'
+
+
+def check_stopped(name, exit_code, output, log):
+    assert (exit_code, output) == (3, "") and "failed" not in log, (exit_code, output, log)
+    assert log.endswith(f"monsoon: {name} was moved or deleted\n"), log
+
+
+def run_until_stopped(name):
+    done = run(name, 3)
+    check_stopped(name, done.returncode, done.stdout, done.stderr)
+    assert not living_models(name)
+
+
+def contents(folder):
+    return {path.relative_to(folder): path.is_file() and path.read_bytes() for path in Path(folder).rglob("*")}
+
+
+def wait_for(file):
+    deadline = time.monotonic() + 30
+    while not Path(file).exists():
+        assert time.monotonic() < deadline, file
+        time.sleep(0.01)
+
+
+describe_sky_and_land("clean")
+run("clean")
+
+describe_sky_and_land("out", on_second_day("mv out old; cp -a old out; cp -a old copy"))
+run_until_stopped("out")
+assert contents("out") == contents("copy")
+done = subprocess.run([PROGRAM, "run", "out.json", "old"], capture_output=True, text=True, timeout=120)
+assert done.stdout == SUMMARY and "starts from 1d" in done.stderr and results("old") == results("clean"), done
+
+describe_sky_and_land("deleted", on_second_day("rm -r deleted"))
+run_until_stopped("deleted")
+assert not Path("deleted").exists()
+
+# A forgotten run gets to its checkpoint while a second is at the same point, in a new folder.
+for index, removal in enumerate(["rm -r NAME", "mv NAME NAME.old", "rm -r NAME/*"]):
+    name = f"twice{index}"
+    waits = 'if [ "$verb $time" = "step 0" ]; then touch WHO.waits; until [ -e WHO.go ]; do sleep 0.01; done; fi'
+    runs = []
+    try:
+        for who in f"{name}.first", f"{name}.second":
+            if runs:
+                subprocess.run(removal.replace("NAME", name), shell=True, check=True)
+            describe_sky_and_land(name, waits.replace("WHO", who))
+            runs.append(subprocess.Popen(command(name), stdout=subprocess.PIPE, stderr=subprocess.PIPE, text=True))
+            wait_for(f"{who}.waits")
+        before = contents(name)
+        Path(f"{name}.first.go").touch()
+        output, log = runs[0].communicate(timeout=60)
+        check_stopped(name, runs[0].returncode, output, log)
+        assert contents(name) == before
+        Path(f"{name}.second.go").touch()
+        assert runs[1].communicate(timeout=60)[0] == SUMMARY and results(name) == results("clean")
+    finally:
+        for each in runs:
+            each.kill()
