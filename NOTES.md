@@ -25,6 +25,7 @@ None.
 11. Each receiver's part of an output follows its share, whatever the models' steps are.
 12. Asking a run to stop never leaves results.csv out of step with its checkpoints, or a replacement
     of checkpoints half done.
+13. A run never makes a checkpoint count in any folder but the one that it began in.
 
 ## Other rules
 - Water for a model that's earlier in the list arrives one window later. What's still on its way at
@@ -66,6 +67,8 @@ None.
 - An unfinished save is removed whatever its permissions, and what its links lead to isn't touched.
   A finished one that the coupler may not read stops the run with exit code 3.
 - A run refuses a folder that another run is using, or that has files in it and isn't a run's.
+- A folder also counts as moved or deleted if a folder above it is moved, if the link that it was
+  named by leads elsewhere, or if its `lock` has gone, as after `rm -r out/*`.
 - A signal to stop waits while the results are rebuilt or a checkpoint is made to count, and so does a
   second Ctrl-C. At other times a second Ctrl-C kills the run, as does taking 30 seconds to stop.
 - results.csv is rebuilt from the checkpoints at the start of each run, so edits to it are lost.

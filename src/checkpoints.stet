@@ -4,12 +4,12 @@
 // checkpoint before it. So rows count exactly when their checkpoint does, and results.csv is only a
 // copy of them.
 import codec
-import file_details
 import io
 import json { Json }
 import sha256
 import system
 import ./results
+import ./run_folder { RunFolder }
 import ./season { Season }
 import ./signals
 import ./times { Seconds }
@@ -32,8 +32,8 @@ fn Manifest.contents_checksum(self) -> Text {
   codec.hex(sha256.sha256(json.encode(Manifest { ..self, checksum: "" })))
 }
 
-fn Manifest.save(self, folder: Path) {
-  io.save("{folder}/{manifest_file}", json.pretty(json.encode(self)), durable: false)
+fn Manifest.save(self, folder: io.Folder) {
+  folder.save(manifest_file, json.pretty(json.encode(self)), durable: false)
 }
 
 fn Manifest.describes(self, contents: Contents) -> Bool {
@@ -50,16 +50,18 @@ const rows_file = "rows.csv"
 const max_buffered_bytes = 1 << 16
 
 // A checkpoint that doesn't count yet. `name` is relative to the run's folder.
-pub type Draft { name: Text, path: Path, rows: io.File, buffered: Text = "" }
+pub type Draft { name: Text, folder: io.Folder, rows: io.File, buffered: Text = "" }
 
-pub fn Draft.create(top: Path, plan: Season, attempt: Size, time: Seconds) -> Draft {
-  name = "scratch/{attempt}/{times.show(time)}"
-  path = below(top, name)
+pub fn Draft.create(top: RunFolder, plan: Season, attempt: Size, time: Seconds) -> Draft {
+  top.check()
+  name = "{run_folder.scratch(attempt)}/{times.show(time)}"
   for model in plan.models {
-    io.make_folders("{path}/models/{model.name}", durable: false)
+    top.files.make_folders("{name}/models/{model.name}", durable: false)
   }
 
-  Draft { name, path, rows: io.create_new("{path}/{rows_file}", none) }
+  folder = top.files.subfolder(name)
+  rows = folder.create_new(rows_file, none)
+  Draft { name, folder, rows }
 }
 
 pub fn Draft.models_folder(self) -> Text { "{@name}/models" }
@@ -85,31 +87,36 @@ pub data BadSave { model: Text, reason: Text }
 
 // Makes the draft whole and durable.
 fn Draft.seal(edit self, plan: Season, from: Seconds, world: World) {
-  claim @path == old @path
+  claim @name == old @name
 
   // The last rows are written before the files are hashed, and the manifest before they're synced.
   claim before read_contents(folder, _) {
-    folder == old @path and last io.File.add(_, rows) returned _ and rows == old @buffered
+    folder.name == old @folder.name
+      and last io.File.add(_, rows) returned _
+      and rows == old @buffered
   }
 
   claim before Manifest.save(manifest, folder) {
-    folder == old @path
+    folder.name == old @folder.name
       and identical(manifest.world, world)
       and manifest.from == from
       and last read_contents returned found
       and manifest.describes(found)
   }
 
-  claim before io.sync_tree(folder) { folder == old @path and Manifest.save returned _ }
-  claim before Manifest.save(_, _) { not io.sync_tree called }
-  claim if succeeds { io.sync_tree returned _ }
+  claim before io.Folder.sync_tree(folder, below) {
+    folder.name == old @folder.name and below == "" and Manifest.save returned _
+  }
+
+  claim before Manifest.save(_, _) { not io.Folder.sync_tree called }
+  claim if succeeds { io.Folder.sync_tree returned _ }
 
   @flush()
-  Contents { digests, folders } = read_contents(@path, plan)
+  Contents { digests, folders } = read_contents(@folder, plan)
   var manifest = Manifest { layout: plan.layout(), from, world, digests, folders, checksum: "" }
   manifest.checksum = manifest.contents_checksum()
-  manifest.save(@path)
-  io.sync_tree(@path)
+  manifest.save(@folder)
+  @folder.sync_tree()
 }
 
 // The SHA-256 of the rows and of each file that a model saved, and the folders that the models
@@ -117,12 +124,12 @@ fn Draft.seal(edit self, plan: Season, from: Seconds, world: World) {
 data Contents { digests: Map<Text, Text>, folders: List<Text> }
 
 // Sealing and restoring both use this, so a model is never given a file that wasn't checked.
-fn read_contents(checkpoint: Path, plan: Season) -> Contents {
+fn read_contents(checkpoint: io.Folder, plan: Season) -> Contents {
   var contents = Contents { digests: Map(), folders: [] }
-  contents.digests[rows_file] = digest("{checkpoint}/{rows_file}")
+  contents.digests[rows_file] = digest(checkpoint.open(rows_file))
 
   // The walk follows no link, so a model whose own folder has become one has no files.
-  entries = io.walk(checkpoint, name => name == "models" or name.starts_with("models/"))
+  entries = checkpoint.walk("", name => name == "models" or name.starts_with("models/"))
   for model in plan.models {
     var has_files = false
     for entry in entries {
@@ -137,7 +144,7 @@ fn read_contents(checkpoint: Path, plan: Season) -> Contents {
         fail BadSave { model: model.name, reason: "{name} isn't a plain file" }
       }
 
-      contents.digests[entry.name] = digest(entry.path)
+      contents.digests[entry.name] = digest(checkpoint.open(entry.name))
       has_files = true
     }
 
@@ -154,7 +161,8 @@ fn read_contents(checkpoint: Path, plan: Season) -> Contents {
 // The run goes on from the last in `chain`. `passed_over` has any after that, latest first. A model
 // that rejects one may be at fault itself, so they stay on disk until there's one to replace them.
 pub type Checkpoints {
-  top: Path,
+  top: RunFolder,
+  folder: Text,
   pub readonly plan: Season,
   chain: List<Seconds>,
   passed_over: List<PassedOver> = [],
@@ -166,12 +174,13 @@ data PassedOver { time: Seconds, reason: Text }
 pub data OtherSeason {}
 
 // Finds what earlier runs committed, and brings results.csv in line with it.
-pub fn Checkpoints.open(top: Path, plan: Season) -> Checkpoints {
+pub fn Checkpoints.open(top: RunFolder, plan: Season) -> Checkpoints {
   claim if succeeds { identical(result.plan, plan) }
 
-  io.make_folders("{top}/checkpoints")
-  found = io.list_names("{top}/checkpoints").filter_map(name => time_of(name)).sorted()
-  var checkpoints = Checkpoints { top, plan, chain: [] }
+  folder = top.find("checkpoints")
+  top.files.make_folders(folder)
+  found = top.files.list_names(folder).filter_map(name => time_of(name)).sorted()
+  var checkpoints = Checkpoints { top: top.duplicate(), folder, plan, chain: [] }
   for time in found {
     manifest = checkpoints.read_manifest(time) else break
     if manifest.layout != plan.layout() { fail OtherSeason {} }
@@ -252,17 +261,17 @@ fn Checkpoints.withdraw_passed_over(edit self) {
 
 // It may hold days of computing, so it's kept for the researcher to look at.
 fn Checkpoints.set_aside(self, time: Seconds, reason: Str) {
-  folder: Path = "{@top}/set-aside"
-  io.make_folders(folder)
+  folder = @top.find("set-aside")
+  @top.files.make_folders(folder)
   var copy_number = 1
-  while io.exists("{folder}/{times.show(time)}.{copy_number}") { copy_number += 1 }
-  io.rename(@path(time), "{folder}/{times.show(time)}.{copy_number}")
+  while @top.files.exists("{folder}/{times.show(time)}.{copy_number}") { copy_number += 1 }
+  @top.files.rename(@path(time), "{folder}/{times.show(time)}.{copy_number}")
   Log.line("set aside the checkpoint at {times.show(time)}: {system.unquoted_line(reason)}")
 }
 
 // Returns none if it's missing or damaged.
 fn Checkpoints.read_manifest(self, time: Seconds) -> Manifest? {
-  source = try unless_missing(() => io.read("{@path(time)}/{manifest_file}"))
+  source = try unless_missing(() => @top.files.read("{@path(time)}/{manifest_file}"))
   manifest = json.decode_saved<Manifest>(source) catch _ { return none }
   if manifest.world.time == time and manifest.checksum == manifest.contents_checksum() {
     manifest
@@ -272,7 +281,7 @@ fn Checkpoints.read_manifest(self, time: Seconds) -> Manifest? {
 }
 
 fn Checkpoints.has_its_rows(self, manifest: Manifest) -> Bool {
-  found = unless_missing(() => digest("{@path(manifest.world.time)}/{rows_file}")) else return false
+  found = unless_missing(() => digest(@open_rows(manifest.world.time))) else return false
   manifest.digests.get(rows_file) == found
 }
 
@@ -280,12 +289,19 @@ fn Checkpoints.has_its_rows(self, manifest: Manifest) -> Bool {
 fn Checkpoints.is_unchanged(self, manifest: Manifest) -> Bool {
   claim if succeeds and result {
     last read_contents(folder, _) returned found
-      and folder == @path(manifest.world.time)
+      and any io.Folder.subfolder(_, name) returned opened {
+        name == @path(manifest.world.time) and folder.name == opened.name
+      }
       and manifest.describes(found)
   }
 
   path = @path(manifest.world.time)
-  contents = unless_missing(() => read_contents(path, @plan)) catch BadSave(_) { none }
+  contents = unless_missing(
+    () => read_contents(@top.files.subfolder(path), @plan)
+  ) catch BadSave(_) {
+    none
+  }
+
   contents is some(found) and manifest.describes(found)
 }
 
@@ -302,13 +318,13 @@ pub fn Checkpoints.end_of_results(self) -> Seconds { @passed_over.first()?.time 
 
 pub fn Checkpoints.commit(edit self, take draft: Draft, world: World) {
   // The draft gets its name only once it's durable.
-  claim never uses io.rename except [Checkpoints.add, Checkpoints.set_aside]
+  claim never uses io.Folder.rename except [Checkpoints.add, Checkpoints.set_aside]
   claim before Checkpoints.add(checkpoints, from, time) {
     time == world.time
       and checkpoints.path(time) == (old self).path(time)
-      and from == (old draft).path
+      and from == (old draft).name
       and last Draft.seal(sealed, _, _, saved) returned _
-      and sealed.path == from
+      and sealed.name == from
       and identical(saved, world)
   }
 
@@ -320,46 +336,49 @@ pub fn Checkpoints.commit(edit self, take draft: Draft, world: World) {
   claim signals.defer.calls.size <= 1
 
   draft.seal(@plan, @time(), world)
+  @top.check()
   signals.defer(() => {
     @withdraw_passed_over()
-    @add(draft.path, world.time)
+    @add(draft.name, world.time)
   })
 }
 
-fn Checkpoints.add(edit self, sealed: Path, time: Seconds) {
-  claim before io.rename(from, to, _) { from == sealed and to == (old self).path(time) }
+fn Checkpoints.add(edit self, sealed: Str, time: Seconds) {
+  claim before io.Folder.rename(_, from, to, _, _) {
+    from == sealed and to == (old self).path(time)
+  }
 
   // The results get its rows only once it has its name.
-  claim before Checkpoints.append_results(_, added) { added == time and io.rename returned _ }
+  claim before Checkpoints.append_results(_, added) {
+    added == time and io.Folder.rename returned _
+  }
 
-  io.rename(sealed, @path(time))
+  @top.files.rename(sealed, @path(time))
   @chain.push(time)
   @append_results(time)
 }
 
 fn Checkpoints.append_results(self, time: Seconds) {
-  file = io.open_to_write("{@top}/results.csv", create: false)
-  io.open("{@path(time)}/{rows_file}").read_with(rows => file.add(rows))
+  file = @top.files.open_to_write(@top.find("results.csv"), create: false)
+  @open_rows(time).read_with(rows => file.add(rows))
   file.sync()
 }
 
 fn Checkpoints.rewrite_results(self) {
-  io.save_with("{@top}/results.csv", add => {
+  @top.files.save_with(@top.find("results.csv"), add => {
     add(results.csv_header)
-    for time in @chain {
-      io.open("{@path(time)}/{rows_file}").read_with(rows => add(rows))
-    }
+    for time in @chain { @open_rows(time).read_with(rows => add(rows)) }
   })
 }
 
-fn Checkpoints.path(self, time: Seconds) -> Path { "{@top}/checkpoints/{times.show(time)}" }
+fn Checkpoints.path(self, time: Seconds) -> Text { "{@folder}/{times.show(time)}" }
 
-fn below(folder: Path, name: Str) -> Path {
-  folder.inside(name) else fail io.error(folder, :invalid)
+fn Checkpoints.open_rows(self, time: Seconds) -> io.File {
+  @top.files.open("{@path(time)}/{rows_file}")
 }
 
-fn digest(file: Path) -> Text {
+fn digest(file: io.File) -> Text {
   var hash = sha256.Sha256.new()
-  file_details.open_regular_file(file).read_with(bytes => hash.add(bytes))
+  file.read_with(bytes => hash.add(bytes))
   codec.hex(hash.digest())
 }

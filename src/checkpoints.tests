@@ -1,6 +1,9 @@
+import file_details
 import sockets { FakeSignals }
 import system { FakeDisk }
 import ./helpers { no_stores, short_season }
+import ./retries { Streak }
+import ./run_folder { Journal }
 import ./times { day }
 import ./water
 
@@ -9,17 +12,27 @@ with Fs, Disk, FileInfo, FileControl = FakeDisk.new(), Signals = FakeSignals.new
 // The first day of the example, with its models in reverse order.
 const golden = embed "golden/"
 
+fn top() -> RunFolder { RunFolder.open("run") }
+
+fn below(folder: Path, name: Str) -> Path { folder.inside(name) else never }
+
+fn Draft.path(self) -> Path { below("run", @name) }
+
 fn world_at(time: Seconds) -> World { World { ..World.new(short_season()), time } }
 
 fn saved_draft(time: Seconds) -> Draft {
-  var draft = Draft.create("run", short_season(), 1, time)
+  var draft = Draft.create(top(), short_season(), 1, time)
   draft.record("rows until {times.show(time)}\n")
-  for model in short_season().models { io.save("{draft.path}/models/{model.name}/state", "{time}") }
+  for model in short_season().models {
+    io.save("{draft.path()}/models/{model.name}/state", "{time}")
+  }
+
   draft
 }
 
 fn committed(days: Int) -> Checkpoints {
-  var checkpoints = Checkpoints.open("run", short_season())
+  Journal { attempts: 1, streak: Streak.new() }.save(top())
+  var checkpoints = Checkpoints.open(top(), short_season())
   for count in 1..=days {
     checkpoints.commit(saved_draft(count * day), world_at(count * day))
   }
@@ -51,7 +64,7 @@ test "rows that overflow the buffer are kept once and in order, and survive a po
 test "a model that saved nothing spoils the draft" {
   var checkpoints = committed(0)
   draft = saved_draft(day)
-  io.remove_tree(below(draft.path, each("models/ocean", "models/ocean/state")))
+  io.remove_tree(below(draft.path(), each("models/ocean", "models/ocean/state")))
   expect checkpoints.commit(draft, world_at(day)) fails BadSave {
     model: "ocean",
     reason: "it wrote no files",
@@ -63,7 +76,7 @@ test "a model that saved nothing spoils the draft" {
 test "so does one that saved a link" {
   var checkpoints = committed(0)
   draft = saved_draft(day)
-  file_details.make_symlink("state", "{draft.path}/models/river/live")
+  file_details.make_symlink("state", "{draft.path()}/models/river/live")
   expect checkpoints.commit(draft, world_at(day)) fails BadSave {
     model: "river",
     reason: "live isn't a plain file",
@@ -73,14 +86,14 @@ test "so does one that saved a link" {
 test "so does one that put a link or a file in place of its folder" {
   var checkpoints = committed(0)
   draft = saved_draft(day)
-  folder: Path = "{draft.path}/models/river"
+  folder: Path = "{draft.path()}/models/river"
   io.remove_tree(folder)
   if each(true, false) { file_details.make_symlink("ocean", folder) } else { io.save(folder, "1") }
   expect checkpoints.commit(draft, world_at(day)) fails BadSave { model: "river", .. }
 }
 
 fn reopened_time() -> Seconds? {
-  var checkpoints = Checkpoints.open("run", short_season())
+  var checkpoints = Checkpoints.open(top(), short_season())
   checkpoints.latest_sound()?.world.time
 }
 
@@ -104,7 +117,7 @@ type Tampering = add_file | add_deep_file | add_folder | add_link | remove_folde
 test "a checkpoint is set aside if a model's folder isn't just as the model left it" {
   var checkpoints = committed(1)
   draft = saved_draft(2 * day)
-  io.make_folders("{draft.path}/models/river/empty")
+  io.make_folders("{draft.path()}/models/river/empty")
   checkpoints.commit(draft, world_at(2 * day))
   expect reopened_time() == 2 * day
 
@@ -185,8 +198,8 @@ test "a file that can't be read isn't taken for a damaged one" {
 
 test "steps and ranges may change between runs, but not what's exchanged" {
   _ = committed(1)
-  expect Checkpoints.open("run", short_season([("3h", "2h"), ("2e9", "3e9")])).time() == day
-  expect Checkpoints.open("run", short_season([("vapor", "mist")])) fails OtherSeason {}
+  expect Checkpoints.open(top(), short_season([("3h", "2h"), ("2e9", "3e9")])).time() == day
+  expect Checkpoints.open(top(), short_season([("vapor", "mist")])) fails OtherSeason {}
 }
 
 test "wherever the power fails, a checkpoint and its rows count together or not at all" {
@@ -244,12 +257,13 @@ test "a checkpoint keeps every unit of a store" (drawn: water.Amount) {
 
 // A build that encoded a manifest in another way would take every checkpoint for a damaged one.
 test "a checkpoint that an earlier build wrote is still sound" {
+  _ = committed(0)
   for model in short_season().models { io.make_folders("run/checkpoints/1d/models/{model.name}") }
   for (name, contents) in golden { io.save(below("run/checkpoints/1d", name), contents) }
 
   var plan = short_season(no_stores)
   plan.models.reverse()
-  var checkpoints = Checkpoints.open("run", plan)
+  var checkpoints = Checkpoints.open(top(), plan)
   checkpoint = checkpoints.latest_sound() else panic("it was set aside")
   expect checkpoint.world.channels["atmosphere.rain"].in_transit() == 1_314_496_219
 }

@@ -8,7 +8,7 @@ import ./explain
 import ./lockstep { Attempt }
 import ./models { Interrupted, Models }
 import ./retries { Streak, past, step_after }
-import ./run_folder { Journal }
+import ./run_folder { Journal, RunFolder }
 import ./season { Season }
 import ./signals
 import ./times
@@ -18,21 +18,34 @@ pub type Outcome = finished(summary: Text) | gave_up(report: Text)
 
 pub data CannotLaunch { reason: Text }
 
-type Coupler { top: Path, plan: Season, checkpoints: Checkpoints, journal: Journal }
+type Coupler { top: RunFolder, plan: Season, checkpoints: Checkpoints, journal: Journal }
   claim @plan.is_consistent() and identical(@checkpoints.plan, @plan)
 
 // Starts the season, or goes on with what's in `top`.
-pub fn run(top: Path, plan: Season) -> Outcome {
+pub fn run(top: RunFolder, plan: Season) -> Outcome {
+  proved require plan.is_consistent()
+
+  // Whatever else went wrong, or seemed to go right, may have been because the folder had gone.
+  outcome = resume(top, plan) catch failure {
+    top.check()
+    fail failure
+  }
+
+  top.check()
+  outcome
+}
+
+fn resume(top: RunFolder, plan: Season) -> Outcome {
   proved require plan.is_consistent()
 
   // Once it has begun, even a run that's stopped mends the results that a kill left.
   var coupler = signals.defer(() => {
     journal = Journal.load(top)
     journal.save(top)
-    Coupler { top, plan, checkpoints: Checkpoints.open(top, plan), journal }
+    Coupler { top: top.duplicate(), plan, checkpoints: Checkpoints.open(top, plan), journal }
   })
 
-  io.remove(run_folder.report_file(top))
+  top.files.remove(run_folder.report_file)
   outcome = coupler.run()
   run_folder.clear_scratch(top)
   outcome
@@ -143,6 +156,7 @@ fn launch_models(attempt: Size) {
     :launched => {}
     :failed(reason) => fail CannotLaunch { reason }
     :folder_failed(failure) => fail failure
+    :moved => fail run_folder.Moved {}
     :timed_out | :canceled | :malformed => fail Interrupted {}
   }
 }
@@ -249,6 +263,7 @@ fn Coupler.advance(edit self, edit attempt: Attempt) {
     attempt.run_window(steps, rows => draft.record(rows))
   }
 
+  @top.check()
   attempt.save(draft.models_folder())
   @checkpoints.commit(draft, attempt.world) catch BadSave { model, reason } {
     fail Trouble {
@@ -268,6 +283,7 @@ fn Coupler.note(edit self, trouble: Trouble) {
       and @journal.streak.goal() == max((old @journal.streak).goal(), past(trouble))
   }
 
+  @top.check()  // A model can't be blamed for what it couldn't find.
   line = "attempt {trouble.attempt} failed: {explain.trouble_line(trouble)}"
   say(line)
   must_go_back = @journal.streak.condemns_checkpoint(trouble)
@@ -285,7 +301,7 @@ fn Coupler.give_up(edit self) -> Text {
   first = explain.origin(troubles)
   log_tail = run_folder.log_tail(@top, first.attempt, first.model)
   report = explain.giving_up(@plan, troubles, @checkpoints.end_of_results(), log_tail)
-  io.save(run_folder.report_file(@top), report)
+  @top.files.save(@top.find(run_folder.report_file), report)
   @journal.streak = Streak.new()
   @journal.save(@top)
   report

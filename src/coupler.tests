@@ -11,9 +11,11 @@ with Fs, Disk, FileInfo, FileControl = FakeDisk.new(),
   Log = FakeLog.new(),
   Models = FakeModels.new()
 
+fn top() -> RunFolder { RunFolder.open("run") }
+
 fn run_season(changes: [(Str, Str)] = []) -> Outcome {
-  _lock = run_folder.lock("run")
-  run("run", short_season(changes))
+  _lock = top().lock()
+  run(top(), short_season(changes))
 }
 
 fn results() -> Text { io.read_text("run/results.csv") }
@@ -192,7 +194,7 @@ test "a finished season isn't run again, but can be made longer" {
 test "an interruption stops the models, and isn't counted as trouble" {
   Models.mischief[:ocean] = Mischief { fault: :hang, at: 3 * day }
   expect tasks.limit_waits(9s, () => run_season()) fails Interrupted {}
-  expect Models.stop.calls.size == 1 and Journal.load("run").streak.troubles.is_empty()
+  expect Models.stop.calls.size == 1 and Journal.load(top()).streak.troubles.is_empty()
 }
 
 test "whenever a run is interrupted, it stops the models and ends at once" {
@@ -224,7 +226,7 @@ test "a failure counts, though the run ends straight after it" {
 
 test "a checkpoint ends a streak, though the run was killed before it could note that" {
   expect run_season() is :finished(_)
-  var journal = Journal.load("run")
+  var journal = Journal.load(top())
   journal.streak.add(Trouble {
     attempt: 1,
     model: "river",
@@ -233,7 +235,7 @@ test "a checkpoint ends a streak, though the run was killed before it could note
     cause: :killed(9),
   })
 
-  journal.save("run")
+  journal.save(top())
   expect run_season([(`"4d"`, `"6d"`)]) is :finished(_)
   expect Log.lines.has("attempt 2 starts from 4d, with steps of 5h, 3h, 1d")
 }
@@ -255,7 +257,7 @@ test "the report quotes the log of the model and attempt where the trouble began
   io.make_folders("run/logs")
   for attempt in 1..=6 {
     for part in Part.all {
-      io.save(run_folder.log_file("run", attempt, part.name), "{part.name} {attempt}\n")
+      io.save("run/logs/{attempt}-{part.name}.log", "{part.name} {attempt}\n")
     }
   }
 
@@ -267,8 +269,7 @@ test "abandoned models are stopped at once, and the last ones have the longest t
   Models.mischief[:river] = Mischief { fault: :nan, at: day, above: 2 * hour }
   var plan = short_season()
   plan.models[1].timeout.duration = 1m
-  io.make_folders("run")
-  expect run("run", plan) is :finished(_)
+  expect run(top(), plan) is :finished(_)
   expect Models.dismiss.calls.map(call => call.args.patience) == [1m]
   expect Models.stop.calls.size == 2
 }
@@ -319,8 +320,7 @@ test "water that's on its way is rolled back with the models" {
   plan.models.reverse()
   Models.parts.reverse()
   Models.mischief[:atmosphere] = Mischief { fault: :crash, at: 3 * day, above: 3 * hour }
-  io.make_folders("run")
-  :finished(summary) = run("run", plan) else panic("it gave up")
+  :finished(summary) = run(top(), plan) else panic("it gave up")
   (sent, received) = (total(results(), "atmosphere,out,rain"), total(results(), "river,in,rain"))
   expect summary.contains(
     "rain: {sent} sent, {received} received, {sent - received} still on its way"
@@ -367,8 +367,7 @@ test "a huge value that an earlier run saved in its journal is quoted in part to
   var journal = Journal { attempts: 1, streak: Streak.new() }
   cause = trouble.Cause.rejected(each(:impossible("storage", word, "less"), :undeclared(word)))
   journal.streak.add(Trouble { attempt: 1, model: "river", time: 0, task, cause })
-  io.make_folders("run")
-  journal.save("run")
+  journal.save(top())
   Models.river_wakes_with[0] = "error no"
   report = accounts()[0]
   expect report.contains(" {quotation(word)}, ") and report.size < 2000

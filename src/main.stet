@@ -96,10 +96,11 @@ fn check(file: cli.File) -> u8 {
   0
 }
 
-fn couple(plan: Season, top: Path) -> coupler.Outcome {
+fn couple(plan: Season, path: Path) -> coupler.Outcome {
   proved require plan.is_consistent()
 
-  lock = run_folder.lock(top)
+  top = run_folder.RunFolder.open(path)
+  lock = top.lock()
   with Models = Processes.new(top, plan, lock) { coupler.run(top, plan) }
 }
 
@@ -117,6 +118,7 @@ fn run(file: cli.File, folder: cli.File) -> u8 {
         "the checkpoints in {folder.text()} are for other models, outputs, exchanges or windows",
       )
       coupler.CannotLaunch(e) => report(bad_input, e.reason)
+      run_folder.Moved(_) => report(system_failure, "{folder.text()} was moved or deleted")
       models.Interrupted(_) => panic("only a signal interrupts")
       signals.Deferred(late) => {
         Signals.exit_with_signal(late.signal)

@@ -8,7 +8,9 @@ import ./trouble { Cause }
 
 // The models of one attempt. Each is known by its position in the season.
 pub port Models {
-  launch(attempt: Size) within forever -> launched | failed(reason: Text) | folder_failed(io.Error)
+  launch(attempt: Size) within forever
+    -> launched | failed(reason: Text) | folder_failed(io.Error) | moved
+
   send(model: Size, line: Str) within forever -> sent
   receive(model: Size) within forever -> line(Text) | too_long | exited(Int) | killed(Int)
 

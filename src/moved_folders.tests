@@ -5,7 +5,7 @@ import system { FakeDisk, FakeLog }
 import ./coupler
 import ./helpers { FakeModels, short_season }
 import ./models { Models }
-import ./run_folder
+import ./run_folder { RunFolder }
 import ./times { day, hour }
 import ./toy { Mischief }
 
@@ -105,8 +105,7 @@ Mover is Models {
 
 fn run_season(edit mover: Mover) -> coupler.Outcome {
   plan = short_season([(`"4d"`, `"3d"`), (`"2d"`, `"1d"`), (`"5h"`, `"1d"`), (`"3h"`, `"1d"`)])
-  _lock = run_folder.lock("run")
-  with Models = edit mover { coupler.run("run", plan) }
+  with Models = edit mover { coupler.run(RunFolder.open("run"), plan) }
 }
 
 fn run_undisturbed() -> (coupler.Outcome, Text) {
@@ -124,7 +123,7 @@ test "the season has that many waits, and a retry" {
 
 test "it stops, blames nobody and leaves its old path alone, and its folder can go on" {
   var mover = Mover { move: each(Move.all), moment: each(1..=waits) }
-  expect run_season(edit mover) fails _
+  expect run_season(edit mover) fails run_folder.Moved {}
   expect read_tree("run") == mover.left_there
   expect not Log.lines[mover.lines_logged..].any(line => line.contains("failed"))
 

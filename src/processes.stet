@@ -7,7 +7,7 @@ import system
 import tasks
 import unix
 import ./models { Models }
-import ./run_folder
+import ./run_folder { RunFolder }
 import ./season { Model, Season }
 
 // In a command, this word stands for the coupler's own program, which has the toy models.
@@ -24,7 +24,7 @@ const max_line_bytes = 1 << 20
 
 // Each model holds a copy of `lock`. So if the coupler is killed, no other can use the folder until
 // the last of these processes has gone.
-pub type Processes { top: Path, plan: Season, lock: net.Conn, running: List<Running> = [] }
+pub type Processes { top: RunFolder, plan: Season, lock: net.Conn, running: List<Running> = [] }
 
 type Running {
   name: Text,
@@ -34,9 +34,9 @@ type Running {
   unread: List<u8> = [],
 }
 
-pub fn Processes.new(top: Path, plan: Season, lock: io.Lock) -> Processes {
-  :ok(copy_of_lock) = Exec.from_file(lock.file, 0) else fail io.error(top, :other)
-  Processes { top, plan, lock: copy_of_lock }
+pub fn Processes.new(top: RunFolder, plan: Season, lock: io.File) -> Processes {
+  :ok(copy_of_lock) = Exec.from_file(lock.handle, 0) else fail lock.error(:other)
+  Processes { top: top.duplicate(), plan, lock: copy_of_lock }
 }
 
 pub Processes is Models {
@@ -46,6 +46,7 @@ pub Processes is Models {
         return match failure {
           StartFailure(e) => :failed("can't start {model.name}: {e.reason}")
           io.Error(e) => :folder_failed(e)
+          run_folder.Moved(_) => :moved
         }
       }
 
@@ -93,17 +94,19 @@ data StartFailure { reason: Text }
 
 fn Processes.start(self, attempt: Size, model: Model) -> Running {
   // Each attempt has pipes of its own, so nothing that an earlier one left unread can be in them.
-  folder = run_folder.scratch(@top, attempt)
-  io.make_folders(folder, durable: false)
-  requests = open_new_pipe("{folder}/{model.name}.requests")
-  replies = open_new_pipe("{folder}/{model.name}.replies")
+  folder = run_folder.scratch(attempt)
+  @top.files.make_folders(folder, durable: false)
+  requests = open_new_pipe(@top.path_of("{folder}/{model.name}.requests"))
+  replies = open_new_pipe(@top.path_of("{folder}/{model.name}.replies"))
   log = run_folder.log_file(@top, attempt, model.name)
-  io.make_folders("{@top}/logs", durable: false)
-  _ = io.open_to_write(log, durable: false)  // exec.start would blame a failure on the program.
+  @top.files.make_folders(@top.find("logs"), durable: false)
 
-  full_folder = io.real_path(folder)
+  // exec.start would blame a failure on the program.
+  _ = @top.files.open_to_write(log, durable: false)
+
+  full_folder = "{@top.real_path}/{folder}"
   options = exec.Start {
-    output: :file(log, :append),
+    output: :file(@top.path_of(log), :append),
     error: :same_as_output,
     group: :tree(0s),  // A process group, and any process that escapes from it.
     // A limit on address space would stop programs that reserve much more than they use.
@@ -114,7 +117,7 @@ fn Processes.start(self, attempt: Size, model: Model) -> Running {
     settings: [
       exec.any_env("MONSOON_REQUESTS", "{full_folder}/{model.name}.requests"),
       exec.any_env("MONSOON_REPLIES", "{full_folder}/{model.name}.replies"),
-      exec.any_env("MONSOON_FOLDER", io.real_path(@top)),
+      exec.any_env("MONSOON_FOLDER", @top.real_path),
     ],
   }
 

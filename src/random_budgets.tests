@@ -7,6 +7,7 @@ import system { FakeDisk, FakeLog }
 import ./coupler
 import ./models { Models }
 import ./protocol { Request, Values }
+import ./run_folder { RunFolder }
 import ./season { Season }
 import ./times { Seconds }
 
@@ -149,8 +150,8 @@ fn budget_line(model: Str, opening: i128, tolerance: Tolerance) -> Text {
 fn check_season(lakes: [Lake; 3], slips: [Slip], has_retries: Bool) {
   plan = describe(lakes, if has_retries { slips.size } else { 0 })
   var models = Leakers { lakes, slips }
-  io.make_folders("run")
-  while (with Models = edit models { coupler.run("run", plan) }) is :gave_up(report) {
+  top = RunFolder.open("run")
+  while (with Models = edit models { coupler.run(top, plan) }) is :gave_up(report) {
     (_, state) = models.excesses.last() else panic("it gave up for no reason")
     expect not has_retries
     expect report.contains("Its budget last balanced at {times.show(state.clean_at)}.\n")
@@ -162,7 +163,7 @@ fn check_season(lakes: [Lake; 3], slips: [Slip], has_retries: Bool) {
     expect line.ends_with("off by {state.slipped}, and its tolerance is {lakes[model].tolerance}")
   }
 
-  :finished(summary) = (with Models = edit models { coupler.run("run", plan) }) else never
+  :finished(summary) = (with Models = edit models { coupler.run(top, plan) }) else never
   for place, state in models.states {
     expect summary.lines()[4 + place]
       == budget_line("m{place}", state.opening, lakes[place].tolerance)

@@ -7,6 +7,7 @@ import tasks
 import ./coupler
 import ./models { Models }
 import ./protocol
+import ./run_folder { RunFolder }
 import ./season { Season }
 import ./times { Seconds }
 
@@ -90,9 +91,9 @@ fn describe(length: Seconds, retries: Size) -> Season {
 
 // Returns whether it finished, and where each attempt started.
 fn run_season(length: Seconds, retries: Size = 0, mishaps: [Mishap] = []) -> (Bool, List<Seconds>) {
-  io.make_folders("run")
+  top = RunFolder.open("run")
   var sleepers = Sleepers { mishaps }
-  outcome = with Models = edit sleepers { coupler.run("run", describe(length, retries)) }
+  outcome = with Models = edit sleepers { coupler.run(top, describe(length, retries)) }
   (outcome is :finished(_), sleepers.starts)
 }
 

@@ -9,6 +9,7 @@ import system { FakeDisk, FakeLog }
 import ./coupler
 import ./models { Models }
 import ./protocol { Request, Tag, Values }
+import ./run_folder { RunFolder }
 import ./season { Season }
 import ./shares { Weight }
 
@@ -233,11 +234,11 @@ fn check_season(
 ) {
   plan = describe(paces, links, checkpoint_every, forks)
   var models = Diarists { links, forks, mishaps }
-  io.make_folders("run")
+  top = RunFolder.open("run")
   with Models = edit models {
     // A run gives up only once it has used its retries, so another will get further.
     var runs = 1
-    while coupler.run("run", plan) is :gave_up(_) { runs += 1 }
+    while coupler.run(top, plan) is :gave_up(_) { runs += 1 }
     expect (runs - 1) * (retries + 1) <= mishaps.size
   }
 

@@ -1,4 +1,4 @@
-// What a run keeps in its folder, apart from checkpoints and results.
+// A run's folder, and what it keeps there apart from checkpoints and results.
 import error
 import file_details
 import file_trees
@@ -6,18 +6,84 @@ import io
 import json { Json }
 import ./retries { Streak }
 
-// Makes the folder if need be, and keeps other runs out of it.
-pub fn lock(top: Path) -> io.Lock {
-  io.make_folders(top)
-  names = io.list_names(top).filter(name => name != "lock" and not file_trees.is_unfinished(name))
+// The folder that a run began in. It's held open, so that `files` can't come to mean another.
+//
+// Models only know it by its path, and another run can come in once its lock has gone. So `check`
+// it after any long wait, before anything is written there or a model is asked to.
+pub type RunFolder {
+  pub readonly files: io.Folder,
+  pub readonly real_path: Text,
+  path: Path,
+  lock_stat: io.Stat,
+}
+
+// The run's folder is no longer where it was.
+pub data Moved {}
+
+// Makes the folder if need be.
+pub fn RunFolder.open(path: Path) -> RunFolder {
+  files = io.Folder.open_or_create(path)
+  names = files.list_names().filter(name => name != "lock" and not file_trees.is_unfinished(name))
   if not names.is_empty() and not names.has("journal.json") {
-    fail error.other("{top.display()} has other files in it, so choose a new or empty folder")
+    fail error.other("{path.display()} has other files in it, so choose a new or empty folder")
   }
 
+  lock_stat = open_lock_file(path, files).stat()
+  RunFolder { files, real_path: io.real_path(path), path, lock_stat }
+}
+
+pub fn RunFolder.duplicate(self) -> RunFolder {
+  @check()
+  files = io.Folder.open_to_edit(@path)
+  if not is_same(files.stat(), @files.stat()) { fail Moved {} }
+  RunFolder { files, real_path: @real_path, path: @path, lock_stat: @lock_stat }
+}
+
+// Keeps other runs out, for as long as the result is open.
+pub fn RunFolder.lock(self) -> io.File {
+  file = open_lock_file(@path, @files)
+
   // The wait is for the models of a coupler that has just been killed.
-  io.lock("{top}/lock", 2s) catch io.Error { reason: :busy, .. } {
-    fail error.other("another run is using {top.display()}")
+  file.lock(2s) catch io.Error { reason: :busy, .. } {
+    fail error.other("another run is using {@path.display()}")
   }
+
+  file
+}
+
+fn open_lock_file(path: Path, files: io.Folder) -> io.File {
+  files.open_to_write(follow_link(path, files, "lock"), mode: 0o600, durable: false)
+}
+
+pub fn RunFolder.check(self) {
+  is_in_place = @is_in_place() catch io.Error { reason: :missing | :not_folder, .. } { false }
+  if not is_in_place { fail Moved {} }
+}
+
+// The real path is what models are given, and it changes if a folder above is moved.
+fn RunFolder.is_in_place(self) -> Bool {
+  io.real_path(@path) == @real_path
+    and is_same(io.stat(@path), @files.stat())
+    and is_same(io.stat("{@path}/lock"), @lock_stat)
+}
+
+fn is_same(found: io.Stat?, own: io.Stat?) -> Bool {
+  found is some(first) and own is some(second) and first.is_same_file(second)
+}
+
+// For what another program has to open.
+pub fn RunFolder.path_of(self, name: Str) -> Path {
+  @check()
+  @path.inside(name) else fail io.error(@path, :invalid)
+}
+
+// Returns the name that `files` knows one of the folder's entries by.
+pub fn RunFolder.find(self, name: Str) -> Text { follow_link(@path, @files, name) }
+
+// An open folder follows no link, but the researcher may have made one that stays inside it.
+fn follow_link(path: Path, files: io.Folder, name: Str) -> Text {
+  if files.stat(name)?.kind is not some(:link) { return name }
+  file_details.resolve_inside_text(path, name, :follow) catch e { fail files.error(name, e.reason) }
 }
 
 // It's saved before each attempt, so that no two share a number even if the coupler is killed.
@@ -25,26 +91,27 @@ pub data Journal { attempts: Size, streak: Streak }
 
 Journal is Json { is_saved = true }
 
-pub fn Journal.load(top: Path) -> Journal {
-  source = io.read("{top}/journal.json") catch io.Error { reason: :missing, .. } {
+pub fn Journal.load(top: RunFolder) -> Journal {
+  source = top.files.read(top.find("journal.json")) catch io.Error { reason: :missing, .. } {
     return Journal { attempts: 0, streak: Streak.new() }
   }
 
   json.decode_saved<Journal>(source) catch e { fail error.other("journal.json is damaged: {e}") }
 }
 
-pub fn Journal.save(self, top: Path) {
-  io.save("{top}/journal.json", json.pretty(json.encode(self)))
+pub fn Journal.save(self, top: RunFolder) {
+  top.check()
+  top.files.save(top.find("journal.json"), json.pretty(json.encode(self)))
 }
 
 // Where an attempt has its pipes and drafts.
-pub fn scratch(top: Path, attempt: Size) -> Path { "{top}/scratch/{attempt}" }
+pub fn scratch(attempt: Size) -> Text { "scratch/{attempt}" }
 
-pub fn clear_scratch(top: Path) {
-  files = io.Folder.open_to_edit(top)
-  files.remove_tree("scratch", durable: false) catch io.Error { reason: :denied, .. } {
-    allow_removal(files, "scratch")
-    files.remove_tree("scratch", durable: false)
+pub fn clear_scratch(top: RunFolder) {
+  top.check()
+  top.files.remove_tree("scratch", durable: false) catch io.Error { reason: :denied, .. } {
+    allow_removal(top.files, "scratch")
+    top.files.remove_tree("scratch", durable: false)
   }
 }
 
@@ -58,16 +125,23 @@ fn allow_removal(files: io.Folder, tree: Str) {
   })
 }
 
-pub fn log_file(top: Path, attempt: Size, model: Str) -> Path { "{top}/logs/{attempt}-{model}.log" }
+pub fn log_file(top: RunFolder, attempt: Size, model: Str) -> Text {
+  "{top.find("logs")}/{attempt}-{model}.log"
+}
 
 // The last few lines that a model printed.
-pub fn log_tail(top: Path, attempt: Size, model: Str) -> List<Text> {
-  log = io.open(log_file(top, attempt, model)) catch io.Error { reason: :missing, .. } { return [] }
+pub fn log_tail(top: RunFolder, attempt: Size, model: Str) -> List<Text> {
+  log = top.files.open(log_file(top, attempt, model)) catch io.Error { reason: :missing, .. } {
+    return []
+  }
+
   tail = log.reader(at: max(log.size() - 2000, 0)).read_all().utf8_lossy()
   tail.lines().filter(line => not line.is_blank()).last_items(5).map(line => Text(line))
 }
 
 // Keeps a record of every trouble, including those that a retry got past.
-pub fn log_trouble(top: Path, line: Str) { io.append_lines("{top}/troubles.log", "{line}\n") }
+pub fn log_trouble(top: RunFolder, line: Str) {
+  top.files.append_lines(top.find("troubles.log"), "{line}\n")
+}
 
-pub fn report_file(top: Path) -> Path { "{top}/report.txt" }
+pub const report_file = "report.txt"

@@ -47,16 +47,17 @@ test "whatever a model leaves in scratch is cleared, and nothing that it links t
   leftovers: Leftovers,
   outer_modes: [Mode; 2],
 ) {
+  top = RunFolder.open("run")
   make_grid()
   leave(leftovers, outer_modes)
-  clear_scratch("run")
-  expect io.list_names("run").is_empty() and is_grid_unchanged()
+  clear_scratch(top)
+  expect io.list_names("run") == ["lock"] and is_grid_unchanged()
 }
 
 test "a scratch that's itself a link is just removed" {
+  top = RunFolder.open("run")
   make_grid()
-  io.make_folders("run")
   file_details.make_symlink("/here/grid", "run/scratch")
-  clear_scratch("run")
-  expect io.list_names("run").is_empty() and is_grid_unchanged()
+  clear_scratch(top)
+  expect io.list_names("run") == ["lock"] and is_grid_unchanged()
 }

@@ -1,5 +1,6 @@
 #!/usr/bin/env python3
 """Whole seasons on real pipes, and the mistakes that stop one from starting."""
+import shutil
 import sys
 from pathlib import Path
 
@@ -60,3 +61,18 @@ for index, place in enumerate(["logs/2-ocean.log", "checkpoints", "results.csv",
     make()
     describe(name, length="2d")
     assert place in run(name, 3).stderr and not living_models(name), place
+
+# A link that stays inside the folder is followed, and one that leaves it isn't.
+for place in "checkpoints", "logs", "results.csv", "journal.json", "lock":
+    for target, exit_code in (f"linked-{place}/elsewhere", 0), (f"outside-{place}", 3):
+        name = f"linked-{place}"
+        shutil.rmtree(name, ignore_errors=True)
+        describe(name, length="1d")
+        run(name)
+        Path(name, place).rename(target)
+        Path(name, place).symlink_to(Path(target).resolve())
+        describe(name, length="2d")
+        log = run(name, exit_code).stderr
+        assert (f"{place}: access is denied" if exit_code else "starts from 1d") in log, log
+        assert Path(name, place).is_symlink()
+        check_water(name)
