@@ -25,14 +25,7 @@ type Coupler { top: RunFolder, plan: Season, checkpoints: Checkpoints, journal: 
 pub fn run(top: RunFolder, plan: Season) -> Outcome {
   proved require plan.is_consistent()
 
-  // Whatever else went wrong, or seemed to go right, may have been because the folder had gone.
-  outcome = resume(top, plan) catch failure {
-    top.check()
-    fail failure
-  }
-
-  top.check()
-  outcome
+  top.watch(() => resume(top, plan))
 }
 
 fn resume(top: RunFolder, plan: Season) -> Outcome {

@@ -2,6 +2,7 @@
 import io
 import sockets { FakeSignals }
 import system { FakeDisk, FakeLog }
+import tasks
 import ./coupler
 import ./helpers { FakeModels, short_season }
 import ./models { Models }
@@ -67,10 +68,12 @@ type Mover {
 fn Mover.wait(edit self) {
   @waits += 1
   if @waits != @moment { return }
-  @left_there = {
+
+  // It stands in for the researcher, who isn't canceled when the run is.
+  @left_there = tasks.uncanceled(forever, () => {
     carry_out(@move)
     read_tree("run")
-  } catch e {
+  }) catch e {
     panic("the move failed: {e}")
   }
 

@@ -4,6 +4,7 @@ import file_details
 import file_trees
 import io
 import json { Json }
+import tasks
 import ./retries { Streak }
 
 // The folder that a run began in. It's held open, so that `files` can't come to mean another.
@@ -19,6 +20,9 @@ pub type RunFolder {
 
 // The run's folder is no longer where it was.
 pub data Moved {}
+
+// Checkpoints may be days apart, and until a run stops, nobody can go on with its folder.
+const watch_every = 500ms
 
 // Makes the folder if need be.
 pub fn RunFolder.open(path: Path) -> RunFolder {
@@ -58,6 +62,24 @@ fn open_lock_file(path: Path, files: io.Folder) -> io.File {
 pub fn RunFolder.check(self) {
   is_in_place = @is_in_place() catch io.Error { reason: :missing | :not_folder, .. } { false }
   if not is_in_place { fail Moved {} }
+}
+
+// Runs `work`, and cuts it short soon after the folder has gone. That then explains whatever else
+// went wrong, or seemed to go right.
+pub fn RunFolder.watch<T: Owned, E>(self, work: fn() -> T fails E) -> T {
+  var has_gone = false
+  outcome = tasks.cancel_when_with(edit has_gone, work, (edit noticed) => {
+    while not noticed and tasks.sleep(watch_every) is :woke {
+      @check() catch failure { noticed = failure is Moved(_) }
+    }
+  }) catch failure {
+    if has_gone { fail Moved {} }
+    @check()
+    fail failure
+  }
+
+  @check()
+  outcome
 }
 
 // The real path is what models are given, and it changes if a folder above is moved.

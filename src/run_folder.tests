@@ -61,3 +61,15 @@ test "a scratch that's itself a link is just removed" {
   clear_scratch(top)
   expect io.list_names("run") == ["lock"] and is_grid_unchanged()
 }
+
+test "work is cut short within a second of a move, though the folder is put back" {
+  (top, began) = (RunFolder.open("run"), Clock.monotonic())
+  expect top.watch(() => {
+    io.rename("run", "old")
+    _ = tasks.sleep(1h)
+    as_cleanup(() => io.rename("old", "run"))
+    fail error.other("interrupted")
+  }) fails Moved {}
+
+  expect Clock.monotonic() - began < 1s
+}

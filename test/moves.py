@@ -49,6 +49,17 @@ describe_sky_and_land("deleted", on_second_day("rm -r deleted"))
 run_until_stopped("deleted")
 assert not Path("deleted").exists()
 
+# It doesn't wait for a long step to end, however the folder is taken away.
+for move in [
+    "rm -r above/out", "mv above/out away", "mv above away", "mv above/out away; ln -s ../away above/out",
+    "mv above/out away; touch above/out", "mv above away; touch above",
+]:
+    describe_sky_and_land("slow", on_second_day(f"{move}; sleep 60"))
+    Path("above").mkdir()
+    done = subprocess.run([PROGRAM, "run", "slow.json", "above/out"], capture_output=True, text=True, timeout=120)
+    check_stopped("above/out", done.returncode, done.stdout, done.stderr)
+    subprocess.run("rm -rf above away", shell=True, check=True)
+
 # A forgotten run gets to its checkpoint while a second is at the same point, in a new folder.
 for index, removal in enumerate(["rm -r NAME", "mv NAME NAME.old", "rm -r NAME/*"]):
     name = f"twice{index}"
