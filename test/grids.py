@@ -31,9 +31,13 @@ def exchanges(sender, receiver, **share):
 
 
 def cost(days, models, routes):
-    """The processor time for each row, in microseconds, with the models' own."""
     shutil.rmtree("grid", ignore_errors=True)
     describe("grid", length=f"{days}d", checkpoint_every=f"{days}d", models=models, exchanges=routes)
+    return cost_of_run()
+
+
+def cost_of_run():
+    """The processor time for each row, in microseconds, with the models' own."""
     before = sum(resource.getrusage(resource.RUSAGE_CHILDREN)[:2])
     run("grid")
     spent = sum(resource.getrusage(resource.RUSAGE_CHILDREN)[:2]) - before
@@ -46,7 +50,6 @@ def compare(what, few, many):
     while not any(large < 2 * small for small, large in tries):
         assert len(tries) < 3, f"{what}: microseconds a row, with few and with many: {tries}"
         tries.append((few(), many()))
-    print(what, tries)
 
 
 def rain(cells):
@@ -55,3 +58,34 @@ def rain(cells):
 
 
 compare("a 50 by 50 grid", lambda: rain(25), lambda: rain(2500))
+
+
+def short_season(cells, kind, shares):
+    """So few steps that reading the season, starting it and summing it up would all show."""
+    sky = model("sky", "6h", cells, kind)
+    lands = [model(f"land{index}", "1d") for index in range(len(shares))]
+    routes = [route for land, share in zip(lands, shares) for route in exchanges(sky, land["name"], **share)]
+    return cost(4, [*lands, sky], routes)
+
+
+for kind, shares in ("water", [{}]), ("water", [dict(share=3), dict(share=1)]), ("level", [{}]), ("store", [{}]):
+    compare(f"{kind} for {shares}", lambda: short_season(2000, kind, shares), lambda: short_season(20_000, kind, shares))
+
+
+def resumed(cells):
+    """A finished season's checkpoint is read and checked, and no row is made."""
+    short_season(cells, "water", [{}])
+    return cost_of_run()
+
+
+compare("going on", lambda: resumed(2000), lambda: resumed(20_000))
+
+
+def bystander(cells):
+    """The gauge has one output, and nearly all the steps."""
+    sky, gauge = model("sky", "1d", cells), model("gauge", "2s", 1)
+    routes = exchanges(sky, "land") + exchanges(gauge, "sky")
+    return cost(1, [sky, gauge, model("land", "1d")], routes)
+
+
+compare("beside a grid", lambda: bystander(1), lambda: bystander(5000))
