@@ -103,8 +103,9 @@ pub fn giving_up(plan: Season, troubles: [Trouble], checkpoint: Seconds, log_tai
 
 pub fn finishing(world: World) -> Text {
   var text = "Finished at {show(world.time)}.\n"
+  titles = world.titles()
   for name, channel in world.channels {
-    text.add("{world.title(name)}: {channel.sent} sent, {channel.received} received")
+    text.add("{titles[name]}: {channel.sent} sent, {channel.received} received")
     if channel.in_transit() > 0 { text.add(", {channel.in_transit()} still on its way") }
     text.add("\n")
   }

@@ -8,6 +8,7 @@ import ./results { Step }
 import ./season { Exchange, Kind, Model, Season }
 import ./times { Length, Seconds }
 import ./trouble { Cause, Task, Trouble }
+import ./wiring { Wiring }
 import ./world { World, is_drawn }
 
 // After a failure its models disagree about the time, so drop it.
@@ -16,8 +17,9 @@ pub type Attempt {
   pub readonly number: Size,
   pub readonly world: World,
   pub readonly requests_sent: Size = 0,
+  wirings: List<Wiring>,
 }
-  claim @world.fits(@plan)
+  claim @world.fits(@plan) and wiring.are_for(@plan, @wirings)
 
 // Sets the launched models to the start of the season.
 pub fn Attempt.start(plan: Season, number: Size) -> Attempt {
@@ -28,7 +30,7 @@ pub fn Attempt.start(plan: Season, number: Size) -> Attempt {
       and result.world.is_between_windows(plan)
   }
 
-  var attempt = Attempt { plan, number, world: World.new(plan) }
+  var attempt = Attempt { plan, number, world: World.new(plan), wirings: wiring.find_all(plan) }
   tags = attempt.ask_all(:start, _ => :start)
   for index, model in plan.models {
     snapshot = attempt.await_snapshot(index, tags[index], :start)
@@ -52,7 +54,7 @@ pub fn Attempt.restore(plan: Season, number: Size, world: World, folder: Str) ->
     }
   }
 
-  var attempt = Attempt { plan, number, world }
+  var attempt = Attempt { plan, number, world, wirings: wiring.find_all(plan) }
   tags = attempt.ask_all(:restore, model => :restore(world.time, folder_of(folder, model)))
   for index in 0..plan.models.size { attempt.confirm(index, tags[index], :restore) }
   attempt
@@ -270,14 +272,14 @@ fn Attempt.step(
 
   // Nothing is passed on or recorded unless it's from the reply to this request, and has been
   // checked against this model's ranges for this step.
-  claim before World.accept_outputs(_, _, _, _, _, outputs) {
+  claim before World.accept_outputs(_, _, _, _, _, _, outputs) {
     is_checked_reply(index, own, length, outputs)
   }
 
   claim if succeeds { is_checked_reply(index, own, length, result.outputs) }
 
   // Nor is anything passed on or recorded if it leaves the model beyond its tolerance.
-  claim before World.accept_outputs(world, _, _, _, _, _) { is_within_tolerance(world, own) }
+  claim before World.accept_outputs(world, _, _, _, _, _, _) { is_within_tolerance(world, own) }
   claim if succeeds { is_within_tolerance(@world, own) }
 
   // Its budget counts just what's recorded of the step, and no other budget changes.
@@ -328,7 +330,8 @@ fn Attempt.step(
 
   tag = @next_tag()
   model = @plan.models[index]
-  (inputs, received) = @world.draw_inputs(@plan, model, time + length, opening_values)
+  wired = @wirings[index]
+  (inputs, received) = @world.draw_inputs(@plan, model, wired, time + length, opening_values)
   task = Task.step(length, inputs, @world.values_of(model))
   outputs = @blaming(model, time, task, () => {
     models.send(index, tag, :step(time, length, inputs), model.timeout)
@@ -340,7 +343,7 @@ fn Attempt.step(
     @blaming(model, time, task, () => check_budget(model, @world.budgets[model.name]))
   }
 
-  @world.accept_outputs(@plan, model, time, length, outputs)
+  @world.accept_outputs(@plan, model, wired, time, length, outputs)
   Step { model: model.name, start: time, length, inputs, outputs }
 }
 

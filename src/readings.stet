@@ -86,8 +86,9 @@ spec fn is_written_as(value: Value, text: Str) -> Bool {
 pub fn check(outputs: [Output], values: Values, length: Length) -> List<Reading> {
   claim if succeeds { are_checked(outputs, values, length, result) }
 
+  declared = Set.of(outputs.map(output => Text(output.name)))
   for name, _ in values {
-    if not outputs.any(output => output.name == name) { fail Rejection.undeclared(name) }
+    if not declared.has(name) { fail Rejection.undeclared(name) }
   }
 
   outputs.map(output => {

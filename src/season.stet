@@ -208,11 +208,50 @@ spec fn Season.is_sound_exchange(self, index: Int) -> Bool {
     }
 }
 
-pub fn Season.carries_water(self, exchange: Exchange) -> Bool {
+pub spec fn Season.carries_water(self, exchange: Exchange) -> Bool {
   @models.any(model => {
     model.name == exchange.from
       and model.outputs.any(output => output.name == exchange.field and output.kind is :water)
   })
+}
+
+// The kind of each output, by its model's name and its own.
+pub type Kinds = Map<(Name, Name), Kind>
+
+pub fn Season.kinds(self) -> Kinds {
+  claim if @is_consistent() {
+    every each in @exchanges {
+      (result.get((each.from, each.field)) == :water) == @carries_water(each)
+    }
+  }
+
+  outputs =
+    @models.flat_map(model => model.outputs.map(output => (model.name, output.name, output.kind)))
+  Map.of(outputs, ((model, field, kind)) => ((model, field), kind))
+}
+
+// Exchanges, by the names of a model and a field.
+pub type Groups = Map<(Name, Name), List<Exchange>>
+
+pub fn Season.exchanges_by_output(self) -> Groups {
+  claim @is_grouped_by_output(result)
+
+  @exchanges.group_by(each => (each.from, each.field))
+}
+
+pub spec fn Season.is_grouped_by_output(self, groups: Groups) -> Bool {
+  every sender: Name {
+    every field: Name {
+      identical(
+        group(groups, sender, field),
+        @exchanges.filter(each => each.from == sender and each.field == field),
+      )
+    }
+  }
+}
+
+pub fn group(groups: Groups, model: Name, field: Name) -> [Exchange] {
+  groups.get((model, field)) else []
 }
 
 // A window if the receiver's turn comes before the sender's, and otherwise nothing.
@@ -231,12 +270,19 @@ pub fn parse(source: [u8]) -> Season {
     fail Invalid { reason: "{e}" }
   }
 
-  for model in season.models { season.check_model(model) }
-  for exchange in season.exchanges { season.check_exchange(exchange) }
+  by_output = season.exchanges_by_output()
+  for model in season.models { season.check_model(model, by_output) }
+
+  (kinds, by_input) = (season.kinds(), season.exchanges.group_by(each => (each.to, each.field)))
+  for exchange in season.exchanges {
+    season.check_exchange(exchange, kinds, group(by_input, exchange.to, exchange.field))
+  }
+
   season
 }
 
-fn Season.check_model(self, model: Model) {
+fn Season.check_model(self, model: Model, by_output: Groups) {
+  proved require @is_grouped_by_output(by_output)
   claim if succeeds {
     every index, each in @models {
       if identical(each, model) { @is_sound_model(index) }
@@ -256,18 +302,20 @@ fn Season.check_model(self, model: Model) {
     fail Invalid { reason: "{model.name} can't divide a window of {@window} into steps {limits}" }
   }
 
+  has_store = model.has_store()
   if model.tolerance is some(Tolerance { units }) {
     if units < 0 {
       fail Invalid { reason: "the tolerance of {model.name} can't be negative" }
     }
 
-    if not model.has_store() {
+    if not has_store {
       fail Invalid { reason: "{model.name} has a tolerance, but no store" }
     }
   }
 
+  by_name = model.outputs.group_by(output => output.name)
   for output in model.outputs {
-    if model.outputs.count(other => other.name == output.name) > 1 {
+    if by_name[output.name].size > 1 {
       fail Invalid { reason: "{model.name} has two outputs named {output.name}" }
     }
 
@@ -277,21 +325,22 @@ fn Season.check_model(self, model: Model) {
       }
     }
 
-    if output.kind is :gain | :loss and not model.has_store() {
+    if output.kind is :gain | :loss and not has_store {
       fail Invalid {
         reason: "{model.name}.{output.name} is a {output.kind.name}, but {model.name} has no store",
       }
     }
 
-    if output.kind is :water { @check_receivers(model.name, output.name) }
+    if output.kind is :water { @check_receivers(model.name, output.name, by_output) }
   }
 }
 
 // With no receiver the water would vanish, and with several it has to be divided somehow.
-fn Season.check_receivers(self, sender: Name, field: Name) {
+fn Season.check_receivers(self, sender: Name, field: Name, by_output: Groups) {
+  proved require @is_grouped_by_output(by_output)
   claim succeeds == @has_receivers(sender, field)
 
-  own = @exchanges.filter(each => each.from == sender and each.field == field)
+  own = group(by_output, sender, field)
   rule = "{sender}.{field} is water, so it must go to one model, not {own.size}"
   if own.is_empty() { fail Invalid { reason: rule } }
   if own.size > 1 and own.any(each => each.share is none) {
@@ -299,7 +348,12 @@ fn Season.check_receivers(self, sender: Name, field: Name) {
   }
 }
 
-fn Season.check_exchange(self, exchange: Exchange) {
+// `namesakes` are all the exchanges that give its receiver an input of that name.
+fn Season.check_exchange(self, exchange: Exchange, kinds: Kinds, namesakes: [Exchange]) {
+  proved require identical(
+    namesakes,
+    @exchanges.filter(each => each.to == exchange.to and each.field == exchange.field),
+  )
   claim if succeeds {
     every index, each in @exchanges {
       if each == exchange { @is_sound_exchange(index) }
@@ -312,18 +366,16 @@ fn Season.check_exchange(self, exchange: Exchange) {
   }
 
   if from == to { fail Invalid { reason: "{from} sends {field} to itself" } }
-  source = @source(exchange) else fail Invalid { reason: "{from} has no output named {field}" }
-  if source.kind is :gain | :loss {
-    fail Invalid { reason: "{from}.{field} is a {source.kind.name}, so it can't go to a model" }
+  kind = kinds.get((from, field)) else fail Invalid { reason: "{from} has no output named {field}" }
+  if kind is :gain | :loss {
+    fail Invalid { reason: "{from}.{field} is a {kind.name}, so it can't go to a model" }
   }
 
-  if share is not none and source.kind is not :water {
-    fail Invalid { reason: "{from}.{field} is a {source.kind.name}, so it can't have a share" }
+  if share is not none and kind is not :water {
+    fail Invalid { reason: "{from}.{field} is a {kind.name}, so it can't have a share" }
   }
 
-  if @exchanges.count(other => other.to == to and other.field == field) > 1 {
-    fail Invalid { reason: "{to} has two inputs named {field}" }
-  }
+  if namesakes.size > 1 { fail Invalid { reason: "{to} has two inputs named {field}" } }
 }
 
 // What a checkpoint depends on. The rest of a season can change from one run to the next.
@@ -344,7 +396,7 @@ pub fn Season.layout(self) -> List<Text> {
 }
 
 // The exchanges that an output goes into. They're in their receivers' order, which can't change
-// from one run to the next, as their own can.
+// from one run to the next, as their own can. Claims use this, and the code uses a `Wiring`.
 pub fn Season.routes(self, sender: Str, field: Str) -> List<Exchange> {
   claim every route in result {
     @exchanges.has(route) and route.from == sender and route.field == field
@@ -408,8 +460,3 @@ pub fn Season.water_delay(self, exchange: Exchange) -> Seconds {
 }
 
 fn Season.position(self, name: Str) -> Size? { @models.find_where(model => model.name == name) }
-
-fn Season.source(self, exchange: Exchange) -> read Output? {
-  sender = try @models.first_where(model => model.name == exchange.from)
-  sender.outputs.first_where(output => output.name == exchange.field)
-}

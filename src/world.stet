@@ -7,6 +7,7 @@ import ./season { Exchange, Model, Name, Output, Season }
 import ./shares
 import ./times { Length, Seconds }
 import ./water { Amount, Channel }
+import ./wiring { Wiring }
 
 // - `time` is the start of the window that the models are in.
 // - `levels` has each model's latest, by its name.
@@ -74,9 +75,13 @@ pub spec fn World.is_between_windows(self, plan: Season) -> Bool {
 pub fn World.can_resume(self, plan: Season) -> Bool {
   claim if plan.is_consistent() { result == @is_between_windows(plan) }
 
-  plan.exchanges.all(exchange => match @channels.get(channel_name(exchange)) {
-    some(channel) => plan.carries_water(exchange) and channel.is_due_by(@time + plan.window.seconds)
-    none => not plan.carries_water(exchange)
+  kinds = plan.kinds()
+  plan.exchanges.all(exchange => {
+    is_water = kinds.get((exchange.from, exchange.field)) == :water
+    match @channels.get(channel_name(exchange)) {
+      some(channel) => is_water and channel.is_due_by(@time + plan.window.seconds)
+      none => not is_water
+    }
   })
 }
 
@@ -85,6 +90,7 @@ pub fn World.new(plan: Season) -> World {
   claim result.time == 0 and result.fits(plan)
   claim every exchange in plan.exchanges { result.books(exchange).due == 0 }
 
+  wirings = wiring.find_all(plan)
   var world = World { time: 0, levels: Map(), channels: Map() }
   for index, model in plan.models {
     invariant every exchange in plan.exchanges {
@@ -99,7 +105,9 @@ pub fn World.new(plan: Season) -> World {
             or makes_water(model.name, model.outputs[..position], exchange))
       }
 
-      if output.kind is :water { world.open_channels(plan, model.name, output.name) }
+      if output.kind is :water {
+        world.open_channels(plan, model.name, output.name, wirings[index].routes[position])
+      }
     }
   }
 
@@ -107,8 +115,8 @@ pub fn World.new(plan: Season) -> World {
 }
 
 // Gives an output of water a channel for each receiver.
-fn World.open_channels(edit self, plan: Season, sender: Str, field: Str) {
-  proved require plan.is_consistent()
+fn World.open_channels(edit self, plan: Season, sender: Str, field: Str, routes: [Exchange]) {
+  proved require plan.is_consistent() and identical(routes, plan.routes(sender, field))
   claim @time == old @time
   claim every exchange in plan.exchanges {
     if exchange.from == sender and exchange.field == field {
@@ -118,7 +126,6 @@ fn World.open_channels(edit self, plan: Season, sender: Str, field: Str) {
     }
   }
 
-  routes = plan.routes(sender, field)
   for index, route in routes {
     invariant every exchange in plan.exchanges {
       if exchange.from == sender and exchange.field == field {
@@ -173,10 +180,16 @@ fn channel_name(exchange: Exchange) -> Text {
   if share is none { "{from}.{field}" } else { "{from}.{field} to {to}" }
 }
 
-// What the summary calls a channel. It names the receiver only if the output has several.
-pub fn World.title(self, name: Str) -> Text {
-  (output, _) = name.cut(' ')
-  if @channels.count((other, _) => other.cut(' ').0 == output) > 1 { name } else { output }
+// What the summary calls each channel. It names the receiver only if the output has several.
+pub fn World.titles(self) -> Map<Text, Text> {
+  var titles = Map<Text, Text>()
+  for output, names in @channels.keys().group_by(name => Text(name.cut(' ').0)) {
+    for name in names {
+      titles[name] = if names.size > 1 { name } else { output }
+    }
+  }
+
+  titles
 }
 
 // Two exchanges of water never share a channel, since a name has no dot or space in it.
@@ -220,10 +233,11 @@ pub fn World.draw_inputs(
   edit self,
   plan: Season,
   model: Model,
+  wired: Wiring,
   end: Seconds,
   opening_values: Map<Text, Values>,
 ) -> (Values, i128) {
-  proved require @fits(plan)
+  proved require @fits(plan) and wired.is_for(plan, model)
   claim @fits(plan) and @time == old @time and identical(@levels, old @levels)
   claim every exchange in plan.exchanges {
     if exchange.to == model.name and plan.carries_water(exchange) {
@@ -238,21 +252,25 @@ pub fn World.draw_inputs(
   claim result.1 == plan.exchanges.sum(exchange => @drawn(old self, plan, model, exchange))
 
   var inputs = Values(), received: i128 = 0
-  for index, exchange in plan.exchanges {
+  for index, exchange in wired.inputs {
     invariant @fits(plan) and @time == old @time and identical(@levels, old @levels)
-    invariant every at, each in plan.exchanges {
-      if at < index and each.to == model.name and plan.carries_water(each) {
+    invariant every each in plan.exchanges {
+      if wired.inputs[..index].has(each) and plan.carries_water(each) {
         is_drawn((old self).books(each), @books(each), end, inputs.get(each.field))
       } else {
         @books(each) == (old self).books(each)
       }
     }
 
-    invariant received == plan.exchanges[..index].sum(each => @drawn(old self, plan, model, each))
+    invariant received == wired.inputs[..index].sum(each => @drawn(old self, plan, model, each))
 
-    if exchange.to != model.name { continue }
+    proof wiring.inputs_differ(plan, model, wired)
+    prove every each in wired.inputs[..index] {
+      each.field != exchange.field and plan.exchanges.has(each)
+    }
+
     spec before = self
-    if @draw_water(plan, index, end) is some(amount) {
+    if @draw_water(plan, exchange, end) is some(amount) {
       inputs[exchange.field] = "{amount}"
       received += amount
     } else {
@@ -260,7 +278,7 @@ pub fn World.draw_inputs(
     }
 
     proof sum_same(
-      plan.exchanges[..index],
+      wired.inputs[..index],
       each => before.drawn(old self, plan, model, each),
       each => @drawn(old self, plan, model, each),
     )
@@ -283,14 +301,13 @@ proof fn totals_stay(plan: Season, before: World, after: World) {
   }
 }
 
-// Takes what has flowed by `end` from the exchange at `index`, or returns none if it isn't water.
-fn World.draw_water(edit self, plan: Season, index: Size, end: Seconds) -> i128? {
-  proved require @fits(plan) and index < plan.exchanges.size
-  spec own = plan.exchanges[index]
+// Takes what has flowed by `end` from an exchange, or returns none if it isn't water.
+fn World.draw_water(edit self, plan: Season, exchange: Exchange, end: Seconds) -> i128? {
+  proved require @fits(plan) and plan.exchanges.has(exchange)
   claim @fits(plan) and identical(self, World { ..old self, channels: @channels })
-  claim (result is not none) == plan.carries_water(own)
-  claim every at, each in plan.exchanges {
-    if at == index and result is some(amount) {
+  claim (result is not none) == plan.carries_water(exchange)
+  claim every each in plan.exchanges {
+    if each == exchange and result is some(amount) {
       amount == @books(each).received - (old self).books(each).received
         and is_drawn((old self).books(each), @books(each), end, "{amount}")
     } else {
@@ -298,7 +315,6 @@ fn World.draw_water(edit self, plan: Season, index: Size, end: Seconds) -> i128?
     }
   }
 
-  exchange = plan.exchanges[index]
   proof channel_names_differ(plan.exchanges, exchange)
   edit channel = @channels.get(channel_name(exchange)) else return none
   channel.receive(end)
@@ -336,11 +352,14 @@ pub fn World.accept_outputs(
   edit self,
   plan: Season,
   model: Model,
+  wired: Wiring,
   start: Seconds,
   length: Length,
   outputs: [Reading],
 ) {
-  proved require @fits(plan) and readings.are_for(model.outputs, outputs)
+  proved require @fits(plan)
+    and wired.is_for(plan, model)
+    and readings.are_for(model.outputs, outputs)
   proved require plan.models.any(each => identical(each, model))
   claim @fits(plan) and @time == old @time and identical(@budgets, old @budgets)
   claim every exchange in plan.exchanges {
@@ -368,7 +387,8 @@ pub fn World.accept_outputs(
       :level(level) => @levels[model.name][name] = level
       :store(amount) => @stores[model.name][name] = amount
       :gain(_) | :loss(_) => {}  // Only the budget counts these.
-      :water(amount) => @send_water(plan, model.name, name, start, length, amount)
+      :water(amount) =>
+        @send_water(plan, model.name, name, wired.routes[index], start, length, amount)
     }
   }
 }
@@ -379,11 +399,12 @@ fn World.send_water(
   plan: Season,
   sender: Str,
   field: Str,
+  routes: [Exchange],
   start: Seconds,
   length: Length,
   amount: Amount,
 ) {
-  proved require @fits(plan)
+  proved require @fits(plan) and identical(routes, plan.routes(sender, field))
   claim @fits(plan) and identical(self, World { ..old self, channels: @channels })
   claim every exchange in plan.exchanges {
     if exchange.from == sender and exchange.field == field {
@@ -393,7 +414,6 @@ fn World.send_water(
     }
   }
 
-  routes = plan.routes(sender, field)
   so_far = routes.sum(route => @channels[channel_name(route)].sent)
   prove so_far == routes.sum(route => @books(route).sent)
   parts = shares.divide(so_far, amount, routes.map(route => route.weight()))
