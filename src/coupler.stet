@@ -193,8 +193,10 @@ fn Coupler.run_to_end(edit self, checkpoint: Checkpoint?) -> Text {
 
     @advance(edit attempt)
     say("checkpoint at {times.show(attempt.world.time)}")
-    @journal.streak.note_checkpoint(attempt.world.time)
-    @journal.save(@top)
+    if not @journal.streak.troubles.is_empty() {
+      @journal.streak.note_checkpoint(attempt.world.time)
+      @journal.save(@top)
+    }
   }
 
   explain.finishing(attempt.world)
