@@ -61,6 +61,7 @@ None.
 - An abandoned model gets SIGTERM, and SIGKILL a second later. At the end of a season, the models
   first have the longest `timeout` to exit by themselves.
 - A retry waits for the killed models to go. If one is still there after five minutes, the run stops.
+  A run that had already been asked to stop waits only 30 seconds.
 - A reply of over a mebibyte is a failure of the model's.
 - A rejected value or an undeclared name in a reply is quoted up to its first 200 bytes, less any
   split character, and then `...` if there was more. A refusal or nonsense is cut there with no mark.
@@ -69,8 +70,8 @@ None.
 - A run refuses a folder that another run is using, or that has files in it and isn't a run's.
 - A folder also counts as moved or deleted if a folder above it is moved, if the link that it was
   named by leads elsewhere, or if its `lock` has gone, as after `rm -r out/*`.
-- A signal to stop waits while the results are rebuilt or a checkpoint is made to count, and so does a
-  second Ctrl-C. At other times a second Ctrl-C kills the run, as does taking 30 seconds to stop.
+- A signal to stop waits while the results are rebuilt or a checkpoint is made to count, however long
+  that takes, and a second Ctrl-C doesn't hurry it. Ctrl-\ kills the run at once, as SIGKILL does.
 - results.csv is rebuilt from the checkpoints at the start of each run, so edits to it are lost.
 - When a toy leaks half of an odd amount, the odd unit goes too.
 - The toy ocean takes `rain`, `runoff` or both, and counts them alike. The toy river takes only `rain`.

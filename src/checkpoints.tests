@@ -1,5 +1,4 @@
 import file_details
-import sockets { FakeSignals }
 import system { FakeDisk }
 import ./helpers { no_stores, short_season }
 import ./retries { Streak }
@@ -7,7 +6,7 @@ import ./run_folder { Journal }
 import ./times { day }
 import ./water
 
-with Fs, Disk, FileInfo, FileControl = FakeDisk.new(), Signals = FakeSignals.new()
+with Fs, Disk, FileInfo, FileControl = FakeDisk.new()
 
 // The first day of the example, with its models in reverse order.
 const golden = embed "golden/"

@@ -154,9 +154,10 @@ fn launch_models(attempt: Size) {
   }
 }
 
-// This works after Ctrl-C too.
+// This works after Ctrl-C too, though with less patience.
 fn stop_models() {
-  match tasks.uncanceled(forever, () => Models.stop()) {
+  patience = if tasks.is_canceled() { 30s } else { forever }
+  match tasks.uncanceled(patience, () => Models.stop()) {
     :stopped => {}
     :failed(reason) => fail error.other("{system.unquoted_line(reason)}")
     :timed_out | :canceled | :malformed => fail Interrupted {}

@@ -1,5 +1,4 @@
 import sim
-import sockets { FakeSignals }
 import system { FakeDisk, FakeLog }
 import ./helpers { FakeModels, no_stores, short_season, total }
 import ./physics { Part }
@@ -7,7 +6,6 @@ import ./times { day, hour }
 import ./toy { Fault, Mischief }
 
 with Fs, Disk, FileInfo, FileControl = FakeDisk.new(),
-  Signals = FakeSignals.new(),
   Log = FakeLog.new(),
   Models = FakeModels.new()
 
@@ -197,6 +195,15 @@ test "an interruption stops the models, and isn't counted as trouble" {
   expect Models.stop.calls.size == 1 and Journal.load(top()).streak.troubles.is_empty()
 }
 
+test "a run that's interrupted gives its models 30 seconds to go" {
+  sim.set_max_delay(0ms)
+  Models.mischief[:ocean] = Mischief { fault: :hang, at: 0 }
+  Models.time_to_die = 5m
+  began = Clock.monotonic()
+  expect tasks.limit_waits(9s, () => run_season()) fails Interrupted {}
+  expect Clock.monotonic() - began == 39s
+}
+
 test "whenever a run is interrupted, it stops the models and ends at once" {
   sim.set_max_delay(0ms)
 
@@ -281,6 +288,7 @@ fn restart_machine(seed: Int) {
 }
 
 test "wherever the power fails in a season with a retry, the next run ends the same" {
+  set_time_limit(120s)
   Models.mischief[:river] = Mischief { fault: :late, at: 3 * day, above: 2 * hour }
   expected = (run_season(), results())
   io.remove_tree("run")

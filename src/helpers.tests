@@ -32,6 +32,7 @@ pub type FakeModels {
   pub deletes_its_save: Part? = none,
   // What the river says in place of its levels when it's set to these times, until it saves again.
   pub river_wakes_with: Map<Seconds, Text> = Map(),
+  pub time_to_die: Duration = 0s,
   running: List<Running> = [],
   pipes: List<Deque<Text>> = List.filled(3, Deque<Text>()),
 }
@@ -98,6 +99,7 @@ pub FakeModels is Models {
       if model.last_action is some(:say_when_stopped(line)) { @pipes[index].push_back(line) }
     }
 
+    if @time_to_die > 0s { _ = tasks.sleep(@time_to_die) }
     @running.clear()
     :stopped
   }

@@ -104,13 +104,13 @@ fn couple(plan: Season, path: Path) -> coupler.Outcome {
   with Models = Processes.new(top, plan, lock) { coupler.run(top, plan) }
 }
 
-fn report_interruption() -> u8 { report(system_failure, "interrupted; run it again to go on") }
-
 fn run(file: cli.File, folder: cli.File) -> u8 {
   plan = read_season(file) catch e { return report(bad_input, e.reason) }
   outcome = couple(plan, folder.path()) catch failure {
     // A signal makes whatever is under way fail.
-    if tasks.is_canceled() { return report_interruption() }
+    if tasks.is_canceled() {
+      return report(system_failure, "interrupted; run it again to go on")
+    }
 
     return match failure {
       checkpoints.OtherSeason(_) => report(
@@ -120,10 +120,6 @@ fn run(file: cli.File, folder: cli.File) -> u8 {
       coupler.CannotLaunch(e) => report(bad_input, e.reason)
       run_folder.Moved(_) => report(system_failure, "{folder.text()} was moved or deleted")
       models.Interrupted(_) => panic("only a signal interrupts")
-      signals.Deferred(late) => {
-        Signals.exit_with_signal(late.signal)
-        report_interruption()
-      }
       io.Error(e) => report(system_failure, e.unquoted())
       error.Error(e) => io.report(system_failure, "monsoon: {e}")
     }
@@ -142,7 +138,7 @@ fn run(file: cli.File, folder: cli.File) -> u8 {
 }
 
 fn run_until_signal(file: cli.File, folder: cli.File) -> u8 {
-  (exit_code, received) = sockets.until_signal(signals.stops, 30s, () => run(file, folder))
+  (exit_code, received) = signals.until_stopped(() => run(file, folder))
   if received is some(signal) { Signals.exit_with_signal(signal) }
   exit_code
 }

@@ -1,6 +1,5 @@
 // A run whose folder is taken away, at each point at which it's waiting for its models.
 import io
-import sockets { FakeSignals }
 import system { FakeDisk, FakeLog }
 import tasks
 import ./coupler
@@ -10,9 +9,7 @@ import ./run_folder { RunFolder }
 import ./times { day, hour }
 import ./toy { Mischief }
 
-with Fs, Disk, FileInfo, FileControl = FakeDisk.new(),
-  Signals = FakeSignals.new(),
-  Log = FakeLog.new()
+with Fs, Disk, FileInfo, FileControl = FakeDisk.new(), Log = FakeLog.new()
 
 // Whatever it is, the files that were in the folder are then in old/.
 type Move = away | for_empty_folder | for_copy | for_file | contents_for_copy

@@ -2,7 +2,6 @@
 // against a sum of the results.
 import io
 import json { Json }
-import sockets { FakeSignals }
 import system { FakeDisk, FakeLog }
 import ./coupler
 import ./models { Models }
@@ -11,9 +10,7 @@ import ./run_folder { RunFolder }
 import ./season { Season }
 import ./times { Seconds }
 
-with Fs, Disk, FileInfo, FileControl = FakeDisk.new(),
-  Signals = FakeSignals.new(),
-  Log = FakeLog.new()
+with Fs, Disk, FileInfo, FileControl = FakeDisk.new(), Log = FakeLog.new()
 
 type Step = Int where 3 <= it <= 12
 type Tolerance = Int where 0 <= it <= 3

@@ -1,7 +1,6 @@
 // Runs in which restores fail in any way and order, checked against where each attempt should
 // start.
 import io
-import sockets { FakeSignals }
 import system { FakeDisk, FakeLog }
 import tasks
 import ./coupler
@@ -11,9 +10,7 @@ import ./run_folder { RunFolder }
 import ./season { Season }
 import ./times { Seconds }
 
-with Fs, Disk, FileInfo, FileControl = FakeDisk.new(),
-  Signals = FakeSignals.new(),
-  Log = FakeLog.new()
+with Fs, Disk, FileInfo, FileControl = FakeDisk.new(), Log = FakeLog.new()
 
 // What a model does when it's started or restored. If it wakes, it dies in its first step.
 type Waking = wakes | exits | is_killed | hangs | babbles | rambles | refuses | has_wrong_level

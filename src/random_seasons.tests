@@ -4,7 +4,6 @@
 // is the season with no abandoned attempt in it, and it owes nothing to the coupler's own books.
 import io
 import json { Json }
-import sockets { FakeSignals }
 import system { FakeDisk, FakeLog }
 import ./coupler
 import ./models { Models }
@@ -13,9 +12,7 @@ import ./run_folder { RunFolder }
 import ./season { Season }
 import ./shares { Weight }
 
-with Fs, Disk, FileInfo, FileControl = FakeDisk.new(),
-  Signals = FakeSignals.new(),
-  Log = FakeLog.new()
+with Fs, Disk, FileInfo, FileControl = FakeDisk.new(), Log = FakeLog.new()
 
 const window = 12
 const length = 5 * window

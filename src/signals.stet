@@ -1,32 +1,29 @@
 // The signals that ask a run to stop.
-import error
 import sockets
 import tasks
 import unix { SignalKind }
-import ./models { Interrupted }
 
-pub const stops: List<SignalKind> = [:int, :term, :hup]
-
-// The signal came while it was deferred, so nothing has acted on it yet.
-pub data Deferred { signal: SignalKind }
-
-// Runs all of `work`, or none of it if the run is already stopping.
+// Runs `work`, and cancels it at Ctrl-C, SIGTERM or SIGHUP. Returns any signal that came.
 //
-// It's not enough to keep it from being canceled, since `sockets.until_signal` kills the program at
-// a second Ctrl-C, or when its time is up. So that isn't told of a signal at all.
-pub fn defer<T: Owned, E>(work: fn() -> T fails E) -> T {
-  :held(level, caught) =
-    Signals.catch(stops, true, 0) else fail error.other("can't hold back signals")
-  (outcome, received) = sockets.receive_signals(caught, queue => {
-    // An earlier signal only cancels this task in a real wait, which one of 0s isn't.
-    if tasks.sleep(1us) is not :woke { fail Interrupted {} }
-    (tasks.uncanceled(forever, work), queue.next(0s))
-  }) catch failure {
-    _ = Signals.release(level, false)
-    fail failure
-  }
+// However long `work` then takes, no signal kills it. So Ctrl-C has a queue, since a second one
+// would kill the program under `sockets.until_signal`.
+pub fn until_stopped(work: fn() -> u8) -> (u8, SignalKind?) {
+  sockets.receive_signals(unless_ignored(:int), queue => {
+    var ctrl_c: SignalKind? = none
+    (exit_code, other) = sockets.until_signal([:term, :hup], forever, () => {
+      tasks.cancel_when_with(edit ctrl_c, work, (edit received) => { received = queue.next() })
+    })
 
-  _ = Signals.release(level, false)
-  if received is some(signal) { fail Deferred { signal } }
-  outcome
+    (exit_code, ctrl_c else queue.next(0s) else other)
+  })
 }
+
+// A queue would catch even a signal that the program was started with orders to ignore.
+fn unless_ignored(signal: SignalKind) -> List<SignalKind> {
+  :held(level, caught) = Signals.catch([signal], false, 0) else return []
+  _ = Signals.release(level, false)
+  caught
+}
+
+// Runs all of `work`, even if the run is asked to stop.
+pub fn defer<T: Owned, E>(work: fn() -> T fails E) -> T { tasks.uncanceled(forever, work) }

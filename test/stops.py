@@ -88,3 +88,16 @@ for _ in range(60):
     moment = time.monotonic() + draws.uniform(0, 0.1)
     assert stop_when("drawn", lambda: time.monotonic() > moment, lambda coupler: coupler.send_signal(sign)) == -sign
 assert not Path("drawn/set-aside").exists() and not Path("drawn/troubles.log").exists()
+
+# A signal is heeded at once while a huge save is being hashed.
+describe_wordy("huge", "1d", "1d", 'if [ $verb = save ]; then truncate -s 50G "$state"; touch saved; fi')
+for sign in signal.SIGTERM, signal.SIGINT:
+    Path("saved").unlink(missing_ok=True)
+    began = time.monotonic()
+    assert stop_when("huge", Path("saved").exists, lambda coupler: (time.sleep(0.5), coupler.send_signal(sign))) == -sign
+    assert time.monotonic() - began < 20 and not checkpoints("huge")
+
+# A run that a script has put in the background inherits this.
+signal.signal(signal.SIGINT, signal.SIG_IGN)
+describe_wordy("deaf", "1d", "1d", "if [ $verb = step ]; then touch stepping; sleep 1; fi")
+assert stop_when("deaf", Path("stepping").exists, lambda coupler: coupler.send_signal(signal.SIGINT)) == 0
