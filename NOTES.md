@@ -68,6 +68,8 @@ None.
 - An unfinished save is removed whatever its permissions, and what its links lead to isn't touched.
   A finished one that the coupler may not read stops the run with exit code 3.
 - A run refuses a folder that another run is using, or that has files in it and isn't a run's.
+- `checkpoints/` and the other names at the top of a run's folder may be links, to something that
+  exists inside it.
 - A folder also counts as moved or deleted if a folder above it is moved, if the link that it was
   named by leads elsewhere, or if its `lock` has gone, as after `rm -r out/*`.
 - A signal to stop waits while the results are rebuilt or a checkpoint is made to count, however long

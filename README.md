@@ -121,7 +121,26 @@ with a line for each budget:
 Models are trusted to use only their own pipes and the folders that their requests name, and to keep
 out of the rest of the run's folder. Nothing enforces that.
 
-With the toys, a season of two million steps takes about 35 seconds and 8 MB of memory.
+With the toys, a season of two million steps takes about 35 seconds and 8 MB of memory. A row costs
+about the same however many outputs and exchanges there are. Two million rows from a 50 by 50 grid
+take about 2 seconds.
+
+## Stopping a run, or moving its folder
+After Ctrl-C, SIGTERM or SIGHUP, results.csv has exactly the rows up to the last checkpoint. A run
+that's making a checkpoint count, or replacing some, finishes that first.
+
+**After SIGKILL, Ctrl-\\ or a power cut, results.csv may be cut short,** even in the middle of a number,
+so that its last row looks whole. The same goes for a disk that fails or fills up. Don't use the
+results until the next run has mended them.
+
+If a run's folder is moved or deleted, the run stops within about a second, with exit code 3 and
+`out was moved or deleted`. It blames no model, and leaves alone whatever is now at that path. A moved
+folder goes on from its last checkpoint when you run it. Two limits remain:
+- Models know the folder only by its path. One that's saving at that very moment may write in
+  `scratch/` of a folder that has taken its place, and so spoil a save of the run that's there. One
+  that's starting or restoring may open that folder's pipes, logs or checkpoints.
+- A deletion is noticed once it has got as far as the folder's `lock`. Until then, the run may report a
+  missing file or a failed save, or add files so that `rm -r` has to be repeated.
 
 ## What's proved, and what's tested
 Proved, for any season that's accepted, and whatever the models reply:
@@ -158,6 +177,8 @@ Proved, for any season that's accepted, and whatever the models reply:
   uses a tag twice, and saves each attempt's number before using it.
 - **Stopping.** Every attempt ends with an order to stop the models, and there's a retry only if that
   reported success. That the processes really stop is only tested.
+- **Signals.** Checkpoints are added or set aside, and the results changed, only in work that's shielded
+  from signals, and a replacement is one piece of such work. That the shield holds is only tested.
 - **Retries.** A run can't retry for ever, and gives up only when it has counted more failures than
   `retries`. Each of those halves the step that windows are divided by, down to `min_step`. That a
   checkpoint past the failures brings back the retries and the usual steps is only tested. So is that
@@ -169,9 +190,9 @@ All of those rely on these jobs, which are only tested:
 - listing and hashing files, and reading back what the coupler saved, such as the water's totals, the
   budgets and the attempt's number
 - wording the summary and the report
+- keeping to the folder that the run began in, and noticing that it has gone
 
-They also assume that nothing else changes the run's folder during a run. So stop a run before you
-move or delete its folder ([REVIEWS.md](REVIEWS.md) shows what can happen).
+They also assume that nothing else changes what's in the run's folder during a run.
 
 Checked before each restore: that the models' folders have just the files that they saved, with the
 same SHA-256, and that any water on its way belongs to one of the season's exchanges and is due within
@@ -182,9 +203,14 @@ each toy, with results that must equal a clean run's (a leak, only in the toys w
 Generated seasons, with any exchanges, shares, steps and failures, must give the results that their
 models saw. With generated leaks, just the steps beyond a tolerance must fail, and each budget must
 be what the results add up to. After any run of failed restores, each attempt must start from the
-right checkpoint. Tested with real processes: each fault, budgets and shared water past 63 bits,
-memory limits, huge replies, the signals and the time that a model gets to stop, helpers that escape
-a process group, models that are slow to die, and killing the coupler in the middle of a save.
+right checkpoint. The folder is moved or replaced at each point of a season, and unfinished saves are
+drawn with any permissions and links.
+
+Tested with real processes: each fault, budgets and shared water past 63 bits, memory limits, huge
+replies, deaths before long requests, the signals and the time that a model gets to stop, helpers that
+escape a process group, models that are slow to die, and killing the coupler in the middle of a save.
+So are stopping a run as its checkpoints change, two runs at one path, read-only saves, and the cost of
+a row with up to 20,000 outputs.
 
 The coupler can't tell if a model with no store loses water inside itself, or if a model saves a
 wrong state that still has the right levels and stores.
