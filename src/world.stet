@@ -253,7 +253,6 @@ pub fn World.draw_inputs(
 
   var inputs = Values(), received: i128 = 0
   for index, exchange in wired.inputs {
-    invariant @fits(plan) and @time == old @time and identical(@levels, old @levels)
     invariant every each in plan.exchanges {
       if wired.inputs[..index].has(each) and plan.carries_water(each) {
         is_drawn((old self).books(each), @books(each), end, inputs.get(each.field))
