@@ -53,6 +53,13 @@ const max_buffered_bytes = 1 << 16
 pub type Draft { name: Text, folder: io.Folder, rows: io.File, buffered: Text = "" }
 
 pub fn Draft.create(top: RunFolder, plan: Season, attempt: Size, time: Seconds) -> Draft {
+  // The folder that's sealed is the one that's renamed.
+  claim if succeeds {
+    any io.Folder.subfolder(_, opened_as) returned opened {
+      opened_as == result.name and opened.name == result.folder.name
+    }
+  }
+
   top.check()
   name = "{run_folder.scratch(attempt)}/{times.show(time)}"
   for model in plan.models {
@@ -288,20 +295,16 @@ fn Checkpoints.has_its_rows(self, manifest: Manifest) -> Bool {
 // Whether nothing has been changed, removed or added since it was sealed.
 fn Checkpoints.is_unchanged(self, manifest: Manifest) -> Bool {
   claim if succeeds and result {
-    last read_contents(folder, _) returned found
+    last read_contents(checked, _) returned found
       and any io.Folder.subfolder(_, name) returned opened {
-        name == @path(manifest.world.time) and folder.name == opened.name
+        name == @path(manifest.world.time) and checked.name == opened.name
       }
       and manifest.describes(found)
   }
 
   path = @path(manifest.world.time)
-  contents = unless_missing(
-    () => read_contents(@top.files.subfolder(path), @plan)
-  ) catch BadSave(_) {
-    none
-  }
-
+  folder = unless_missing(() => @top.files.subfolder(path)) else return false
+  contents = unless_missing(() => read_contents(folder, @plan)) catch BadSave(_) { none }
   contents is some(found) and manifest.describes(found)
 }
 
@@ -318,6 +321,7 @@ pub fn Checkpoints.end_of_results(self) -> Seconds { @passed_over.first()?.time 
 
 pub fn Checkpoints.commit(edit self, take draft: Draft, world: World) {
   // The draft gets its name only once it's durable.
+  claim never uses io.rename
   claim never uses io.Folder.rename except [Checkpoints.add, Checkpoints.set_aside]
   claim before Checkpoints.add(checkpoints, from, time) {
     time == world.time
@@ -365,6 +369,7 @@ fn Checkpoints.append_results(self, time: Seconds) {
 }
 
 fn Checkpoints.rewrite_results(self) {
+  @top.check()  // Finding out what's sound may have taken a long time.
   @top.files.save_with(@top.find("results.csv"), add => {
     add(results.csv_header)
     for time in @chain { @open_rows(time).read_with(rows => add(rows)) }
