@@ -129,7 +129,7 @@ take about 2 seconds.
 After Ctrl-C, SIGTERM or SIGHUP, results.csv has exactly the rows up to the last checkpoint. A run
 that's making a checkpoint count, or replacing some, finishes that first.
 
-**After SIGKILL, Ctrl-\\ or a power cut, results.csv may be cut short,** even in the middle of a number,
+**After SIGKILL, Ctrl-\ or a power cut, results.csv may be cut short,** even in the middle of a number,
 so that its last row looks whole. The same goes for a disk that fails or fills up. Don't use the
 results until the next run has mended them.
 
