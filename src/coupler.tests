@@ -363,6 +363,12 @@ test "a value or a name is quoted up to 200 bytes, in whole characters" {
   for account in accounts() { expect account.contains(expected) }
 }
 
+test "a refusal is quoted up to 200 bytes too, with no mark" {
+  kept = "0".repeat(199) + "7"
+  Models.river_wakes_with[0] = "error {kept}{"0".repeat(100)}"
+  for account in accounts() { expect account.contains("it said \"{kept}\"") }
+}
+
 test "wherever a reply has a huge word, every account of it is short" {
   shape = each("ok storage=#", "ok #=1", "ok #=#", "ok #", "ok #=1 #=2", "error #", "#")
   Models.river_wakes_with[0] = shape.replace("#", "9".repeat(10_000))

@@ -104,6 +104,14 @@ test "a save fails if any model's does" {
     and model == part.name
 }
 
+test "a save fails if a level moves in it" {
+  for name in Models.parts { io.make_folders("run/saved/{name.name}") }
+  var attempt = run_windows(short_season(), usual_steps, 0).0
+  Models.receive.answer_next(:line("1.4 ok vapor=2.5"))
+  expect attempt.save("saved") fails Trouble { model: "atmosphere", task: :save, cause, .. }
+    and cause == :changed("vapor", 45.0, 2.5)
+}
+
 test "a model that comes back in another state is caught" {
   Models.mischief[:river] = Mischief { fault: :wrong_save, at: 0 }
   expect restored(saved_after_a_day().world) fails Trouble {

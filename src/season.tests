@@ -59,7 +59,8 @@ test "each model's steps can make up a window" {
 
 test "ranges and limits make sense" {
   expect refusal(`"max": 35`, `"max": 15`).contains("min is above max")
-  expect refusal(`"min": 0, "max": 2e9`, `"min": -1, "max": 2e9`).contains("can't be negative")
+  expect refusal(`"min": 0, "max": 2e9`, `"min": -1, "max": 2e9`)
+    .contains("water can't be negative")
   expect refusal(`"max": 35`, each(`"max": "35"`, `"max": "NaN"`, `"max": 1e999`, `"max": null`))
     .contains("must be a number")
   expect refusal("256M", "0").contains("must be a size")
