@@ -1,5 +1,5 @@
 import ./helpers { short_season }
-import ./season { Span }
+import ./quantities { Span }
 
 fn lengths(window: Length, step: Length, min_step: Length) -> List<Int> {
   model = Model {

@@ -12,8 +12,9 @@ import ./lockstep
 import ./models { Models }
 import ./physics { Part }
 import ./processes { Processes }
+import ./quantities { Span }
 import ./run_folder
-import ./season { Season, Span }
+import ./season { Season }
 import ./signals
 import ./toy { Fault, Mischief }
 import ./toy_program

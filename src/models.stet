@@ -3,7 +3,7 @@ import error
 import io
 import tasks
 import ./protocol { Request, Tag, Values }
-import ./season { Timeout }
+import ./quantities { Timeout }
 import ./trouble { Cause }
 
 // The models of one attempt. Each is known by its position in the season.

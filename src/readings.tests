@@ -1,5 +1,7 @@
-fn bound(text: Str) -> season.Bound {
-  season.Bound { written: json.Number.of(text) else never, nearest: text.to_float() else never }
+import ./quantities { Bound }
+
+fn bound(text: Str) -> Bound {
+  Bound { written: json.Number.of(text) else never, nearest: text.to_float() else never }
 }
 
 fn output(name: season.Name, kind: Kind, min: Str, max: Str) -> Output {
