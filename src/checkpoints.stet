@@ -8,6 +8,7 @@ import io
 import json { Json }
 import sha256
 import system
+import ./quantities { Share }
 import ./results
 import ./run_folder { RunFolder }
 import ./season { Season }
@@ -43,6 +44,23 @@ fn Manifest.describes(self, contents: Contents) -> Bool {
   }
 
   @digests == contents.digests and (@folders is none or @folders == contents.folders)
+}
+
+// What a checkpoint depends on. The rest of a season can change from one run to the next.
+fn layout_of(plan: Season) -> List<Text> {
+  var facts: List<Text> = ["window {plan.window}"]
+  for model in plan.models {
+    outputs = model.outputs.map(output => " {output.name}:{output.kind.name}").sorted()
+    facts.push("model {model.name}{outputs.join("")}")
+  }
+
+  facts
+    + plan.exchanges
+      .map(each => {
+        share = if each.share is some(Share { weight }) { " share {weight}" } else { "" }
+        "exchange {each.from}.{each.field} {each.to}{share}"
+      })
+      .sorted()
 }
 
 const manifest_file = "manifest.json"
@@ -120,7 +138,7 @@ fn Draft.seal(edit self, plan: Season, from: Seconds, world: World) {
 
   @flush()
   Contents { digests, folders } = read_contents(@folder, plan)
-  var manifest = Manifest { layout: plan.layout(), from, world, digests, folders, checksum: "" }
+  var manifest = Manifest { layout: layout_of(plan), from, world, digests, folders, checksum: "" }
   manifest.checksum = manifest.contents_checksum()
   manifest.save(@folder)
   @folder.sync_tree()
@@ -190,7 +208,7 @@ pub fn Checkpoints.open(top: RunFolder, plan: Season) -> Checkpoints {
   var checkpoints = Checkpoints { top: top.duplicate(), folder, plan, chain: [] }
   for time in found {
     manifest = checkpoints.read_manifest(time) else break
-    if manifest.layout != plan.layout() { fail OtherSeason {} }
+    if manifest.layout != layout_of(plan) { fail OtherSeason {} }
     if manifest.from != checkpoints.time() or not checkpoints.has_its_rows(manifest) { break }
 
     checkpoints.chain.push(time)

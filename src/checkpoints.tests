@@ -43,6 +43,11 @@ fn rows() -> Text {
   io.read_text("run/results.csv").trim_prefix(results.csv_header)
 }
 
+fn layout_with_share(text: Str) -> List<Text> {
+  to_river = `"to": "river"`
+  layout_of(short_season([(to_river, "{to_river}, \"share\": {text}")]))
+}
+
 test "the results have the rows of each checkpoint, and none of a draft's" {
   checkpoints = committed(2)
   var abandoned = saved_draft(3 * day)
@@ -199,6 +204,12 @@ test "steps and ranges may change between runs, but not what's exchanged" {
   _ = committed(1)
   expect Checkpoints.open(top(), short_season([("3h", "2h"), ("2e9", "3e9")])).time() == day
   expect Checkpoints.open(top(), short_season([("vapor", "mist")])) fails OtherSeason {}
+}
+
+test "a checkpoint depends on a share's value, and not on how it's written" {
+  expect layout_with_share("3") == layout_with_share("3.0")
+  expect layout_with_share("3") != layout_with_share("4")
+  expect layout_with_share("1") != layout_of(short_season())
 }
 
 test "wherever the power fails, a checkpoint and its rows count together or not at all" {

@@ -5,6 +5,7 @@ import ./models { Models }
 import ./physics { Part }
 import ./protocol
 import ./season { Season }
+import ./season_file
 import ./times { Seconds }
 import ./toy { Mischief, Toy }
 
@@ -14,7 +15,7 @@ const example: [u8] = embed "../examples/monsoon.json"
 pub fn short_season(changes: [(Str, Str)] = []) -> Season {
   var source = example.replace(`"122d"`, `"4d"`).replace(`"10d"`, `"2d"`).replace("25m", "5h")
   for (old_text, new_text) in changes { source = source.replace(old_text, new_text) }
-  season.parse(source) catch e { panic("{e.reason}") }
+  season_file.parse(source) catch e { panic("{e.reason}") }
 }
 
 // The replacement that makes it a season with no stores.

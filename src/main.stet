@@ -15,6 +15,7 @@ import ./processes { Processes }
 import ./quantities { Span }
 import ./run_folder
 import ./season { Season }
+import ./season_file
 import ./signals
 import ./toy { Fault, Mischief }
 import ./toy_program
@@ -86,8 +87,10 @@ fn report(exit_code: u8, message: Str) -> u8 {
 }
 
 fn read_season(file: cli.File) -> Season {
-  source = io.read(file.path()) catch e { fail season.Invalid { reason: e.unquoted() } }
-  season.parse(source) catch e { fail season.Invalid { reason: "{file.text()}: {e.reason}" } }
+  source = io.read(file.path()) catch e { fail season_file.Invalid { reason: e.unquoted() } }
+  season_file.parse(source) catch e {
+    fail season_file.Invalid { reason: "{file.text()}: {e.reason}" }
+  }
 }
 
 fn check(file: cli.File) -> u8 {

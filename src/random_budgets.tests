@@ -8,6 +8,7 @@ import ./models { Models }
 import ./protocol { Request, Values }
 import ./run_folder { RunFolder }
 import ./season { Season }
+import ./season_file
 import ./times { Seconds }
 
 with Fs, Disk, FileInfo, FileControl = FakeDisk.new(), Log = FakeLog.new()
@@ -42,7 +43,7 @@ fn describe(lakes: [Lake], retries: Size) -> Season {
     }
   }
 
-  season.parse("""
+  season_file.parse("""
     \{"length":"60s","window":"12s","checkpoint_every":"24s","retries":{retries},
     "models":[{models.join(",")}],"exchanges":[{exchanges.join(",")}]}
     """)

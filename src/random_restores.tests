@@ -8,6 +8,7 @@ import ./models { Models }
 import ./protocol
 import ./run_folder { RunFolder }
 import ./season { Season }
+import ./season_file
 import ./times { Seconds }
 
 with Fs, Disk, FileInfo, FileControl = FakeDisk.new(), Log = FakeLog.new()
@@ -80,7 +81,7 @@ fn describe(length: Seconds, retries: Size) -> Season {
     "command":["none"],"step":"1s","memory":"1M","timeout":"10s",
     "outputs":[\{"name":"depth","kind":"level","min":0,"max":9}]
     """
-  season.parse("""
+  season_file.parse("""
     \{"length":"{length}s","window":"1s","checkpoint_every":"1s","retries":{retries},
     "models":[\{"name":"a",{model}},\{"name":"b",{model}}],"exchanges":[]}
     """)

@@ -10,6 +10,7 @@ import ./models { Models }
 import ./protocol { Request, Tag, Values }
 import ./run_folder { RunFolder }
 import ./season { Season }
+import ./season_file
 import ./shares { Weight }
 
 with Fs, Disk, FileInfo, FileControl = FakeDisk.new(), Log = FakeLog.new()
@@ -64,7 +65,7 @@ fn describe(paces: [Pace], links: [Link], checkpoint_every: Windows, forks: [For
     models.push("\{\"name\":\"m{place}\",{pace},{limits},\"outputs\":[{outputs.join(",")}]}")
   }
 
-  season.parse("""
+  season_file.parse("""
     \{"length":"{length}s","window":"{window}s","checkpoint_every":"{checkpoint_every * window}s",
     "retries":{retries},"models":[{models.join(",")}],"exchanges":[{exchanges.join(",")}]}
     """)
@@ -297,6 +298,6 @@ test "every step is within its model's limits, or else the season is refused" {
     crashes = List.filled(each(0..=retries), Mishap { request: 5, blunder: :crash })
     check_season(paces, links, 3, crashes)
   } else {
-    expect describe(paces, links, 3) fails season.Invalid { .. }
+    expect describe(paces, links, 3) fails season_file.Invalid { .. }
   }
 }

@@ -76,9 +76,7 @@ pub data Season {
     checkpoint_every.seconds % window.seconds == 0,
     "checkpoint_every isn't a whole number of windows"
 
-Season is Json
-
-pub data Invalid { reason: Text }
+pub Season is Json
 
 // What the rest of the coupler relies on. No name is ambiguous, each exchange joins two different
 // models, each output of water goes into one exchange or into several with shares, and each model's
@@ -88,7 +86,7 @@ pub spec fn Season.is_consistent(self) -> Bool {
     and every index in 0..@exchanges.size { @is_sound_exchange(index) }
 }
 
-spec fn Season.is_sound_model(self, index: Int) -> Bool {
+pub spec fn Season.is_sound_model(self, index: Int) -> Bool {
   model = @models.get(index) else return false
   has_own_name = every at, other in @models { at == index or other.name != model.name }
   has_own_name and model.can_divide(@window.seconds) and every position, output in model.outputs {
@@ -97,7 +95,7 @@ spec fn Season.is_sound_model(self, index: Int) -> Bool {
   }
 }
 
-spec fn Season.has_receivers(self, sender: Name, field: Name) -> Bool {
+pub spec fn Season.has_receivers(self, sender: Name, field: Name) -> Bool {
   @exchanges.any(each => each.from == sender and each.field == field) and every i, a in @exchanges {
     every j, b in @exchanges {
       if a.from == sender and a.field == field and b.from == sender and b.field == field {
@@ -107,7 +105,7 @@ spec fn Season.has_receivers(self, sender: Name, field: Name) -> Bool {
   }
 }
 
-spec fn Season.is_sound_exchange(self, index: Int) -> Bool {
+pub spec fn Season.is_sound_exchange(self, index: Int) -> Bool {
   exchange = @exchanges.get(index) else return false
   exchange.from != exchange.to
     and @models.any(model => model.name == exchange.from)
@@ -170,138 +168,6 @@ pub spec fn Season.delay(self, exchange: Exchange) -> Int {
   }
 
   if goes_back { @window.seconds } else { 0 }
-}
-
-pub fn parse(source: [u8]) -> Season {
-  claim if succeeds { result.is_consistent() }
-
-  season = json.decode_strict<Season>(source, accepts_non_finite: false) catch e {
-    fail Invalid { reason: "{e}" }
-  }
-
-  by_output = season.exchanges_by_output()
-  for model in season.models { season.check_model(model, by_output) }
-
-  (kinds, by_input) = (season.kinds(), season.exchanges.group_by(each => (each.to, each.field)))
-  for exchange in season.exchanges {
-    season.check_exchange(exchange, kinds, group(by_input, exchange.to, exchange.field))
-  }
-
-  season
-}
-
-fn Season.check_model(self, model: Model, by_output: Groups) {
-  proved require @is_grouped_by_output(by_output)
-  claim if succeeds {
-    every index, each in @models {
-      if identical(each, model) { @is_sound_model(index) }
-    }
-  }
-
-  if @models.count(other => other.name == model.name) > 1 {
-    fail Invalid { reason: "two models are named {model.name}" }
-  }
-
-  if model.step.seconds > @window.seconds {
-    fail Invalid { reason: "the step of {model.name} is longer than the window" }
-  }
-
-  if not model.can_divide(@window.seconds) {
-    limits = "from its min_step of {model.min_step} to its step of {model.step}"
-    fail Invalid { reason: "{model.name} can't divide a window of {@window} into steps {limits}" }
-  }
-
-  has_store = model.has_store()
-  if model.tolerance is some(Tolerance { units }) {
-    if units < 0 {
-      fail Invalid { reason: "the tolerance of {model.name} can't be negative" }
-    }
-
-    if not has_store {
-      fail Invalid { reason: "{model.name} has a tolerance, but no store" }
-    }
-  }
-
-  by_name = model.outputs.group_by(output => output.name)
-  for output in model.outputs {
-    if by_name[output.name].size > 1 {
-      fail Invalid { reason: "{model.name} has two outputs named {output.name}" }
-    }
-
-    if output.kind is not :level and output.min.nearest < 0.0 {
-      fail Invalid {
-        reason: "{model.name}.{output.name} is a {output.kind.name}, so its min can't be negative",
-      }
-    }
-
-    if output.kind is :gain | :loss and not has_store {
-      fail Invalid {
-        reason: "{model.name}.{output.name} is a {output.kind.name}, but {model.name} has no store",
-      }
-    }
-
-    if output.kind is :water { @check_receivers(model.name, output.name, by_output) }
-  }
-}
-
-// With no receiver the water would vanish, and with several it has to be divided somehow.
-fn Season.check_receivers(self, sender: Name, field: Name, by_output: Groups) {
-  proved require @is_grouped_by_output(by_output)
-  claim succeeds == @has_receivers(sender, field)
-
-  own = group(by_output, sender, field)
-  rule = "{sender}.{field} is water, so it must go to one model, not {own.size}"
-  if own.is_empty() { fail Invalid { reason: rule } }
-  if own.size > 1 and own.any(each => each.share is none) {
-    fail Invalid { reason: "{rule}, unless each has a share" }
-  }
-}
-
-// `namesakes` are all the exchanges that give its receiver an input of that name.
-fn Season.check_exchange(self, exchange: Exchange, kinds: Kinds, namesakes: [Exchange]) {
-  proved require identical(
-    namesakes,
-    @exchanges.filter(each => each.to == exchange.to and each.field == exchange.field),
-  )
-  claim if succeeds {
-    every index, each in @exchanges {
-      if each == exchange { @is_sound_exchange(index) }
-    }
-  }
-
-  Exchange { from, field, to, share } = exchange
-  for name in [from, to] {
-    if @position(name) is none { fail Invalid { reason: "no model is named {name}" } }
-  }
-
-  if from == to { fail Invalid { reason: "{from} sends {field} to itself" } }
-  kind = kinds.get((from, field)) else fail Invalid { reason: "{from} has no output named {field}" }
-  if kind is :gain | :loss {
-    fail Invalid { reason: "{from}.{field} is a {kind.name}, so it can't go to a model" }
-  }
-
-  if share is not none and kind is not :water {
-    fail Invalid { reason: "{from}.{field} is a {kind.name}, so it can't have a share" }
-  }
-
-  if namesakes.size > 1 { fail Invalid { reason: "{to} has two inputs named {field}" } }
-}
-
-// What a checkpoint depends on. The rest of a season can change from one run to the next.
-pub fn Season.layout(self) -> List<Text> {
-  var facts: List<Text> = ["window {@window}"]
-  for model in @models {
-    outputs = model.outputs.map(output => " {output.name}:{output.kind.name}").sorted()
-    facts.push("model {model.name}{outputs.join("")}")
-  }
-
-  facts
-    + @exchanges
-      .map(each => {
-        share = if each.share is some(Share { weight }) { " share {weight}" } else { "" }
-        "exchange {each.from}.{each.field} {each.to}{share}"
-      })
-      .sorted()
 }
 
 // The exchanges that an output goes into. They're in their receivers' order, which can't change

@@ -7,10 +7,10 @@ fn refusal(old_text: Str, new_text: Str) -> Text {
 }
 
 test "the example is read" {
-  season = parse(example)
-  expect season.length.seconds == 122 * 86_400 and season.retries == 3
-  expect season.models.map(model => model.step.seconds) == [1500, 10_800, 86_400]
-  expect season.models[0].memory.bytes == 256 << 20 and season.models[0].timeout.duration == 10s
+  plan = parse(example)
+  expect plan.length.seconds == 122 * 86_400 and plan.retries == 3
+  expect plan.models.map(model => model.step.seconds) == [1500, 10_800, 86_400]
+  expect plan.models[0].memory.bytes == 256 << 20 and plan.models[0].timeout.duration == 10s
 }
 
 test "water goes to exactly one model, unless each of its exchanges has a share" {
@@ -147,10 +147,4 @@ test "only water has a share" {
     == "ocean.sea_temperature is a level, so it can't have a share"
   expect refusal(warmth, `"field": "fresh_water", "share": 1`)
     == "ocean.fresh_water is a store, so it can't have a share"
-}
-
-test "a checkpoint depends on a share's value, and not on how it's written" {
-  expect with_share("3").layout() == with_share("3.0").layout()
-  expect with_share("3").layout() != with_share("4").layout()
-  expect with_share("1").layout() != parse(example).layout()
 }
