@@ -5,10 +5,10 @@ import ./models
 import ./protocol { Request, Tag, Values }
 import ./readings { Levels, Reading, Rejection, Snapshot, Stores }
 import ./results { Step }
+import ./routing { Wiring }
 import ./season { Exchange, Kind, Model, Season }
 import ./times { Length, Seconds }
 import ./trouble { Cause, Task, Trouble }
-import ./wiring { Wiring }
 import ./world { World, is_drawn }
 
 // After a failure its models disagree about the time, so drop it.
@@ -19,7 +19,7 @@ pub type Attempt {
   pub readonly requests_sent: Size = 0,
   wirings: List<Wiring>,
 }
-  claim @world.fits(@plan) and wiring.are_for(@plan, @wirings)
+  claim @world.fits(@plan) and routing.are_for(@plan, @wirings)
 
 // Sets the launched models to the start of the season.
 pub fn Attempt.start(plan: Season, number: Size) -> Attempt {
@@ -30,7 +30,7 @@ pub fn Attempt.start(plan: Season, number: Size) -> Attempt {
       and result.world.is_between_windows(plan)
   }
 
-  var attempt = Attempt { plan, number, world: World.new(plan), wirings: wiring.find_all(plan) }
+  var attempt = Attempt { plan, number, world: World.new(plan), wirings: routing.wire_all(plan) }
   tags = attempt.ask_all(:start, _ => :start)
   for index, model in plan.models {
     snapshot = attempt.await_snapshot(index, tags[index], :start)
@@ -54,7 +54,7 @@ pub fn Attempt.restore(plan: Season, number: Size, world: World, folder: Str) ->
     }
   }
 
-  var attempt = Attempt { plan, number, world, wirings: wiring.find_all(plan) }
+  var attempt = Attempt { plan, number, world, wirings: routing.wire_all(plan) }
   tags = attempt.ask_all(:restore, model => :restore(world.time, folder_of(folder, model)))
   for index in 0..plan.models.size { attempt.confirm(index, tags[index], :restore) }
   attempt
@@ -142,7 +142,7 @@ pub fn Attempt.run_window<E>(edit self, steps: [Length], record: fn(Str) fails E
   claim if succeeds {
     every exchange in @plan.exchanges {
       @world.books(exchange).received
-        == if @plan.delay(exchange) == 0 {
+        == if routing.delay(@plan, exchange) == 0 {
           @world.books(exchange).sent
         } else {
           (old @world).books(exchange).sent
@@ -252,7 +252,7 @@ spec fn Attempt.is_on_time(
   }
 
   if not @plan.carries_water(exchange) { return now == was and now.due == 0 }
-  if @plan.delay(exchange) == 0 {
+  if routing.delay(@plan, exchange) == 0 {
     now.due <= if is_delivered { 0 } else { end }
   } else if is_delivered {
     now.received == was.sent and now.due <= end + @plan.window.seconds

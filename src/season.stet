@@ -2,7 +2,7 @@
 import json { Json }
 import ./quantities { Bound, Memory, Share, Span, Timeout, Tolerance }
 import ./shares { Weight }
-import ./times { Length, Seconds }
+import ./times { Length }
 
 // A name goes into file names, messages and CSV cells, and needs no quoting in any of them.
 pub type Name = Text where is_name(it), "must be lower-case letters, digits and underscores"
@@ -121,117 +121,3 @@ pub spec fn Season.carries_water(self, exchange: Exchange) -> Bool {
       and model.outputs.any(output => output.name == exchange.field and output.kind is :water)
   })
 }
-
-// The kind of each output, by its model's name and its own.
-pub type Kinds = Map<(Name, Name), Kind>
-
-pub fn Season.kinds(self) -> Kinds {
-  claim if @is_consistent() {
-    every each in @exchanges {
-      (result.get((each.from, each.field)) == :water) == @carries_water(each)
-    }
-  }
-
-  outputs =
-    @models.flat_map(model => model.outputs.map(output => (model.name, output.name, output.kind)))
-  Map.of(outputs, ((model, field, kind)) => ((model, field), kind))
-}
-
-// Exchanges, by the names of a model and a field.
-pub type Groups = Map<(Name, Name), List<Exchange>>
-
-pub fn Season.exchanges_by_output(self) -> Groups {
-  claim @is_grouped_by_output(result)
-
-  @exchanges.group_by(each => (each.from, each.field))
-}
-
-pub spec fn Season.is_grouped_by_output(self, groups: Groups) -> Bool {
-  every sender: Name {
-    every field: Name {
-      identical(
-        group(groups, sender, field),
-        @exchanges.filter(each => each.from == sender and each.field == field),
-      )
-    }
-  }
-}
-
-pub fn group(groups: Groups, model: Name, field: Name) -> [Exchange] {
-  groups.get((model, field)) else []
-}
-
-// A window if the receiver's turn comes before the sender's, and otherwise nothing.
-pub spec fn Season.delay(self, exchange: Exchange) -> Int {
-  goes_back = any from, sender in @models {
-    sender.name == exchange.from and any to in 0..from { @models[to].name == exchange.to }
-  }
-
-  if goes_back { @window.seconds } else { 0 }
-}
-
-// The exchanges that an output goes into. They're in their receivers' order, which can't change
-// from one run to the next, as their own can. Claims use this, and the code uses a `Wiring`.
-pub fn Season.routes(self, sender: Str, field: Str) -> List<Exchange> {
-  claim every route in result {
-    @exchanges.has(route) and route.from == sender and route.field == field
-  }
-
-  // None is left out, and none is there twice.
-  claim if @is_consistent() {
-    every each in @exchanges {
-      if each.from == sender and each.field == field { result.has(each) }
-    }
-  }
-
-  claim if @is_consistent() {
-    every i, a in result {
-      every j, b in result {
-        if a.to == b.to { i == j }
-      }
-    }
-  }
-
-  own = @exchanges.filter(each => each.from == sender and each.field == field)
-  @models.filter_map(model => own.first_where(each => each.to == model.name))
-}
-
-// How much of all that an output has sent belongs to one of its exchanges.
-pub spec fn Season.part(self, exchange: Exchange, total: Int) -> Int {
-  routes = @routes(exchange.from, exchange.field)
-  shares.part(total, routes.map(each => each.weight()), routes.find(exchange) else 0)
-}
-
-// An exchange of water gets its share of any total, to within half a unit for each time that its
-// output's receivers can be halved. One with no share gets it all.
-pub proof fn part_follows_share(plan: Season, exchange: Exchange, total: Int, halvings: Int) {
-  require plan.is_consistent(), plan.exchanges.has(exchange), plan.carries_water(exchange)
-  require total >= 0, halvings >= 0
-
-  spec routes = plan.routes(exchange.from, exchange.field)
-  claim if routes.size == 1 or exchange.share is none { plan.part(exchange, total) == total }
-  claim if routes.size <= 1 << halvings and exchange.share is some(Share { weight }) {
-    whole = routes.sum(each => each.share?.weight else 0)
-    shares.is_near(plan.part(exchange, total), total, weight, whole, halvings)
-  }
-
-  (weights, index) = (routes.map(each => each.weight()), routes.find(exchange) else 0)
-  prove index < routes.size and routes[index] == exchange
-  prove plan.has_receivers(exchange.from, exchange.field)
-  prove if exchange.share is none and routes.size > 1 { routes[0].to == routes[1].to }
-  if routes.size <= 1 << halvings and exchange.share is not none {
-    prove every each in routes { each.share is not none }
-    shares.part_is_near(total, weights, index, halvings)
-  }
-}
-
-// Water for a model that has already had its turn arrives one window later.
-pub fn Season.water_delay(self, exchange: Exchange) -> Seconds {
-  proved require @is_consistent()
-  claim result == @delay(exchange)
-
-  from = @position(exchange.from) else panic("the sender is a model")
-  if @models[..from].any(model => model.name == exchange.to) { @window.seconds } else { 0 }
-}
-
-fn Season.position(self, name: Str) -> Size? { @models.find_where(model => model.name == name) }

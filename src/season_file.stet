@@ -1,7 +1,8 @@
 // Reads a season's description, and refuses one that can't be run.
 import json
 import ./quantities { Tolerance }
-import ./season { Exchange, Groups, Kinds, Model, Name, Season }
+import ./routing { Groups, Kinds }
+import ./season { Exchange, Model, Name, Season }
 
 pub data Invalid { reason: Text }
 
@@ -12,19 +13,20 @@ pub fn parse(source: [u8]) -> Season {
     fail Invalid { reason: "{e}" }
   }
 
-  by_output = plan.exchanges_by_output()
+  by_output = routing.exchanges_by_output(plan)
   for model in plan.models { check_model(plan, model, by_output) }
 
-  (kinds, by_input) = (plan.kinds(), plan.exchanges.group_by(each => (each.to, each.field)))
+  kinds = routing.output_kinds(plan)
+  by_input = plan.exchanges.group_by(each => (each.to, each.field))
   for exchange in plan.exchanges {
-    check_exchange(plan, exchange, kinds, season.group(by_input, exchange.to, exchange.field))
+    check_exchange(plan, exchange, kinds, routing.group(by_input, exchange.to, exchange.field))
   }
 
   plan
 }
 
 fn check_model(plan: Season, model: Model, by_output: Groups) {
-  proved require plan.is_grouped_by_output(by_output)
+  proved require routing.is_grouped_by_output(plan, by_output)
   claim if succeeds {
     every index, each in plan.models {
       if identical(each, model) { plan.is_sound_model(index) }
@@ -81,10 +83,10 @@ fn check_model(plan: Season, model: Model, by_output: Groups) {
 
 // With no receiver the water would vanish, and with several it has to be divided somehow.
 fn check_receivers(plan: Season, sender: Name, field: Name, by_output: Groups) {
-  proved require plan.is_grouped_by_output(by_output)
+  proved require routing.is_grouped_by_output(plan, by_output)
   claim succeeds == plan.has_receivers(sender, field)
 
-  own = season.group(by_output, sender, field)
+  own = routing.group(by_output, sender, field)
   rule = "{sender}.{field} is water, so it must go to one model, not {own.size}"
   if own.is_empty() { fail Invalid { reason: rule } }
   if own.size > 1 and own.any(each => each.share is none) {

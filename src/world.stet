@@ -3,11 +3,11 @@ import json { Json }
 import ./budget { Budget }
 import ./protocol { Values }
 import ./readings { Levels, Reading, Snapshot, Stores }
+import ./routing { Wiring }
 import ./season { Exchange, Model, Name, Output, Season }
 import ./shares
 import ./times { Length, Seconds }
 import ./water { Amount, Channel }
-import ./wiring { Wiring }
 
 // - `time` is the start of the window that the models are in.
 // - `levels` has each model's latest, by its name.
@@ -41,7 +41,7 @@ pub spec fn World.books(self, exchange: Exchange) -> Books {
 
 // All that the exchange's output has sent, to any receiver.
 pub spec fn World.total_sent(self, plan: Season, exchange: Exchange) -> Int {
-  plan.routes(exchange.from, exchange.field).sum(each => @books(each).sent)
+  routing.routes(plan, exchange.from, exchange.field).sum(each => @books(each).sent)
 }
 
 // Since `before`, the exchange's output has sent just `amount`, and the exchange has had its part.
@@ -55,7 +55,7 @@ pub spec fn World.has_shared(
   (was, now) = (before.total_sent(plan, exchange), @total_sent(plan, exchange))
   now == was + amount
     and @books(exchange).sent - before.books(exchange).sent
-      == plan.part(exchange, now) - plan.part(exchange, was)
+      == routing.part(plan, exchange, now) - routing.part(plan, exchange, was)
 }
 
 // The exchanges that have a channel are just those that carry water.
@@ -75,7 +75,7 @@ pub spec fn World.is_between_windows(self, plan: Season) -> Bool {
 pub fn World.can_resume(self, plan: Season) -> Bool {
   claim if plan.is_consistent() { result == @is_between_windows(plan) }
 
-  kinds = plan.kinds()
+  kinds = routing.output_kinds(plan)
   plan.exchanges.all(exchange => {
     is_water = kinds.get((exchange.from, exchange.field)) == :water
     match @channels.get(channel_name(exchange)) {
@@ -90,7 +90,7 @@ pub fn World.new(plan: Season) -> World {
   claim result.time == 0 and result.fits(plan)
   claim every exchange in plan.exchanges { result.books(exchange).due == 0 }
 
-  wirings = wiring.find_all(plan)
+  wirings = routing.wire_all(plan)
   var world = World { time: 0, levels: Map(), channels: Map() }
   for index, model in plan.models {
     invariant every exchange in plan.exchanges {
@@ -116,7 +116,7 @@ pub fn World.new(plan: Season) -> World {
 
 // Gives an output of water a channel for each receiver.
 fn World.open_channels(edit self, plan: Season, sender: Str, field: Str, routes: [Exchange]) {
-  proved require plan.is_consistent() and identical(routes, plan.routes(sender, field))
+  proved require plan.is_consistent() and identical(routes, routing.routes(plan, sender, field))
   claim @time == old @time
   claim every exchange in plan.exchanges {
     if exchange.from == sender and exchange.field == field {
@@ -263,7 +263,7 @@ pub fn World.draw_inputs(
 
     invariant received == wired.inputs[..index].sum(each => @drawn(old self, plan, model, each))
 
-    proof wiring.inputs_differ(plan, model, wired)
+    proof routing.inputs_differ(plan, model, wired)
     prove every each in wired.inputs[..index] {
       each.field != exchange.field and plan.exchanges.has(each)
     }
@@ -338,7 +338,7 @@ pub spec fn World.is_filled(
   (was, now) = (before.books(exchange), @books(exchange))
   @has_shared(before, plan, exchange, amount)
     and now.received == was.received
-    and now.due == max(was.due, end + plan.delay(exchange))
+    and now.due == max(was.due, end + routing.delay(plan, exchange))
 }
 
 // Nothing has happened to the exchange, and its output has sent nothing.
@@ -403,7 +403,7 @@ fn World.send_water(
   length: Length,
   amount: Amount,
 ) {
-  proved require @fits(plan) and identical(routes, plan.routes(sender, field))
+  proved require @fits(plan) and identical(routes, routing.routes(plan, sender, field))
   claim @fits(plan) and identical(self, World { ..old self, channels: @channels })
   claim every exchange in plan.exchanges {
     if exchange.from == sender and exchange.field == field {
@@ -425,7 +425,7 @@ fn World.send_water(
     invariant every at, each in routes {
       (was, now) = ((old self).books(each), @books(each))
       if at < index {
-        is_added(was, now, parts[at], start + length + plan.delay(each))
+        is_added(was, now, parts[at], start + length + routing.delay(plan, each))
       } else {
         now == was
       }
@@ -455,13 +455,13 @@ fn World.send_part(
   claim every each in plan.exchanges {
     (was, now) = ((old self).books(each), @books(each))
     if each == route {
-      is_added(was, now, amount, start + length + plan.delay(each))
+      is_added(was, now, amount, start + length + routing.delay(plan, each))
     } else {
       now == was
     }
   }
 
   proof channel_names_differ(plan.exchanges, route)
-  arrival = start + plan.water_delay(route)
+  arrival = start + routing.water_delay(plan, route)
   @channels[channel_name(route)].send(arrival, arrival + length, amount)
 }

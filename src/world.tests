@@ -15,13 +15,13 @@ fn flow(edit world: World, plan: Season, amount: Amount) {
     Reading { name: "runoff", value: :water(amount) },
     Reading { name: "storage", value: :store(0) },
   ]
-  world.accept_outputs(plan, plan.models[1], wiring.find_all(plan)[1], 0, day, outputs)
+  world.accept_outputs(plan, plan.models[1], routing.wire_all(plan)[1], 0, day, outputs)
 }
 
 // The water that the atmosphere and the ocean are given by `end`.
 fn drawn_by(edit world: World, plan: Season, end: Seconds) -> (i128, i128) {
   levels: Map<Text, Values> = Map.of_pairs([("ocean", Map.of_pairs([("sea_temperature", "29")]))])
-  wirings = wiring.find_all(plan)
+  wirings = routing.wire_all(plan)
   up = world.draw_inputs(plan, plan.models[0], wirings[0], end, levels).1
   (up, world.draw_inputs(plan, plan.models[2], wirings[2], end, levels).1)
 }
