@@ -1,6 +1,6 @@
 import file_details
 import system { FakeDisk }
-import ./helpers { no_stores, short_season }
+import ./helpers { new_world, no_stores, short_season }
 import ./retries { Streak }
 import ./run_folder { Journal }
 import ./times { day }
@@ -17,7 +17,7 @@ fn below(folder: Path, name: Str) -> Path { folder.inside(name) else never }
 
 fn Draft.path(self) -> Path { below("run", @name) }
 
-fn world_at(time: Seconds) -> World { World { ..World.new(short_season()), time } }
+fn world_at(time: Seconds) -> World { World { ..new_world(), time } }
 
 fn saved_draft(time: Seconds) -> Draft {
   var draft = Draft.create(top(), short_season(), 1, time)

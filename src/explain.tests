@@ -1,4 +1,4 @@
-import ./helpers { short_season }
+import ./helpers { new_world, short_season }
 import ./times { day, hour }
 
 fn in_river(attempt: Size, time: Seconds, cause: Cause) -> Trouble {
@@ -33,7 +33,7 @@ test "the report leads with the earliest trouble, whichever attempt met it" {
 }
 
 test "the summary accounts for all the water" {
-  var world = World { ..World.new(short_season()), time: day }
+  var world = World { ..new_world(), time: day }
   world.channels["atmosphere.rain"].send(0, 10, 100)
   _ = world.channels["atmosphere.rain"].receive(4)
   expect finishing(world) == """
@@ -70,7 +70,7 @@ const rain_to_river = `{ "from": "atmosphere", "field": "rain", "to": "river" }`
 test "an output with several receivers has a line for each, in the models' order" {
   to_river = rain_to_river.replace(" }", `, "share": 3 }`)
   to_ocean = to_river.replace("river", "ocean")
-  expect finishing(World.new(short_season([(rain_to_river, "{to_ocean}, {to_river}")]))) == """
+  expect finishing(new_world(short_season([(rain_to_river, "{to_ocean}, {to_river}")]))) == """
     Finished at 0s.
     atmosphere.rain to river: 0 sent, 0 received
     atmosphere.rain to ocean: 0 sent, 0 received
@@ -81,5 +81,5 @@ test "an output with several receivers has a line for each, in the models' order
 
 test "a lone receiver's share makes no difference to the summary" {
   plan = short_season([(rain_to_river, rain_to_river.replace(" }", `, "share": 7 }`))])
-  expect finishing(World.new(plan)) == finishing(World.new(short_season()))
+  expect finishing(new_world(plan)) == finishing(new_world())
 }

@@ -4,10 +4,12 @@ import tasks
 import ./models { Models }
 import ./physics { Part }
 import ./protocol
+import ./routing
 import ./season { Season }
 import ./season_file
 import ./times { Seconds }
 import ./toy { Mischief, Toy }
+import ./world { World }
 
 const example: [u8] = embed "../examples/monsoon.json"
 
@@ -20,6 +22,8 @@ pub fn short_season(changes: [(Str, Str)] = []) -> Season {
 
 // The replacement that makes it a season with no stores.
 pub const no_stores: List<(Str, Str)> = [(`"store"`, `"level"`)]
+
+pub fn new_world(plan: Season = short_season()) -> World { World.new(plan, routing.wire_all(plan)) }
 
 // Adds up the values of the results' rows that have these columns.
 pub fn total(rows: Str, columns: Str) -> Int {

@@ -30,7 +30,8 @@ pub fn Attempt.start(plan: Season, number: Size) -> Attempt {
       and result.world.is_between_windows(plan)
   }
 
-  var attempt = Attempt { plan, number, world: World.new(plan), wirings: routing.wire_all(plan) }
+  wirings = routing.wire_all(plan)
+  var attempt = Attempt { plan, number, world: World.new(plan, wirings), wirings }
   tags = attempt.ask_all(:start, _ => :start)
   for index, model in plan.models {
     snapshot = attempt.await_snapshot(index, tags[index], :start)
@@ -272,14 +273,14 @@ fn Attempt.step(
 
   // Nothing is passed on or recorded unless it's from the reply to this request, and has been
   // checked against this model's ranges for this step.
-  claim before World.accept_outputs(_, _, _, _, _, _, outputs) {
+  claim before World.accept_outputs(_, _, _, _, outputs) {
     is_checked_reply(index, own, length, outputs)
   }
 
   claim if succeeds { is_checked_reply(index, own, length, result.outputs) }
 
   // Nor is anything passed on or recorded if it leaves the model beyond its tolerance.
-  claim before World.accept_outputs(world, _, _, _, _, _, _) { is_within_tolerance(world, own) }
+  claim before World.accept_outputs(world, _, _, _, _) { is_within_tolerance(world, own) }
   claim if succeeds { is_within_tolerance(@world, own) }
 
   // Its budget counts just what's recorded of the step, and no other budget changes.
@@ -329,9 +330,9 @@ fn Attempt.step(
   claim if succeeds { @has_counted(old self) }
 
   tag = @next_tag()
-  model = @plan.models[index]
   wired = @wirings[index]
-  (inputs, received) = @world.draw_inputs(@plan, model, wired, time + length, opening_values)
+  model = wired.model
+  (inputs, received) = @world.draw_inputs(wired, time + length, opening_values)
   task = Task.step(length, inputs, @world.values_of(model))
   outputs = @blaming(model, time, task, () => {
     models.send(index, tag, :step(time, length, inputs), model.timeout)
@@ -343,7 +344,7 @@ fn Attempt.step(
     @blaming(model, time, task, () => check_budget(model, @world.budgets[model.name]))
   }
 
-  @world.accept_outputs(@plan, model, wired, time, length, outputs)
+  @world.accept_outputs(wired, time, length, outputs)
   Step { model: model.name, start: time, length, inputs, outputs }
 }
 

@@ -5,25 +5,42 @@ part routing_spec
 import ./quantities { Share }
 import ./season { Exchange, Kind, Model, Name, Season }
 import ./shares
-import ./times { Seconds }
+import ./times { Length, Seconds }
 
-// One model's own exchanges. `routes` has a list for each of the model's outputs.
-pub data Wiring { inputs: List<Exchange>, routes: List<List<Exchange>> }
+// One model of a season, with its own exchanges.
+// - `plan` is that season, which only claims need.
+// - `routes` has a list for each of the model's outputs.
+// - `earlier` has the models whose turns come before its own.
+pub type Wiring {
+  pub readonly plan: ProofOnly<Season>,
+  pub readonly model: Model,
+  pub readonly inputs: List<Exchange>,
+  pub readonly routes: List<List<Exchange>>,
+  earlier: List<Name>,
+  window: Length,
+}
+  claim @is_sound()
 
+// Returns a Wiring for each model, in their order.
 pub fn wire_all(plan: Season) -> List<Wiring> {
   claim are_for(plan, result)
 
   by_output = exchanges_by_output(plan)
-  plan.models.map(model => wire(plan, model, by_output))
+  List.filled_by(plan.models.size, index => wire(plan, index, by_output))
 }
 
-fn wire(plan: Season, model: Model, by_output: Groups) -> Wiring {
-  proved require is_grouped_by_output(plan, by_output)
-  claim result.is_for(plan, model)
+fn wire(plan: Season, index: Size, by_output: Groups) -> Wiring {
+  proved require index < plan.models.size and is_grouped_by_output(plan, by_output)
+  claim identical(result.plan, plan) and identical(result.model, plan.models[index])
 
+  model = plan.models[index]
   Wiring {
+    plan: proof_only(plan),
+    model,
     inputs: plan.exchanges.filter(each => each.to == model.name),
     routes: model.outputs.map(output => find_routes(plan, model.name, output.name, by_output)),
+    earlier: plan.models[..index].map(each => copy each.name),
+    window: plan.window.seconds,
   }
 }
 
@@ -36,13 +53,11 @@ fn find_routes(plan: Season, sender: Name, field: Name, by_output: Groups) -> Li
 }
 
 // Water for a model that has already had its turn arrives one window later.
-pub fn water_delay(plan: Season, exchange: Exchange) -> Seconds {
-  proved require plan.is_consistent()
-  claim result == delay(plan, exchange)
+pub fn Wiring.water_delay(self, route: Exchange) -> Seconds {
+  proved require @plan.is_consistent() and route.from == @model.name
+  claim result == delay(@plan, route)
 
-  from =
-    plan.models.find_where(model => model.name == exchange.from) else panic("the sender is a model")
-  if plan.models[..from].any(model => model.name == exchange.to) { plan.window.seconds } else { 0 }
+  if @earlier.has(route.to) { @window } else { 0 }
 }
 
 // Exchanges, by the names of a model and a field.

@@ -24,6 +24,7 @@ pub spec fn routes(plan: Season, sender: Str, field: Str) -> [Exchange] {
   }
 
   own = plan.exchanges.filter(each => each.from == sender and each.field == field)
+  proof receivers_differ(plan.models, own)
   plan.models.filter_map(model => own.first_where(each => each.to == model.name))
 }
 
@@ -53,22 +54,47 @@ pub spec fn is_grouped_by_output(plan: Season, groups: Groups) -> Bool {
   }
 }
 
-pub spec fn Wiring.is_for(self, plan: Season, model: Model) -> Bool {
-  identical(@inputs, plan.exchanges.filter(each => each.to == model.name))
-    and @routes.size == model.outputs.size
-    and every at, output in model.outputs {
-      identical(@routes[at], routes(plan, model.name, output.name))
+// Each field is what the season has for one of its models.
+spec fn Wiring.is_sound(self) -> Bool {
+  has_its_place = any index, model in @plan.models {
+    identical(model, @model) and @earlier == @plan.models[..index].map(each => each.name)
+  }
+
+  has_its_place
+    and @window == @plan.window.seconds
+    and identical(@inputs, @plan.exchanges.filter(each => each.to == @model.name))
+    and @routes.size == @model.outputs.size
+    and every at, output in @model.outputs {
+      identical(@routes[at], routes(@plan, @model.name, output.name))
     }
 }
 
 pub spec fn are_for(plan: Season, wirings: [Wiring]) -> Bool {
-  wirings.size == plan.models.size
-    and every at, model in plan.models { wirings[at].is_for(plan, model) }
+  wirings.size == plan.models.size and every at, model in plan.models {
+    identical(wirings[at].plan, plan) and identical(wirings[at].model, model)
+  }
+}
+
+// Models with different names don't pick the same receiver's exchange.
+proof fn receivers_differ(models: [Model], own: [Exchange]) {
+  spec picked = models.filter_map(model => own.first_where(each => each.to == model.name))
+  claim every route in picked { models.any(model => model.name == route.to) }
+  claim if every i, a in models {
+    every j, b in models { i == j or a.name != b.name }
+  } {
+    every i, a in picked {
+      every j, b in picked { i == j or a.to != b.to }
+    }
+  }
+
+  decreases models.size
+
+  if models.size > 0 { receivers_differ(models[..models.size - 1], own) }
 }
 
 // A model is given each of its inputs once.
-pub proof fn inputs_differ(plan: Season, model: Model, wired: Wiring) {
-  require plan.is_consistent(), wired.is_for(plan, model)
+pub proof fn inputs_differ(wired: Wiring) {
+  require wired.plan.is_consistent()
   claim every i, a in wired.inputs {
     every j, b in wired.inputs {
       if a.field == b.field { i == j }

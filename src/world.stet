@@ -85,12 +85,11 @@ pub fn World.can_resume(self, plan: Season) -> Bool {
   })
 }
 
-pub fn World.new(plan: Season) -> World {
-  proved require plan.is_consistent()
+pub fn World.new(plan: Season, wirings: [Wiring]) -> World {
+  proved require plan.is_consistent() and routing.are_for(plan, wirings)
   claim result.time == 0 and result.fits(plan)
   claim every exchange in plan.exchanges { result.books(exchange).due == 0 }
 
-  wirings = routing.wire_all(plan)
   var world = World { time: 0, levels: Map(), channels: Map() }
   for index, model in plan.models {
     invariant every exchange in plan.exchanges {
@@ -231,13 +230,13 @@ pub spec fn World.drawn(
 // takes that water from the model's channels.
 pub fn World.draw_inputs(
   edit self,
-  plan: Season,
-  model: Model,
   wired: Wiring,
   end: Seconds,
   opening_values: Map<Text, Values>,
 ) -> (Values, i128) {
-  proved require @fits(plan) and wired.is_for(plan, model)
+  spec plan = wired.plan
+  spec model = wired.model
+  proved require @fits(plan)
   claim @fits(plan) and @time == old @time and identical(@levels, old @levels)
   claim every exchange in plan.exchanges {
     if exchange.to == model.name and plan.carries_water(exchange) {
@@ -263,13 +262,13 @@ pub fn World.draw_inputs(
 
     invariant received == wired.inputs[..index].sum(each => @drawn(old self, plan, model, each))
 
-    proof routing.inputs_differ(plan, model, wired)
+    proof routing.inputs_differ(wired)
     prove every each in wired.inputs[..index] {
       each.field != exchange.field and plan.exchanges.has(each)
     }
 
     spec before = self
-    if @draw_water(plan, exchange, end) is some(amount) {
+    if @draw_water(wired, exchange, end) is some(amount) {
       inputs[exchange.field] = "{amount}"
       received += amount
     } else {
@@ -301,7 +300,8 @@ proof fn totals_stay(plan: Season, before: World, after: World) {
 }
 
 // Takes what has flowed by `end` from an exchange, or returns none if it isn't water.
-fn World.draw_water(edit self, plan: Season, exchange: Exchange, end: Seconds) -> i128? {
+fn World.draw_water(edit self, wired: Wiring, exchange: Exchange, end: Seconds) -> i128? {
+  spec plan = wired.plan
   proved require @fits(plan) and plan.exchanges.has(exchange)
   claim @fits(plan) and identical(self, World { ..old self, channels: @channels })
   claim (result is not none) == plan.carries_water(exchange)
@@ -349,20 +349,17 @@ pub spec fn World.is_idle(self, before: World, plan: Season, exchange: Exchange)
 
 pub fn World.accept_outputs(
   edit self,
-  plan: Season,
-  model: Model,
   wired: Wiring,
   start: Seconds,
   length: Length,
   outputs: [Reading],
 ) {
-  proved require @fits(plan)
-    and wired.is_for(plan, model)
-    and readings.are_for(model.outputs, outputs)
-  proved require plan.models.any(each => identical(each, model))
+  spec plan = wired.plan
+  spec sender = wired.model.name
+  proved require @fits(plan) and readings.are_for(wired.model.outputs, outputs)
   claim @fits(plan) and @time == old @time and identical(@budgets, old @budgets)
   claim every exchange in plan.exchanges {
-    if exchange.from == model.name and plan.carries_water(exchange) {
+    if exchange.from == sender and plan.carries_water(exchange) {
       @is_filled(old self, plan, exchange, readings.water(outputs, exchange.field), start + length)
     } else {
       @is_idle(old self, plan, exchange)
@@ -372,7 +369,7 @@ pub fn World.accept_outputs(
   for index, Reading { name, value } in outputs {
     invariant @fits(plan) and @time == old @time
     invariant every exchange in plan.exchanges {
-      if exchange.from == model.name
+      if exchange.from == sender
           and plan.carries_water(exchange)
           and outputs[..index].any(each => each.name == exchange.field) {
         amount = readings.water(outputs, exchange.field)
@@ -383,36 +380,41 @@ pub fn World.accept_outputs(
     }
 
     match value {
-      :level(level) => @levels[model.name][name] = level
-      :store(amount) => @stores[model.name][name] = amount
+      :level(level) => @levels[wired.model.name][name] = level
+      :store(amount) => @stores[wired.model.name][name] = amount
       :gain(_) | :loss(_) => {}  // Only the budget counts these.
-      :water(amount) =>
-        @send_water(plan, model.name, name, wired.routes[index], start, length, amount)
+      :water(amount) => @send_water(wired, index, start, length, amount)
     }
   }
 }
 
-// Divides what one output sent in a step among its channels.
+// Divides what the model's output at `position` sent in a step among its channels.
 fn World.send_water(
   edit self,
-  plan: Season,
-  sender: Str,
-  field: Str,
-  routes: [Exchange],
+  wired: Wiring,
+  position: Size,
   start: Seconds,
   length: Length,
   amount: Amount,
 ) {
-  proved require @fits(plan) and identical(routes, routing.routes(plan, sender, field))
+  spec plan = wired.plan
+  proved require @fits(plan) and position < wired.model.outputs.size
   claim @fits(plan) and identical(self, World { ..old self, channels: @channels })
   claim every exchange in plan.exchanges {
-    if exchange.from == sender and exchange.field == field {
+    if exchange.from == wired.model.name and exchange.field == wired.model.outputs[position].name {
       @is_filled(old self, plan, exchange, amount, start + length)
     } else {
       @is_idle(old self, plan, exchange)
     }
   }
 
+  routes = wired.routes[position]
+  prove identical(
+    routes,
+    routing.routes(plan, wired.model.name, wired.model.outputs[position].name),
+  )
+  prove every each in routes { plan.exchanges.has(each) and each.from == wired.model.name }
+  prove every at, each in routes { routes.find(each) == at }
   so_far = routes.sum(route => @channels[channel_name(route)].sent)
   prove so_far == routes.sum(route => @books(route).sent)
   parts = shares.divide(so_far, amount, routes.map(route => route.weight()))
@@ -431,26 +433,26 @@ fn World.send_water(
       }
     }
 
-    @send_part(plan, route, start, length, parts[index])
+    @send_part(wired, route, start, length, parts[index])
   }
 
   prove routes.map(route => @books(route).sent - (old self).books(route).sent) == parts
   prove routes.sum(route => @books(route).sent - (old self).books(route).sent) == amount
   prove routes.sum(route => @books(route).sent) == so_far + amount
-  prove every at, each in routes { routes.find(each) == at }
   prove every each in routes { @has_shared(old self, plan, each, amount) }
   proof totals_stay(plan, old self, self)
 }
 
 fn World.send_part(
   edit self,
-  plan: Season,
+  wired: Wiring,
   route: Exchange,
   start: Seconds,
   length: Length,
   amount: Amount,
 ) {
-  proved require @fits(plan) and plan.exchanges.has(route)
+  spec plan = wired.plan
+  proved require @fits(plan) and plan.exchanges.has(route) and route.from == wired.model.name
   claim @fits(plan) and identical(self, World { ..old self, channels: @channels })
   claim every each in plan.exchanges {
     (was, now) = ((old self).books(each), @books(each))
@@ -462,6 +464,6 @@ fn World.send_part(
   }
 
   proof channel_names_differ(plan.exchanges, route)
-  arrival = start + routing.water_delay(plan, route)
+  arrival = start + wired.water_delay(route)
   @channels[channel_name(route)].send(arrival, arrival + length, amount)
 }
