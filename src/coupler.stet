@@ -81,7 +81,7 @@ fn Coupler.run(edit self) -> Outcome {
     checkpoint = @checkpoints.latest_sound()
     if checkpoint is some(Checkpoint { world, .. }) {
       @journal.streak.note_checkpoint(world.time)
-      if world.time >= @plan.length.seconds { return :finished(explain.finishing(world)) }
+      if world.time >= @plan.length.seconds { return :finished(explain.finishing(@plan, world)) }
     }
 
     if not @journal.streak.allows_attempt(@plan.retries) { return :gave_up(@give_up()) }
@@ -200,7 +200,7 @@ fn Coupler.run_to_end(edit self, checkpoint: Checkpoint?) -> Text {
     }
   }
 
-  explain.finishing(attempt.world)
+  explain.finishing(@plan, attempt.world)
 }
 
 // Runs to the next checkpoint, and commits it.

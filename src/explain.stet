@@ -4,7 +4,7 @@ import ./protocol { values_text }
 import ./season { Season }
 import ./times { Seconds, show }
 import ./trouble { Cause, Trouble }
-import ./world { World }
+import ./world { World, channel_name }
 
 // One line, such as "river, in the step from 3d to 3d3h: it was killed by signal 9".
 pub fn trouble_line(trouble: Trouble) -> Text { "{place(trouble)}: {cause_text(trouble.cause)}" }
@@ -101,17 +101,30 @@ pub fn giving_up(plan: Season, troubles: [Trouble], checkpoint: Seconds, log_tai
   text
 }
 
-pub fn finishing(world: World) -> Text {
+pub fn finishing(plan: Season, world: World) -> Text {
   var text = "Finished at {show(world.time)}.\n"
-  titles = world.titles()
+  short_titles = lone_receivers_titles(plan)
   for name, channel in world.channels {
-    text.add("{titles[name]}: {channel.sent} sent, {channel.received} received")
+    title = short_titles.get(name) else name
+    text.add("{title}: {channel.sent} sent, {channel.received} received")
     if channel.in_transit() > 0 { text.add(", {channel.in_transit()} still on its way") }
     text.add("\n")
   }
 
   for model, budget in world.budgets { text.add("{model} budget: {budget_text(budget)}\n") }
   text
+}
+
+// The summary calls a channel by its name, except that it never names a lone receiver, even one
+// that has a share. Returns the titles of those channels, by their names.
+fn lone_receivers_titles(plan: Season) -> Map<Text, Text> {
+  var titles = Map<Text, Text>()
+  with_shares = plan.exchanges.filter(each => each.share is not none)
+  for output, exchanges in with_shares.group_by(each => "{each.from}.{each.field}") {
+    if exchanges is [lone] { titles[channel_name(lone)] = output }
+  }
+
+  titles
 }
 
 fn budget_text(budget: Budget) -> Text {

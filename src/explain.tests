@@ -36,7 +36,7 @@ test "the summary accounts for all the water" {
   var world = World { ..new_world(), time: day }
   world.channels["atmosphere.rain"].send(0, 10, 100)
   _ = world.channels["atmosphere.rain"].receive(4)
-  expect finishing(world) == """
+  expect finishing(short_season(), world) == """
     Finished at 1d.
     atmosphere.rain: 100 sent, 40 received, 60 still on its way
     river.runoff: 0 sent, 0 received
@@ -70,7 +70,8 @@ const rain_to_river = `{ "from": "atmosphere", "field": "rain", "to": "river" }`
 test "an output with several receivers has a line for each, in the models' order" {
   to_river = rain_to_river.replace(" }", `, "share": 3 }`)
   to_ocean = to_river.replace("river", "ocean")
-  expect finishing(new_world(short_season([(rain_to_river, "{to_ocean}, {to_river}")]))) == """
+  plan = short_season([(rain_to_river, "{to_ocean}, {to_river}")])
+  expect finishing(plan, new_world(plan)) == """
     Finished at 0s.
     atmosphere.rain to river: 0 sent, 0 received
     atmosphere.rain to ocean: 0 sent, 0 received
@@ -81,5 +82,5 @@ test "an output with several receivers has a line for each, in the models' order
 
 test "a lone receiver's share makes no difference to the summary" {
   plan = short_season([(rain_to_river, rain_to_river.replace(" }", `, "share": 7 }`))])
-  expect finishing(new_world(plan)) == finishing(new_world())
+  expect finishing(plan, new_world(plan)) == finishing(short_season(), new_world())
 }

@@ -122,20 +122,9 @@ pub fn World.can_resume(self, plan: Season) -> Bool {
   })
 }
 
-// A name such as "sky.rain", or "sky.rain to land" if the exchange has a share.
-fn channel_name(exchange: Exchange) -> Text {
+// A name such as "sky.rain", or "sky.rain to land" if the exchange has a share. Manifests have
+// these names, so they can't change.
+pub fn channel_name(exchange: Exchange) -> Text {
   Exchange { from, field, to, share } = exchange
   if share is none { "{from}.{field}" } else { "{from}.{field} to {to}" }
-}
-
-// What the summary calls each channel. It names the receiver only if the output has several.
-pub fn World.titles(self) -> Map<Text, Text> {
-  var titles = Map<Text, Text>()
-  for output, names in @channels.keys().group_by(name => Text(name.cut(' ').0)) {
-    for name in names {
-      titles[name] = if names.size > 1 { name } else { output }
-    }
-  }
-
-  titles
 }
