@@ -25,8 +25,8 @@ fn cause_text(cause: Cause) -> Text {
       "{name} was {abridged(value)}, and must be {expected}"
     :rejected(:missing(name)) => "its reply had no {name}"
     :rejected(:undeclared(name)) => "its reply had {abridged(name)}, which wasn't expected there"
-    :changed(name, was, now) => "{name} was {now}, but had been {was} at that same time"
-    :store_changed(name, was, now) => "{name} was {now}, but had been {was} at that same time"
+    :changed(name, was, now) => change_text(name, was, now)
+    :store_changed(name, was, now) => change_text(name, was, now)
     :unbalanced(unexplained, tolerance, _) =>
       "its water budget was off by {unexplained}, and its tolerance is {tolerance}"
     :refused(reason) => "it said \"{reason}\""
@@ -36,6 +36,10 @@ fn cause_text(cause: Cause) -> Text {
     :exited(code) => "it exited with code {code}"
     :killed(signal) => "it was killed by signal {signal}"
   }
+}
+
+fn change_text<T: Shown>(name: Str, was: T, now: T) -> Text {
+  "{name} was {now}, but had been {was} at that same time"
 }
 
 const max_quoted_bytes = 200
@@ -61,15 +65,15 @@ pub fn giving_up(plan: Season, troubles: [Trouble], checkpoint: Seconds, log_tai
   first = origin(troubles)
   var text = "Gave up after {troubles.size.with_noun("failed attempt", "failed attempts")}.\n\n"
   text.add("The trouble began with {trouble_line(first)}.\n")
-  if first.task is :step(_, inputs, levels_before) {
+  if first.task is :step(_, inputs, values_before) {
     for exchange in plan.exchanges {
       if exchange.to == first.model and inputs.get(exchange.field) is some(value) {
         text.add("  It was given {exchange.field}={value} by {exchange.from}.\n")
       }
     }
 
-    if not levels_before.is_empty() {
-      text.add("  Before that step it had{values_text(levels_before)}.\n")
+    if not values_before.is_empty() {
+      text.add("  Before that step it had{values_text(values_before)}.\n")
     }
   }
 

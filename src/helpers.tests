@@ -35,7 +35,7 @@ pub type FakeModels {
   pub mischief: Map<Part, Mischief>,
   pub parts: List<Part> = [:atmosphere, :river, :ocean],
   pub deletes_its_save: Part? = none,
-  // What the river says in place of its levels when it's set to these times, until it saves again.
+  // What the river says in place of its store when it's set to these times, until it saves again.
   pub river_wakes_with: Map<Seconds, Text> = Map(),
   pub time_to_die: Duration = 0s,
   running: List<Running> = [],

@@ -432,27 +432,31 @@ fn Attempt.confirm(self, index: Size, tag: Tag, task: Task) {
 
   model = @plan.models[index]
   Snapshot { levels, stores } = @await_snapshot(index, tag, task)
-  for name, now in levels {
-    invariant every done, level in levels {
-      _rest.has(done) or (@world.levels.get(model.name) is some(known) and known.get(done) == level)
-    }
+  @blaming(model, @world.time, task, () => {
+    check_unchanged(model, levels, @world.levels, (name, was, now) => :changed(name, was, now))
+    check_unchanged(
+      model,
+      stores,
+      @world.stores,
+      (name, was, now) => :store_changed(name, was, now),
+    )
+  })
+}
 
-    was = @world.levels[model.name][name]
-    if now != was {
-      fail @trouble(model, @world.time, task, :changed(name, was, now))
-    }
+// Fails with the `change` of the first value that isn't what `known` has for this model.
+fn check_unchanged<T: Equal + Copy>(
+  model: Model,
+  reported: Map<Text, T>,
+  known: Map<Text, Map<Text, T>>,
+  change: fn(Str, T, T) -> Cause,
+) {
+  claim if succeeds {
+    every name, now in reported { known.get(model.name) is some(own) and own.get(name) == now }
   }
 
-  for name, now in stores {
-    invariant every done, amount in stores {
-      _rest.has(done)
-        or (@world.stores.get(model.name) is some(known) and known.get(done) == amount)
-    }
-
-    was = @world.stores[model.name][name]
-    if now != was {
-      fail @trouble(model, @world.time, task, :store_changed(name, was, now))
-    }
+  for name, now in reported {
+    was = known[model.name][name]
+    if now != was { fail change(name, was, now) }
   }
 }
 

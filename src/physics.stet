@@ -26,7 +26,7 @@ pub fn State.new(part: Part) -> State {
   }
 }
 
-pub fn State.levels(self) -> Values {
+pub fn State.levels_and_stores(self) -> Values {
   match self {
     :atmosphere(vapor) => Map.of_pairs([("vapor", "{vapor}")])
     :river(storage) => Map.of_pairs([("storage", "{storage}")])
@@ -69,7 +69,7 @@ pub fn State.step(edit self, time: Seconds, length: Length, inputs: Values) -> V
     }
   }
 
-  for name, value in @levels() { outputs[name] = value }
+  for name, value in @levels_and_stores() { outputs[name] = value }
   outputs
 }
 

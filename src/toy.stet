@@ -64,7 +64,7 @@ fn Toy.spoil_step(edit self, fault: Fault, tag: Tag, reply: Reply) -> Action {
     :spike => :say(reply_line(tag, with_first_value(reply, "900000000000000000")))
     :leak => {
       @saved.state.leak()
-      :say(reply_line(tag, with_values(reply, @saved.state.levels())))
+      :say(reply_line(tag, with_values(reply, @saved.state.levels_and_stores())))
     }
     :garble => :say("forrtl: severe (174)\n")
     :crash => :crash
@@ -136,7 +136,7 @@ fn Toy.obey(edit self, request: Request) -> protocol.Values {
     }
   }
 
-  @saved.state.levels()
+  @saved.state.levels_and_stores()
 }
 
 fn Toy.check_clock(self, time: Seconds) {

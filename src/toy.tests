@@ -58,8 +58,8 @@ test "a restored toy goes on exactly as the saved one does" {
   io.make_folders("run/saved")
   var first = Toy.new(part, "run"), second = Toy.new(part, "run")
   _ = first.answer(:step(0, 600_000, inputs))
-  levels = first.answer(:save(600_000, "saved"))
-  expect levels is :ok(_) and second.answer(:restore(600_000, "saved")) == levels
+  reply = first.answer(:save(600_000, "saved"))
+  expect reply is :ok(_) and second.answer(:restore(600_000, "saved")) == reply
   expect second.answer(:step(600_000, 60, inputs)) == first.answer(:step(600_000, 60, inputs))
 }
 
@@ -110,5 +110,5 @@ test "a leak takes half of what's held at the end of its step, for good, and not
   var expected = outputs
   expected[name] = "{if part is :atmosphere { half } else { half.floor() }}"
   expect leaky.act(tag, :step(0, 3600, inputs)) == :say(reply_line(tag, :ok(expected)))
-  expect leaky.saved.state.levels()[name] == expected[name]
+  expect leaky.saved.state.levels_and_stores()[name] == expected[name]
 }

@@ -10,11 +10,15 @@ pub data Trouble { attempt: Size, model: Text, time: Seconds, task: Task, cause:
 
 pub Trouble is Json
 
-pub type Task = start | restore | step(length: Length, inputs: Values, levels_before: Values) | save
+// A step's `values_before` are the model's levels and stores as it began.
+pub type Task = start | restore | step(length: Length, inputs: Values, values_before: Values) | save
 
+// `changed` is a level that moved though no time had passed, and `store_changed` is a store that
+// did. They can't be one case, since journal.json has both names, with floats in the first and in
+// the second whole numbers that a float would round.
 pub type Cause =
   | rejected(Rejection)
-  | changed(name: Text, was: F64, now: F64)  // A level moved, though no time had passed.
+  | changed(name: Text, was: F64, now: F64)
   | store_changed(name: Text, was: Amount, now: Amount)
   | unbalanced(unexplained: i128, tolerance: i128, balanced_at: Seconds)
   | refused(reason: Text)

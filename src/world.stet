@@ -27,7 +27,8 @@ pub data World {
   budgets: Map<Text, Budget> = Map(),
 }
 
-// A manifest's checksum covers this JSON, so a season with no stores is written as it always was.
+// A manifest's checksum covers this JSON, so its shape can't change. That's why levels and stores
+// are two maps, and why a season with no stores is written with no `stores` or `budgets`.
 pub World is Json { omits_defaults = true }
 
 // Returns the World before any model has started, with an empty channel for each exchange of water.
