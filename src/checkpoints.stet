@@ -11,6 +11,7 @@ import system
 import ./quantities { Share }
 import ./results
 import ./run_folder { RunFolder }
+import ./scratch
 import ./season { Season }
 import ./signals
 import ./times { Seconds }
@@ -79,7 +80,7 @@ pub fn Draft.create(top: RunFolder, plan: Season, attempt: Size, time: Seconds) 
   }
 
   top.check()
-  name = "{run_folder.scratch(attempt)}/{times.show(time)}"
+  name = "{scratch.folder_for(attempt)}/{times.show(time)}"
   for model in plan.models {
     top.files.make_folders("{name}/models/{model.name}", durable: false)
   }

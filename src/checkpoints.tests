@@ -1,8 +1,8 @@
 import file_details
 import system { FakeDisk }
 import ./helpers { new_world, no_stores, short_season }
+import ./journal { Journal }
 import ./retries { Streak }
-import ./run_folder { Journal }
 import ./times { day }
 import ./water
 

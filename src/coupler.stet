@@ -5,10 +5,13 @@ import system
 import tasks
 import ./checkpoints { BadSave, Checkpoint, Checkpoints, Draft }
 import ./explain
+import ./journal { Journal }
 import ./lockstep { Attempt }
+import ./logs
 import ./models { Interrupted, Models }
 import ./retries { Streak, past, step_after }
-import ./run_folder { Journal, RunFolder }
+import ./run_folder { RunFolder }
+import ./scratch
 import ./season { Season }
 import ./signals
 import ./times
@@ -40,7 +43,7 @@ fn resume(top: RunFolder, plan: Season) -> Outcome {
 
   top.files.remove(run_folder.report_file)
   outcome = coupler.run()
-  run_folder.clear_scratch(top)
+  scratch.clear(top)
   outcome
 }
 
@@ -87,7 +90,7 @@ fn Coupler.run(edit self) -> Outcome {
     if not @journal.streak.allows_attempt(@plan.retries) { return :gave_up(@give_up()) }
     @journal.attempts += 1
     @journal.save(@top)
-    run_folder.clear_scratch(@top)
+    scratch.clear(@top)
     summary = @attempt(checkpoint) catch Trouble(trouble) {
       @note(trouble)
       continue
@@ -285,7 +288,7 @@ fn Coupler.note(edit self, trouble: Trouble) {
   must_go_back = @journal.streak.condemns_checkpoint(trouble)
   @journal.streak.add(trouble)
   @journal.save(@top)
-  run_folder.log_trouble(@top, line)
+  logs.add_trouble(@top, line)
   if must_go_back {
     @checkpoints.pass_over_latest("{trouble.model} couldn't get its state back from it")
   }
@@ -295,7 +298,7 @@ fn Coupler.note(edit self, trouble: Trouble) {
 fn Coupler.give_up(edit self) -> Text {
   troubles = @journal.streak.troubles
   first = explain.origin(troubles)
-  log_tail = run_folder.log_tail(@top, first.attempt, first.model)
+  log_tail = logs.tail(@top, first.attempt, first.model)
   report = explain.giving_up(@plan, troubles, @checkpoints.end_of_results(), log_tail)
   @top.files.save(@top.find(run_folder.report_file), report)
   @journal.streak = Streak.new()

@@ -6,8 +6,10 @@ import net
 import system
 import tasks
 import unix
+import ./logs
 import ./models { Models }
 import ./run_folder { RunFolder }
+import ./scratch
 import ./season { Model, Season }
 
 // In a command, this word stands for the coupler's own program, which has the toy models.
@@ -94,11 +96,11 @@ data StartFailure { reason: Text }
 
 fn Processes.start(self, attempt: Size, model: Model) -> Running {
   // Each attempt has pipes of its own, so nothing that an earlier one left unread can be in them.
-  folder = run_folder.scratch(attempt)
+  folder = scratch.folder_for(attempt)
   @top.files.make_folders(folder, durable: false)
   requests = open_new_pipe(@top.path_of("{folder}/{model.name}.requests"))
   replies = open_new_pipe(@top.path_of("{folder}/{model.name}.replies"))
-  log = run_folder.log_file(@top, attempt, model.name)
+  log = logs.model_file(@top, attempt, model.name)
   @top.files.make_folders(@top.find("logs"), durable: false)
 
   // exec.start would blame a failure on the program.

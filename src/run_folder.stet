@@ -1,11 +1,9 @@
-// A run's folder, and what it keeps there apart from checkpoints and results.
+// Keeps a run in the folder that it began in, and other runs out of it.
 import error
 import file_details
 import file_trees
 import io
-import json { Json }
 import tasks
-import ./retries { Streak }
 
 // The folder that a run began in. It's held open, so that `files` can't come to mean another.
 //
@@ -106,64 +104,6 @@ pub fn RunFolder.find(self, name: Str) -> Text { follow_link(@path, @files, name
 fn follow_link(path: Path, files: io.Folder, name: Str) -> Text {
   if files.stat(name)?.kind is not some(:link) { return name }
   file_details.resolve_inside_text(path, name, :follow) catch e { fail files.error(name, e.reason) }
-}
-
-// It's saved before each attempt, so that no two share a number even if the coupler is killed.
-pub data Journal { attempts: Size, streak: Streak }
-
-Journal is Json { is_saved = true }
-
-pub fn Journal.load(top: RunFolder) -> Journal {
-  source = top.files.read(top.find("journal.json")) catch io.Error { reason: :missing, .. } {
-    return Journal { attempts: 0, streak: Streak.new() }
-  }
-
-  json.decode_saved<Journal>(source) catch e { fail error.other("journal.json is damaged: {e}") }
-}
-
-pub fn Journal.save(self, top: RunFolder) {
-  top.check()
-  top.files.save(top.find("journal.json"), json.pretty(json.encode(self)))
-}
-
-// Where an attempt has its pipes and drafts.
-pub fn scratch(attempt: Size) -> Text { "scratch/{attempt}" }
-
-pub fn clear_scratch(top: RunFolder) {
-  top.check()
-  top.files.remove_tree("scratch", durable: false) catch io.Error { reason: :denied, .. } {
-    allow_removal(top.files, "scratch")
-    top.files.remove_tree("scratch", durable: false)
-  }
-}
-
-// Gives the owner full rights to a folder and all those below it. It follows no link, and changes
-// no file, since that may be a hard link to one of the researcher's.
-fn allow_removal(files: io.Folder, tree: Str) {
-  file_details.set_metadata(files, tree, mode: 0o700)
-  _ = files.walk(tree, below => {
-    file_details.set_metadata(files, "{tree}/{below}", mode: 0o700)
-    true
-  })
-}
-
-pub fn log_file(top: RunFolder, attempt: Size, model: Str) -> Text {
-  "{top.find("logs")}/{attempt}-{model}.log"
-}
-
-// The last few lines that a model printed.
-pub fn log_tail(top: RunFolder, attempt: Size, model: Str) -> List<Text> {
-  log = top.files.open(log_file(top, attempt, model)) catch io.Error { reason: :missing, .. } {
-    return []
-  }
-
-  tail = log.reader(at: max(log.size() - 2000, 0)).read_all().utf8_lossy()
-  tail.lines().filter(line => not line.is_blank()).last_items(5).map(line => Text(line))
-}
-
-// Keeps a record of every trouble, including those that a retry got past.
-pub fn log_trouble(top: RunFolder, line: Str) {
-  top.files.append_lines(top.find("troubles.log"), "{line}\n")
 }
 
 pub const report_file = "report.txt"

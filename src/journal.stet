@@ -1,0 +1,24 @@
+// What one run hands on to the next in its folder: the count of attempts, and the current troubles.
+import error
+import io
+import json { Json }
+import ./retries { Streak }
+import ./run_folder { RunFolder }
+
+// It's saved before each attempt, so that no two share a number even if the coupler is killed.
+pub data Journal { attempts: Size, streak: Streak }
+
+Journal is Json { is_saved = true }
+
+pub fn Journal.load(top: RunFolder) -> Journal {
+  source = top.files.read(top.find("journal.json")) catch io.Error { reason: :missing, .. } {
+    return Journal { attempts: 0, streak: Streak.new() }
+  }
+
+  json.decode_saved<Journal>(source) catch e { fail error.other("journal.json is damaged: {e}") }
+}
+
+pub fn Journal.save(self, top: RunFolder) {
+  top.check()
+  top.files.save(top.find("journal.json"), json.pretty(json.encode(self)))
+}

@@ -1,0 +1,22 @@
+// What the models printed, and the record of failed attempts.
+import io
+import ./run_folder { RunFolder }
+
+pub fn model_file(top: RunFolder, attempt: Size, model: Str) -> Text {
+  "{top.find("logs")}/{attempt}-{model}.log"
+}
+
+// The last few lines that a model printed.
+pub fn tail(top: RunFolder, attempt: Size, model: Str) -> List<Text> {
+  log = top.files.open(model_file(top, attempt, model)) catch io.Error { reason: :missing, .. } {
+    return []
+  }
+
+  ending = log.reader(at: max(log.size() - 2000, 0)).read_all().utf8_lossy()
+  ending.lines().filter(line => not line.is_blank()).last_items(5).map(line => Text(line))
+}
+
+// Keeps a record of every trouble, including those that a retry got past.
+pub fn add_trouble(top: RunFolder, line: Str) {
+  top.files.append_lines(top.find("troubles.log"), "{line}\n")
+}
