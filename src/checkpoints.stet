@@ -10,7 +10,7 @@ import sha256
 import system
 import ./quantities { Share }
 import ./results
-import ./run_folder { RunFolder }
+import ./run_folder { RunFolder, checkpoints_folder, results_file, set_aside_folder }
 import ./scratch
 import ./season { Season }
 import ./signals
@@ -203,7 +203,7 @@ pub data OtherSeason {}
 pub fn Checkpoints.open(top: RunFolder, plan: Season) -> Checkpoints {
   claim if succeeds { identical(result.plan, plan) }
 
-  folder = top.find("checkpoints")
+  folder = top.find(checkpoints_folder)
   top.files.make_folders(folder)
   found = top.files.list_names(folder).filter_map(name => time_of(name)).sorted()
   var checkpoints = Checkpoints { top: top.duplicate(), folder, plan, chain: [] }
@@ -231,7 +231,7 @@ fn time_of(name: Str) -> Seconds? {
 // `models_folder` is relative to the run's folder.
 pub data Checkpoint { world: World, models_folder: Text }
 
-fn models_folder(time: Seconds) -> Text { "checkpoints/{times.show(time)}/models" }
+fn models_folder(time: Seconds) -> Text { "{checkpoints_folder}/{times.show(time)}/models" }
 
 // Returns the latest checkpoint whose files are as they were saved. Those after it are withdrawn,
 // unless one that was only passed over still depends on their rows.
@@ -287,7 +287,7 @@ fn Checkpoints.withdraw_passed_over(edit self) {
 
 // It may hold days of computing, so it's kept for the researcher to look at.
 fn Checkpoints.set_aside(self, time: Seconds, reason: Str) {
-  folder = @top.find("set-aside")
+  folder = @top.find(set_aside_folder)
   @top.files.make_folders(folder)
   var copy_number = 1
   while @top.files.exists("{folder}/{times.show(time)}.{copy_number}") { copy_number += 1 }
@@ -382,14 +382,14 @@ fn Checkpoints.add(edit self, sealed: Str, time: Seconds) {
 }
 
 fn Checkpoints.append_results(self, time: Seconds) {
-  file = @top.files.open_to_write(@top.find("results.csv"), create: false)
+  file = @top.files.open_to_write(@top.find(results_file), create: false)
   @open_rows(time).read_with(rows => file.add(rows))
   file.sync()
 }
 
 fn Checkpoints.rewrite_results(self) {
   @top.check()  // Finding out what's sound may have taken a long time.
-  @top.files.save_with(@top.find("results.csv"), add => {
+  @top.files.save_with(@top.find(results_file), add => {
     add(results.csv_header)
     for time in @chain { @open_rows(time).read_with(rows => add(rows)) }
   })

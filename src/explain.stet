@@ -1,9 +1,10 @@
 // Puts troubles and results into words for the researcher.
 import ./budget { Budget }
 import ./protocol { values_text }
+import ./run_folder
 import ./season { Season }
 import ./times { Seconds, show }
-import ./trouble { Cause, Trouble }
+import ./trouble { Cause, Trouble, max_quoted_bytes }
 import ./world { World, channel_name }
 
 // One line, such as "river, in the step from 3d to 3d3h: it was killed by signal 9".
@@ -41,8 +42,6 @@ fn cause_text(cause: Cause) -> Text {
 fn change_text<T: Shown>(name: Str, was: T, now: T) -> Text {
   "{name} was {now}, but had been {was} at that same time"
 }
-
-const max_quoted_bytes = 200
 
 // One word of a model's reply can be a mebibyte long.
 fn abridged(word: Str) -> Text {
@@ -98,7 +97,8 @@ pub fn giving_up(plan: Season, troubles: [Trouble], checkpoint: Seconds, log_tai
     "\nThe results are sound up to {show(checkpoint)}, and another run goes on from there.\n"
   )
   if troubles.last()?.task is some(:restore) {
-    text.add("If checkpoints/{show(checkpoint)} is at fault, and not the model, move it away.\n")
+    folder = "{run_folder.checkpoints_folder}/{show(checkpoint)}"
+    text.add("If {folder} is at fault, and not the model, move it away.\n")
     text.add("Another run then goes on from the one before.\n")
   }
 

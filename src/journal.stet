@@ -2,8 +2,9 @@
 import error
 import io
 import json { Json }
+import system
 import ./retries { Streak }
-import ./run_folder { RunFolder }
+import ./run_folder { RunFolder, journal_file }
 
 // It's saved before each attempt, so that no two share a number even if the coupler is killed.
 pub data Journal { attempts: Size, streak: Streak }
@@ -11,14 +12,16 @@ pub data Journal { attempts: Size, streak: Streak }
 Journal is Json { is_saved = true }
 
 pub fn Journal.load(top: RunFolder) -> Journal {
-  source = top.files.read(top.find("journal.json")) catch io.Error { reason: :missing, .. } {
+  source = top.files.read(top.find(journal_file)) catch io.Error { reason: :missing, .. } {
     return Journal { attempts: 0, streak: Streak.new() }
   }
 
-  json.decode_saved<Journal>(source) catch e { fail error.other("journal.json is damaged: {e}") }
+  json.decode_saved<Journal>(source) catch e {
+    fail error.other("{system.unquoted_line(journal_file)} is damaged: {e}")
+  }
 }
 
 pub fn Journal.save(self, top: RunFolder) {
   top.check()
-  top.files.save(top.find("journal.json"), json.pretty(json.encode(self)))
+  top.files.save(top.find(journal_file), json.pretty(json.encode(self)))
 }

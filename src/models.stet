@@ -4,7 +4,7 @@ import io
 import tasks
 import ./protocol { Request, Tag, Values }
 import ./quantities { Timeout }
-import ./trouble { Cause }
+import ./trouble { Cause, max_quoted_bytes }
 
 // The models of one attempt. Each is known by its position in the season.
 pub port Models {
@@ -81,4 +81,4 @@ fn give_up_waiting(timeout: Timeout) -> never {
 
 fn broken_pipe() -> error.Error { error.other("a model's pipe broke") }
 
-fn excerpt(line: Str) -> Text { line.first_bytes(200) }
+fn excerpt(line: Str) -> Text { line.first_bytes(max_quoted_bytes) }

@@ -100,11 +100,9 @@ fn Processes.start(self, attempt: Size, model: Model) -> Running {
   @top.files.make_folders(folder, durable: false)
   requests = open_new_pipe(@top.path_of("{folder}/{model.name}.requests"))
   replies = open_new_pipe(@top.path_of("{folder}/{model.name}.replies"))
-  log = logs.model_file(@top, attempt, model.name)
-  @top.files.make_folders(@top.find("logs"), durable: false)
 
-  // exec.start would blame a failure on the program.
-  _ = @top.files.open_to_write(log, durable: false)
+  // exec.start could make the log, but would blame a failure on the program.
+  log = logs.create(@top, attempt, model.name)
 
   full_folder = "{@top.real_path}/{folder}"
   options = exec.Start {

@@ -5,7 +5,19 @@ import file_trees
 import io
 import tasks
 
+// The names at the top of a run's folder.
+const lock_file = "lock"
+pub const journal_file = "journal.json"
+pub const results_file = "results.csv"
+pub const troubles_file = "troubles.log"
+pub const report_file = "report.txt"
+pub const checkpoints_folder = "checkpoints"
+pub const set_aside_folder = "set-aside"
+pub const logs_folder = "logs"
+pub const scratch_folder = "scratch"
+
 // The folder that a run began in. It's held open, so that `files` can't come to mean another.
+// Other modules call it `top`, since the names of their own files and folders are relative to it.
 //
 // Models only know it by its path, and another run can come in once its lock has gone. So `check`
 // it after any long wait, before anything is written there or a model is asked to.
@@ -25,8 +37,9 @@ const watch_every = 500ms
 // Makes the folder if need be.
 pub fn RunFolder.open(path: Path) -> RunFolder {
   files = io.Folder.open_or_create(path)
-  names = files.list_names().filter(name => name != "lock" and not file_trees.is_unfinished(name))
-  if not names.is_empty() and not names.has("journal.json") {
+  names =
+    files.list_names().filter(name => name != lock_file and not file_trees.is_unfinished(name))
+  if not names.is_empty() and not names.has(journal_file) {
     fail error.other("{path.display()} has other files in it, so choose a new or empty folder")
   }
 
@@ -34,6 +47,8 @@ pub fn RunFolder.open(path: Path) -> RunFolder {
   RunFolder { files, real_path: io.real_path(path), path, lock_stat }
 }
 
+// An open folder has one owner and can't be copied, so whatever keeps a RunFolder opens it again.
+// That goes by the path, which by now may lead to another folder.
 pub fn RunFolder.duplicate(self) -> RunFolder {
   @check()
   files = io.Folder.open_to_edit(@path)
@@ -54,7 +69,7 @@ pub fn RunFolder.lock(self) -> io.File {
 }
 
 fn open_lock_file(path: Path, files: io.Folder) -> io.File {
-  files.open_to_write(follow_link(path, files, "lock"), mode: 0o600, durable: false)
+  files.open_to_write(follow_link(path, files, lock_file), mode: 0o600, durable: false)
 }
 
 pub fn RunFolder.check(self) {
@@ -84,7 +99,7 @@ pub fn RunFolder.watch<T: Owned, E>(self, work: fn() -> T fails E) -> T {
 fn RunFolder.is_in_place(self) -> Bool {
   io.real_path(@path) == @real_path
     and is_same(io.stat(@path), @files.stat())
-    and is_same(io.stat("{@path}/lock"), @lock_stat)
+    and is_same(io.stat("{@path}/{lock_file}"), @lock_stat)
 }
 
 fn is_same(found: io.Stat?, own: io.Stat?) -> Bool {
@@ -105,5 +120,3 @@ fn follow_link(path: Path, files: io.Folder, name: Str) -> Text {
   if files.stat(name)?.kind is not some(:link) { return name }
   file_details.resolve_inside_text(path, name, :follow) catch e { fail files.error(name, e.reason) }
 }
-
-pub const report_file = "report.txt"

@@ -1,16 +1,16 @@
 // The part of a run's folder that holds nothing that counts, and is cleared between attempts.
 import file_details
 import io
-import ./run_folder { RunFolder }
+import ./run_folder { RunFolder, scratch_folder }
 
 // Where an attempt has its pipes and drafts.
-pub fn folder_for(attempt: Size) -> Text { "scratch/{attempt}" }
+pub fn folder_for(attempt: Size) -> Text { "{scratch_folder}/{attempt}" }
 
 pub fn clear(top: RunFolder) {
   top.check()
-  top.files.remove_tree("scratch", durable: false) catch io.Error { reason: :denied, .. } {
-    allow_removal(top.files, "scratch")
-    top.files.remove_tree("scratch", durable: false)
+  top.files.remove_tree(scratch_folder, durable: false) catch io.Error { reason: :denied, .. } {
+    allow_removal(top.files, scratch_folder)
+    top.files.remove_tree(scratch_folder, durable: false)
   }
 }
 

@@ -5,6 +5,9 @@ import ./readings { Rejection }
 import ./times { Length, Seconds }
 import ./water { Amount }
 
+// The most of a model's own words that an account of a trouble quotes.
+pub const max_quoted_bytes = 200
+
 // `time` is where the model's own clock stood when it was asked.
 pub data Trouble { attempt: Size, model: Text, time: Seconds, task: Task, cause: Cause }
 
