@@ -1,10 +1,9 @@
 #!/usr/bin/env python3
 """The water budgets of real models."""
-import subprocess
 from pathlib import Path
 
 from basins import describe_basin, model, sky
-from common import PROGRAM, check_water, describe, results, run, toy
+from common import check_refused, check_water, describe, results, run, toy
 
 # Every kind of output. The sea is told the soil's value, which isn't water.
 sea = model("sea", "volume=$((volume + runoff))", {"volume": 1000})
@@ -86,9 +85,7 @@ assert "its water budget was off by 1, and its tolerance is 0" in done.stderr an
 
 marsh = model("marsh", stores={"soil": 0}, flows={"evaporation": "loss"})
 describe_basin("refused", "3d", [model("sky"), marsh], "marsh evaporation sky")
-checked = subprocess.run([PROGRAM, "check", "refused.json"], capture_output=True, text=True)
-for done in checked, run("refused", 2):
-    assert done.returncode == 2 and done.stdout == "" and "marsh" in done.stderr, done
+check_refused("refused", "marsh")
 
 # The second retry gets past the toy's leak.
 describe("toys", length="30d", river=toy("river", "leak", "--at", "23d", "--above", "1h"))

@@ -3,7 +3,9 @@ import csv
 import json
 import os
 import subprocess
+import time
 from collections import Counter
+from contextlib import contextmanager
 from pathlib import Path
 
 PROGRAM = os.environ["PROGRAM"]
@@ -56,14 +58,44 @@ def summary(end, steps, starts):
     )
 
 
-def command(name):
-    return [PROGRAM, "run", f"{name}.json", name]
+def command(name, folder=None):
+    """It runs NAME.json, in a folder of the same name unless another is given."""
+    return [PROGRAM, "run", f"{name}.json", folder or name]
 
 
-def run(name, exit_code=0):
-    done = subprocess.run(command(name), capture_output=True, text=True, timeout=120)
+def run(name, exit_code=0, folder=None):
+    done = subprocess.run(command(name, folder), capture_output=True, text=True, timeout=120)
     assert done.returncode == exit_code, (name, done)
     return done
+
+
+@contextmanager
+def started(name, output=subprocess.DEVNULL):
+    """Starts a run in the background, and kills it if it outlasts the block."""
+    coupler = subprocess.Popen(command(name), stdout=output, stderr=output, text=True)
+    try:
+        yield coupler
+    finally:
+        coupler.kill()
+
+
+def wait_until(condition, patience=30, pause=0.01, during=None):
+    """Fails if it takes too long, or if the run `during` ends first. Times are in seconds."""
+    deadline = time.monotonic() + patience
+    while not condition():
+        assert time.monotonic() < deadline, "waited too long"
+        assert during is None or during.poll() is None, during
+        if pause:
+            time.sleep(pause)
+
+
+def check_refused(name, *phrases):
+    """Both commands refuse NAME.json with these phrases, and no folder is made for it."""
+    checked = subprocess.run([PROGRAM, "check", f"{name}.json"], capture_output=True, text=True)
+    for done in checked, run(name, 2):
+        assert done.returncode == 2 and done.stdout == "", done
+        assert all(phrase in done.stderr for phrase in phrases), done
+    assert not Path(name).exists()
 
 
 def results(name):

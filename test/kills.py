@@ -2,23 +2,10 @@
 """The coupler itself is killed, interrupted, or started twice."""
 import random
 import signal
-import subprocess
 import time
 from pathlib import Path
 
-from common import PROGRAM, command, describe, living_models, results, run, toy
-
-
-def start(name):
-    return subprocess.Popen(command(name), stdout=subprocess.DEVNULL, stderr=subprocess.DEVNULL)
-
-
-def wait_until(condition):
-    deadline = time.monotonic() + 30
-    while not condition():
-        assert time.monotonic() < deadline, "waited too long"
-        time.sleep(0.01)
-
+from common import PROGRAM, describe, living_models, results, run, started, toy, wait_until
 
 describe("clean")
 summary = run("clean").stdout
@@ -28,16 +15,13 @@ expected = results("clean")
 for sign in signal.SIGKILL, signal.SIGINT, signal.SIGTERM:
     name = sign.name
     describe(name, ocean=toy("ocean", "hang-saving", "--at", "13d", timeout="1m"))
-    coupler = start(name)
-    try:
+    with started(name) as coupler:
         wait_until(lambda: len(list(Path(name).glob("scratch/1/20d/models/*/state.json"))) == 3)
         assert len(living_models(name)) >= 3
         if sign == signal.SIGKILL:
             assert "another run is using" in run(name, 3).stderr
         coupler.send_signal(sign)
         assert coupler.wait(30) == -sign
-    finally:
-        coupler.kill()
 
     wait_until(lambda: not living_models(name))
     assert [folder.name for folder in Path(name, "checkpoints").iterdir()] == ["10d"]
@@ -50,9 +34,9 @@ for sign in signal.SIGKILL, signal.SIGINT, signal.SIGTERM:
 describe("battered", checkpoint_every="1d")
 delays = random.Random(1)
 for _ in range(40):
-    coupler = start("battered")
-    time.sleep(delays.uniform(0, 0.03))
-    coupler.kill()
+    with started("battered") as coupler:
+        time.sleep(delays.uniform(0, 0.03))
+        coupler.kill()
     assert coupler.wait() in (0, -signal.SIGKILL)
     if Path("battered/results.csv").exists():
         assert expected.startswith(results("battered"))
@@ -64,23 +48,17 @@ assert not Path("battered/set-aside").exists() and not Path("battered/troubles.l
 # A reply that came in time counts, though the coupler was suspended until after its timeout.
 slow_start = ["sh", "-c", 'sleep 1; touch waiting; sleep 1; exec "$0" toy atmosphere', PROGRAM]
 describe("suspended", atmosphere={"command": slow_start, "timeout": "5s"})
-coupler = start("suspended")
-try:
+with started("suspended") as coupler:
     wait_until(Path("waiting").exists)
     coupler.send_signal(signal.SIGSTOP)
     time.sleep(5)
     coupler.send_signal(signal.SIGCONT)
     assert coupler.wait(100) == 0 and not Path("suspended/troubles.log").exists()
-finally:
-    coupler.kill()
 
 # A signal isn't kept waiting by a model that lingers at the end of the season.
 lingers = ["sh", "-c", '"$0" toy river; touch lingering; sleep 60', PROGRAM]
 describe("lingers", length="1d", river={"command": lingers, "timeout": "10m"})
-coupler = start("lingers")
-try:
+with started("lingers") as coupler:
     wait_until(Path("lingering").exists)
     coupler.terminate()
     assert coupler.wait(15) == -signal.SIGTERM and not living_models("lingers")
-finally:
-    coupler.kill()

@@ -1,11 +1,11 @@
 #!/usr/bin/env python3
 """A run's folder is moved, deleted or replaced while the run is using it."""
 import subprocess
-import time
+from contextlib import ExitStack
 from pathlib import Path
 
 from basins import describe_sky_and_land
-from common import PROGRAM, command, living_models, results, run
+from common import living_models, results, run, started, wait_until
 
 SUMMARY = "Finished at 3d.\nsky.rain: 7200 sent, 7200 received\n"
 
@@ -29,20 +29,13 @@ def contents(folder):
     return {path.relative_to(folder): path.is_file() and path.read_bytes() for path in Path(folder).rglob("*")}
 
 
-def wait_for(file):
-    deadline = time.monotonic() + 30
-    while not Path(file).exists():
-        assert time.monotonic() < deadline, file
-        time.sleep(0.01)
-
-
 describe_sky_and_land("clean")
 run("clean")
 
 describe_sky_and_land("out", on_second_day("mv out old; cp -a old out; cp -a old copy"))
 run_until_stopped("out")
 assert contents("out") == contents("copy")
-done = subprocess.run([PROGRAM, "run", "out.json", "old"], capture_output=True, text=True, timeout=120)
+done = run("out", folder="old")
 assert done.stdout == SUMMARY and "starts from 1d" in done.stderr and results("old") == results("clean"), done
 
 describe_sky_and_land("deleted", on_second_day("rm -r deleted"))
@@ -56,7 +49,7 @@ for move in [
 ]:
     describe_sky_and_land("slow", on_second_day(f"{move}; sleep 60"))
     Path("above").mkdir()
-    done = subprocess.run([PROGRAM, "run", "slow.json", "above/out"], capture_output=True, text=True, timeout=120)
+    done = run("slow", 3, folder="above/out")
     check_stopped("above/out", done.returncode, done.stdout, done.stderr)
     subprocess.run("rm -rf above away", shell=True, check=True)
 
@@ -65,13 +58,13 @@ for index, removal in enumerate(["rm -r NAME", "mv NAME NAME.old", "rm -r NAME/*
     name = f"twice{index}"
     waits = 'if [ "$verb $time" = "step 0" ]; then touch WHO.waits; until [ -e WHO.go ]; do sleep 0.01; done; fi'
     runs = []
-    try:
+    with ExitStack() as background:
         for who in f"{name}.first", f"{name}.second":
             if runs:
                 subprocess.run(removal.replace("NAME", name), shell=True, check=True)
             describe_sky_and_land(name, waits.replace("WHO", who))
-            runs.append(subprocess.Popen(command(name), stdout=subprocess.PIPE, stderr=subprocess.PIPE, text=True))
-            wait_for(f"{who}.waits")
+            runs.append(background.enter_context(started(name, subprocess.PIPE)))
+            wait_until(Path(f"{who}.waits").exists)
         before = contents(name)
         Path(f"{name}.first.go").touch()
         output, log = runs[0].communicate(timeout=60)
@@ -79,6 +72,3 @@ for index, removal in enumerate(["rm -r NAME", "mv NAME NAME.old", "rm -r NAME/*
         assert contents(name) == before
         Path(f"{name}.second.go").touch()
         assert runs[1].communicate(timeout=60)[0] == SUMMARY and results(name) == results("clean")
-    finally:
-        for each in runs:
-            each.kill()

@@ -1,10 +1,9 @@
 #!/usr/bin/env python3
 """Real models that share an output of water."""
 import json
-import subprocess
 
 from basins import describe_basin, model, sky
-from common import EXAMPLES, PROGRAM, describe, results, run
+from common import EXAMPLES, check_refused, describe, results, run
 
 land = model("land", "soil=$((soil + rain))", {"soil": 50}, step="12h")
 sea = model("sea", "volume=$((volume + rain))", {"volume": 1000})
@@ -72,9 +71,7 @@ for output, *exchanges in [
     ("share", "sky rain land 1000001"),
 ]:
     describe_basin("refused", "2d", [sky("6h"), land, sea], *exchanges)
-    checked = subprocess.run([PROGRAM, "check", "refused.json"], capture_output=True, text=True)
-    for done in checked, run("refused", 2):
-        assert done.returncode == 2 and done.stdout == "" and output in done.stderr, done
+    check_refused("refused", output)
 
 # One unit a day, in a run for each day. The exchanges swap places each time.
 drizzle = model("sky", "out=rain=1", flows={"rain": "water"})

@@ -7,7 +7,7 @@ import sys
 import time
 from pathlib import Path
 
-from common import PROGRAM, command, describe, living_models
+from common import PROGRAM, describe, living_models, started
 
 PTRACE_SEIZE = 0x4206
 
@@ -22,8 +22,7 @@ def run_with_slow_exit(name, script):
     os.mkfifo(held)
     hold = f"hold() {{ if [ -e {asked} ]; then echo $1 > {asked}; read _ < {held}; fi; }}"
     describe(name, length="2d", river={"command": ["sh", "-c", f"{hold}\n{script}", PROGRAM], "timeout": "3s"})
-    coupler = subprocess.Popen(command(name), stdout=subprocess.DEVNULL, stderr=subprocess.PIPE, text=True)
-    try:
+    with started(name, subprocess.PIPE) as coupler:
         pid = int(asked.read_text())
         asked.unlink()
         if ctypes.CDLL(None).ptrace(PTRACE_SEIZE, pid, None, None) != 0:
@@ -36,8 +35,6 @@ def run_with_slow_exit(name, script):
         assert not Path(name, "scratch/2").exists(), "the retry didn't wait"
         os.waitpid(pid, 0)
         log = coupler.communicate(timeout=60)[1]
-    finally:
-        coupler.kill()
     assert coupler.returncode == 0 and not living_models(name), log
 
 

@@ -1,9 +1,8 @@
 #!/usr/bin/env python3
 """The steps that real models are given, and the seasons that can have none."""
-import subprocess
 from pathlib import Path
 
-from common import PROGRAM, check_water, describe, describe_counting, run, summary, toy
+from common import check_refused, check_water, describe, describe_counting, run, summary, toy
 
 PICKY = "if [ $verb = step ] && { [ $last -gt 40 ] || [ $last -lt 30 ]; }; then exit 1; fi"
 for name, window, step, min_step, quirks, expected in [
@@ -15,11 +14,7 @@ for name, window, step, min_step, quirks, expected in [
     assert run(name).stdout == expected, name
 
 describe_counting("indivisible", "1d", "25m", "25m")
-checked = subprocess.run([PROGRAM, "check", "indivisible.json"], capture_output=True, text=True)
-for done in checked, run("indivisible", 2):
-    assert done.returncode == 2 and done.stdout == "", done
-    assert "river" in done.stderr and "min_step of 25m" in done.stderr, done
-assert not Path("indivisible").exists()
+check_refused("indivisible", "river", "min_step of 25m")
 
 # The third retry gets past the ocean's fault. By then the river's step is 187s, which leaves 6s of
 # a day.

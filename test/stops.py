@@ -3,11 +3,10 @@
 import random
 import shutil
 import signal
-import subprocess
 import time
 from pathlib import Path
 
-from common import SHELL_MODEL, command, describe, living_models, results, run
+from common import SHELL_MODEL, describe, living_models, results, run, started, wait_until
 
 
 def describe_wordy(name, length, step, quirks=""):
@@ -24,15 +23,10 @@ def checkpoints(name):
 
 def stop_when(name, condition, stop):
     """Returns the run's exit code, once it has checked that the results match the checkpoints."""
-    coupler = subprocess.Popen(command(name), stdout=subprocess.DEVNULL, stderr=subprocess.DEVNULL)
-    try:
-        deadline = time.monotonic() + 60
-        while not condition():
-            assert time.monotonic() < deadline and coupler.poll() is None, name
+    with started(name) as coupler:
+        wait_until(condition, patience=60, pause=0, during=coupler)  # The moment may be very brief.
         stop(coupler)
         coupler.wait(60)
-    finally:
-        coupler.kill()
     rows = "".join((folder / "rows.csv").read_text() for folder in checkpoints(name))
     found = results(name).removeprefix("start,end,model,direction,field,value\n")
     assert found == rows, f"{name} has {len(found)} bytes of results, and its checkpoints have {len(rows)}"
