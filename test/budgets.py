@@ -2,12 +2,13 @@
 """The water budgets of real models."""
 from pathlib import Path
 
-from basins import describe_basin, model, sky
-from common import check_refused, check_water, describe, results, run, toy
+from common import check_refused, check_water, results, run
+from descriptions import describe, describe_basin
+from models import basin, sky, toy
 
 # Every kind of output. The sea is told the soil's value, which isn't water.
-sea = model("sea", "volume=$((volume + runoff))", {"volume": 1000})
-land = model(
+sea = basin("sea", "volume=$((volume + runoff))", {"volume": 1000})
+land = basin(
     "land",
     "snow=$((snow + 7 - 10)) soil=$((soil + rain + 10 - 30 - 120))"
     "; out='snowfall=7 evaporation=30 runoff=120'",
@@ -31,8 +32,8 @@ assert "\n86400,172800,sea,in,soil,620\n" in results("kinds")
 def describe_seepage(length, tolerance):
     """From the second day on, the river loses 1 in each step and doesn't say so."""
     work = "storage=$((storage + rain - 60 - (time >= 86400))); out=runoff=60"
-    river = model("river", work, {"storage": 50}, {"runoff": "water"}, tolerance=tolerance)
-    models = [sky(), river, model("sea")]
+    river = basin("river", work, {"storage": 50}, {"runoff": "water"}, tolerance=tolerance)
+    models = [sky(), river, basin("sea")]
     describe_basin("seeps", length, models, "sky rain river", "river runoff sea")
 
 
@@ -68,7 +69,7 @@ river budget: 50 at the start, 600 received, 0 gained, 360 sent, 0 lost, 285 at 
 def describe_huge(name, above):
     """One unit comes from nowhere as the second day begins, if that step is longer than `above`."""
     work = f"deep=$((deep + rain + 1 + (time == 86400 && last > {above}))) ice=$((ice - 1))"
-    sea = model("sea", work, {"deep": 6 * 10**18 + 1, "ice": 5 * 10**18 + 3}, most=9e18)
+    sea = basin("sea", work, {"deep": 6 * 10**18 + 1, "ice": 5 * 10**18 + 3}, most=9e18)
     describe_basin(name, "3d", [sky(), sea], "sky rain sea")
 
 
@@ -83,8 +84,8 @@ describe_huge("hopeless", 0)
 done = run("hopeless", 1)
 assert "its water budget was off by 1, and its tolerance is 0" in done.stderr and done.stdout == ""
 
-marsh = model("marsh", stores={"soil": 0}, flows={"evaporation": "loss"})
-describe_basin("refused", "3d", [model("sky"), marsh], "marsh evaporation sky")
+marsh = basin("marsh", stores={"soil": 0}, flows={"evaporation": "loss"})
+describe_basin("refused", "3d", [basin("sky"), marsh], "marsh evaporation sky")
 check_refused("refused", "marsh")
 
 # The second retry gets past the toy's leak.

@@ -1,6 +1,5 @@
-"""Helpers for the scripts that run the built program, $PROGRAM. Each starts in an empty folder."""
+"""Runs the built program, $PROGRAM, and checks what it leaves. Each script starts in an empty folder."""
 import csv
-import json
 import os
 import subprocess
 import time
@@ -9,53 +8,6 @@ from contextlib import contextmanager
 from pathlib import Path
 
 PROGRAM = os.environ["PROGRAM"]
-EXAMPLES = Path(__file__).resolve().parent.parent / "examples"
-
-
-def describe(name, **changes):
-    """Writes the example as NAME.json. A change is to a setting, or to a model's settings."""
-    season = json.loads((EXAMPLES / "monsoon.json").read_text())
-    for model in season["models"]:
-        model.update(changes.pop(model["name"], {}))
-    season.update(changes)
-    Path(f"{name}.json").write_text(json.dumps(season))
-
-
-# A model that only saves a file. QUIRKS is run before each reply, whose values are in $out.
-SHELL_MODEL = """
-while read tag verb time last rest; do
-  attempt=${tag%.*} out= state="$MONSOON_FOLDER/$last/state"
-  if [ $verb = save ]; then echo sound > "$state"; fi
-  QUIRKS
-  echo "$tag ok $out"
-done < "$MONSOON_REQUESTS" > "$MONSOON_REPLIES"
-"""
-
-
-def describe_counting(name, window, step, min_step, quirks="", **changes):
-    """Writes a season whose river sends the sea 1 for each step, and the time at which it began."""
-    def model(name, lines, **settings):
-        command = ["sh", "-c", SHELL_MODEL.replace("QUIRKS", lines)]
-        return dict(name=name, command=command, memory="64M", timeout="5s", **settings)
-
-    fields = ["steps", "starts"]
-    counts = 'if [ $verb = step ]; then out="steps=1 starts=$time"; fi\n'
-    outputs = [dict(name=field, kind="water", min=0, max=1e12) for field in fields]
-    season = dict(length=window, window=window, checkpoint_every=window)
-    season["models"] = [
-        model("river", counts + quirks, step=step, min_step=min_step, outputs=outputs),
-        model("sea", "", step=window, outputs=[]),
-    ]
-    season["exchanges"] = [{"from": "river", "field": field, "to": "sea"} for field in fields]
-    describe(name, **{**season, **changes})
-
-
-def summary(end, steps, starts):
-    """What a run of such a season prints."""
-    return (
-        f"Finished at {end}.\nriver.steps: {steps} sent, {steps} received\n"
-        f"river.starts: {starts} sent, {starts} received\n"
-    )
 
 
 def command(name, folder=None):
@@ -119,10 +71,6 @@ def check_water(name):
     assert int(last["river", "storage"]) == rain - runoff
     assert int(last["ocean", "fresh_water"]) == runoff
     return rain
-
-
-def toy(model, fault, *options, **settings):
-    return {"command": ["{monsoon}", "toy", model, "--fault", fault, *options], **settings}
 
 
 def living_models(name):

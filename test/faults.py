@@ -2,7 +2,9 @@
 """Real processes that misbehave in each way."""
 from pathlib import Path
 
-from common import PROGRAM, check_water, describe, living_models, results, run, toy
+from common import PROGRAM, check_water, living_models, results, run
+from descriptions import describe
+from models import toy
 
 # A fault in day 13 that half steps get past. However it's met, the results must be the same.
 CAUSES = {

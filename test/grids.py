@@ -2,32 +2,18 @@
 """A row costs about the same, however many outputs and exchanges a season has."""
 import resource
 import shutil
-import sys
 
-from common import describe, results, run
-
-# A model that does no work. Its arguments are the kind and the number of its outputs.
-MODEL = """
-import os, sys
-kind, count = sys.argv[1], int(sys.argv[2])
-values = "".join(f" cell_{index:05}=7" for index in range(count))
-with open(os.environ["MONSOON_REPLIES"], "w", buffering=1) as replies:
-    for line in open(os.environ["MONSOON_REQUESTS"]):
-        tag, verb, *words = line.split(maxsplit=3)
-        if verb == "save":
-            open(f"{os.environ['MONSOON_FOLDER']}/{words[1].strip()}/state", "w").close()
-        replies.write(f"{tag} ok{values if verb == 'step' or kind != 'water' else ''}\\n")
-"""
+from common import results, run
+from descriptions import all_outputs, describe
+from models import model, python
 
 
-def model(name, step, cells=0, kind="water"):
-    outputs = [dict(name=f"cell_{index:05}", kind=kind, min=0, max=1e9) for index in range(cells)]
-    command = [sys.executable, "-S", "-c", MODEL, kind, str(cells)]
-    return dict(name=name, command=command, step=step, memory="1G", timeout="1m", outputs=outputs)
-
-
-def exchanges(sender, receiver, **share):
-    return [{"from": sender["name"], "field": each["name"], "to": receiver, **share} for each in sender["outputs"]]
+def grid(name, step, cells=0, kind="water"):
+    """A model that does no work."""
+    values = f'values = "".join(f" cell_{{index:05}}=7" for index in range({cells}))'
+    answer = "if verb == 'step': reply += values" if kind == "water" else "reply += values"
+    kinds = {f"cell_{index:05}": kind for index in range(cells)}
+    return model(name, python(answer, values), kinds, 1e9, step=step, memory="1G", timeout="1m")
 
 
 def cost(days, models, routes):
@@ -53,8 +39,8 @@ def compare(what, few, many):
 
 
 def rain(cells):
-    sky = model("sky", "25m", cells)
-    return cost(7500 // cells, [sky, model("land", "3h")], exchanges(sky, "land"))
+    sky, land = grid("sky", "25m", cells), grid("land", "3h")
+    return cost(7500 // cells, [sky, land], all_outputs(sky, land))
 
 
 compare("a 50 by 50 grid", lambda: rain(25), lambda: rain(2500))
@@ -62,9 +48,9 @@ compare("a 50 by 50 grid", lambda: rain(25), lambda: rain(2500))
 
 def short_season(cells, kind, shares):
     """So few steps that reading the season, starting it and summing it up would all show."""
-    sky = model("sky", "6h", cells, kind)
-    lands = [model(f"land{index}", "1d") for index in range(len(shares))]
-    routes = [route for land, share in zip(lands, shares) for route in exchanges(sky, land["name"], **share)]
+    sky = grid("sky", "6h", cells, kind)
+    lands = [grid(f"land{index}", "1d") for index in range(len(shares))]
+    routes = [route for land, share in zip(lands, shares) for route in all_outputs(sky, land, **share)]
     return cost(4, [*lands, sky], routes)
 
 
@@ -83,9 +69,8 @@ compare("going on", lambda: resumed(2000), lambda: resumed(20_000))
 
 def bystander(cells):
     """The gauge has one output, and nearly all the steps."""
-    sky, gauge = model("sky", "1d", cells), model("gauge", "2s", 1)
-    routes = exchanges(sky, "land") + exchanges(gauge, "sky")
-    return cost(1, [sky, gauge, model("land", "1d")], routes)
+    sky, gauge, land = grid("sky", "1d", cells), grid("gauge", "2s", 1), grid("land", "1d")
+    return cost(1, [sky, gauge, land], all_outputs(sky, land) + all_outputs(gauge, sky))
 
 
 compare("beside a grid", lambda: bystander(1), lambda: bystander(5000))

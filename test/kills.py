@@ -5,7 +5,9 @@ import signal
 import time
 from pathlib import Path
 
-from common import PROGRAM, describe, living_models, results, run, started, toy, wait_until
+from common import PROGRAM, living_models, results, run, started, wait_until
+from descriptions import describe
+from models import toy
 
 describe("clean")
 summary = run("clean").stdout

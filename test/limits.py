@@ -1,35 +1,23 @@
 #!/usr/bin/env python3
 """What a model's process is given, how it's stopped, and how much it may say."""
-import sys
 from pathlib import Path
 
-from common import describe, describe_counting, living_models, run
+from common import living_models, run
+from descriptions import describe, describe_counting
+from models import model, python
 
-# A lone model with no outputs. Each case fills in what it does first, with a request, and last.
-MODEL = """
-import os, resource, signal, sys, time
-from pathlib import Path
-top = Path(os.environ["MONSOON_FOLDER"])
+NOTING = """
+import resource, signal, sys, time
+top = os.environ["MONSOON_FOLDER"]
 def note(text):
-    with open(f"{{top}}.notes", "a") as notes:
+    with open(top + ".notes", "a") as notes:
         print(text, file=notes)
-{first}
-with open(os.environ["MONSOON_REQUESTS"]) as requests, open(os.environ["MONSOON_REPLIES"], "w") as replies:
-    for line in requests:
-        tag, verb, *words = line.split()
-        reply = f"{{tag}} ok"
-        if verb == "save":
-            (top / words[1] / "state").touch()
-        {request}
-        print(reply, file=replies, flush=True)
-{last}
 """
 
 
-def model(name, first="", request="", last=""):
-    script = MODEL.format(first=first, request=request, last=last)
-    command = [sys.executable, "-c", script]
-    return dict(name=name, command=command, step="1d", memory="200M", timeout="20s", outputs=[])
+def probe(name, first="", request="", last=""):
+    """A model with no outputs, which can call `note` first, at each request and last."""
+    return model(name, python(request, NOTING + first, last), memory="200M", timeout="20s")
 
 
 def try_models(name, exit_code, *models):
@@ -42,15 +30,15 @@ def try_models(name, exit_code, *models):
 
 
 # It can't raise its memory limit, leads a process group of its own, and holds the folder's lock.
-_, notes = try_models("given", 0, model("a", first="""
+_, notes = try_models("given", 0, probe("a", first="""
 note(resource.getrlimit(resource.RLIMIT_DATA))
 note(os.getpgid(0) != os.getpgid(os.getppid()))
-note(os.path.samestat(os.fstat(3), os.stat(top / "lock")))
+note(os.path.samestat(os.fstat(3), os.stat(top + "/lock")))
 """))
 assert notes == [str((200 << 20, 200 << 20)), "True", "True"], notes
 
 # At the end of a season, a model has time to finish by itself.
-_, notes = try_models("ends", 0, model("a", last="time.sleep(2); note('finished')"))
+_, notes = try_models("ends", 0, probe("a", last="time.sleep(2); note('finished')"))
 assert notes == ["finished"], notes
 
 # A model that's abandoned for another's fault gets SIGTERM and a moment, but never the end of its
@@ -58,18 +46,18 @@ assert notes == ["finished"], notes
 tidy = "signal.signal(signal.SIGTERM, lambda *_: (time.sleep(0.1), note('tidied'), sys.exit()))"
 refuses = "if verb == 'step': reply = f'{tag} error no'"
 _, notes = try_models(
-    "abandoned", 1, model("a", first=tidy, last="note('finished')"), model("b", request=refuses)
+    "abandoned", 1, probe("a", first=tidy, last="note('finished')"), probe("b", request=refuses)
 )
 assert notes == ["tidied"], notes
 
 # One that dies between its turns is blamed at its next request.
 dies = "if verb == 'step': print(reply, file=replies, flush=True); os._exit(7)"
-log, _ = try_models("dies", 1, model("a", request=dies), model("b"))
+log, _ = try_models("dies", 1, probe("a", request=dies), probe("b"))
 assert "began with a, saving the checkpoint at 1d: it exited with code 7" in log, log
 
 # A reply may have a mebibyte, and no more.
-try_models("longest", 0, model("a", request="reply = reply.ljust(1 << 20)"))
-log, _ = try_models("too_long", 1, model("a", request="reply = reply.ljust((1 << 20) + 1)"))
+try_models("longest", 0, probe("a", request="reply = reply.ljust(1 << 20)"))
+log, _ = try_models("too_long", 1, probe("a", request="reply = reply.ljust((1 << 20) + 1)"))
 assert "a line with no end" in log, log
 
 # A huge value is quoted only in part.

@@ -4,10 +4,8 @@ import subprocess
 from contextlib import ExitStack
 from pathlib import Path
 
-from basins import describe_sky_and_land
 from common import living_models, results, run, started, wait_until
-
-SUMMARY = "Finished at 3d.\nsky.rain: 7200 sent, 7200 received\n"
+from descriptions import SKY_AND_LAND_SUMMARY, describe_sky_and_land
 
 
 def on_second_day(action):
@@ -36,7 +34,8 @@ describe_sky_and_land("out", on_second_day("mv out old; cp -a old out; cp -a old
 run_until_stopped("out")
 assert contents("out") == contents("copy")
 done = run("out", folder="old")
-assert done.stdout == SUMMARY and "starts from 1d" in done.stderr and results("old") == results("clean"), done
+assert done.stdout == SKY_AND_LAND_SUMMARY and "starts from 1d" in done.stderr, done
+assert results("old") == results("clean")
 
 describe_sky_and_land("deleted", on_second_day("rm -r deleted"))
 run_until_stopped("deleted")
@@ -71,4 +70,4 @@ for index, removal in enumerate(["rm -r NAME", "mv NAME NAME.old", "rm -r NAME/*
         check_stopped(name, runs[0].returncode, output, log)
         assert contents(name) == before
         Path(f"{name}.second.go").touch()
-        assert runs[1].communicate(timeout=60)[0] == SUMMARY and results(name) == results("clean")
+        assert runs[1].communicate(timeout=60)[0] == SKY_AND_LAND_SUMMARY and results(name) == results("clean")

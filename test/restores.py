@@ -2,7 +2,8 @@
 """Real models that crash as they restore."""
 import os
 
-from common import describe_counting, results, run, summary
+from common import results, run
+from descriptions import counting_summary, describe_counting
 
 # The river fails on day 2 until its step is halved.
 STORM = "if [ $verb = step ] && [ $time = 172800 ] && [ $last -gt 43200 ]; then exit 1; fi\n"
@@ -17,11 +18,11 @@ done = try_river("garbled", """
 if [ $verb = save ] && [ $time = 172800 ] && [ $attempt = 1 ]; then echo garbage > "$state"; fi
 if [ $verb = restore ] && [ "$(cat "$state")" != sound ]; then exit 1; fi
 """)
-assert done.stdout == summary("4d", 18, 2937600), done
+assert done.stdout == counting_summary("4d", 18, 2937600), done
 assert os.listdir("garbled/set-aside") == ["2d.1"]
 
 done = try_river("once", "if [ $verb = restore ] && [ $attempt = 2 ]; then exit 1; fi")
-assert done.stdout == summary("4d", 7, 1166400) and not os.path.exists("once/set-aside"), done
+assert done.stdout == counting_summary("4d", 7, 1166400) and not os.path.exists("once/set-aside"), done
 
 done = try_river("always", "if [ $verb = restore ]; then exit 1; fi", 1)
 assert done.stdout == "" and "Attempt 4: river, restoring the checkpoint at 1d:" in done.stderr, done

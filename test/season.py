@@ -4,7 +4,8 @@ import shutil
 import sys
 from pathlib import Path
 
-from common import EXAMPLES, check_water, describe, living_models, run
+from common import check_water, living_models, run
+from descriptions import EXAMPLES, describe
 
 describe("plain name")
 summary = run("plain name").stdout

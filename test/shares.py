@@ -2,11 +2,12 @@
 """Real models that share an output of water."""
 import json
 
-from basins import describe_basin, model, sky
-from common import EXAMPLES, check_refused, describe, results, run
+from common import check_refused, results, run
+from descriptions import EXAMPLES, describe, describe_basin
+from models import basin, model, sky
 
-land = model("land", "soil=$((soil + rain))", {"soil": 50}, step="12h")
-sea = model("sea", "volume=$((volume + rain))", {"volume": 1000})
+land = basin("land", "soil=$((soil + rain))", {"soil": 50}, step="12h")
+sea = basin("sea", "volume=$((volume + rain))", {"volume": 1000})
 
 
 def budget(name, opening, received):
@@ -46,10 +47,10 @@ for to_land, to_sea in (1, 1), (1, 3), (6, 2):
 release = "runoff=$((last / 360)) storage=$((storage - runoff)); out=runoff=$runoff"
 keep = "held=$((held + runoff))"
 delta = [
-    model("river", release, {"storage": 5000}, {"runoff": "water"}, step="12h"),
-    model("east", keep, {"held": 0}, step="8h"),
-    model("west", f"if [ $time = 86400 ] && [ $last = 86400 ]; then exit 1; fi; {keep}", {"held": 0}),
-    model("canal", step="6h"),
+    basin("river", release, {"storage": 5000}, {"runoff": "water"}, step="12h"),
+    basin("east", keep, {"held": 0}, step="8h"),
+    basin("west", f"if [ $time = 86400 ] && [ $last = 86400 ]; then exit 1; fi; {keep}", {"held": 0}),
+    basin("canal", step="6h"),
 ]
 describe_basin("delta", "3d", delta, "river runoff west 30", "river runoff canal 20", "river runoff east 50")
 done = run("delta")
@@ -74,7 +75,7 @@ for output, *exchanges in [
     check_refused("refused", output)
 
 # One unit a day, in a run for each day. The exchanges swap places each time.
-drizzle = model("sky", "out=rain=1", flows={"rain": "water"})
+drizzle = basin("sky", "out=rain=1", flows={"rain": "water"})
 exchanges = ["sky rain land 3", "sky rain sea 1"]
 for days in range(1, 9):
     exchanges.reverse()
@@ -84,8 +85,8 @@ assert summary.endswith(budget("land", 50, 6) + budget("sea", 1000, 2)), summary
 
 # The largest amount in each step, and the largest share.
 most = 2**63 - 1
-deluge = model("sky", f"out=rain={most}", flows={"rain": "water"}, step="1h", most=1e19)
-describe_basin("deluge", "30d", [deluge, model("land"), model("sea")], "sky rain land 1000000", "sky rain sea 1")
+deluge = basin("sky", f"out=rain={most}", flows={"rain": "water"}, step="1h", most=1e19)
+describe_basin("deluge", "30d", [deluge, basin("land"), basin("sea")], "sky rain land 1000000", "sky rain sea 1")
 to_sea = (most * 720 + 500_000) // 1_000_001
 to_land = most * 720 - to_sea
 assert run("deluge").stdout == f"""\
@@ -94,16 +95,10 @@ sky.rain to land: {to_land} sent, {to_land} received
 sky.rain to sea: {to_sea} sent, {to_sea} received
 """
 
-
 # The toy ocean keeps its part of the rain.
-def toy_with(name, **kinds):
-    outputs = [dict(name=field, kind=kind, min=0, max=1e6) for field, kind in kinds.items()]
-    return {**model(name), "command": ["{monsoon}", "toy", name], "outputs": outputs}
-
-
-river = toy_with("river", runoff="water", storage="store")
-ocean = toy_with("ocean", sea_temperature="level", fresh_water="store")
-steady = model("sky", "out=rain=$((last / 36))", flows={"rain": "water"}, step="6h")
+river = model("river", ["{monsoon}", "toy", "river"], dict(runoff="water", storage="store"), min_step="1h")
+ocean = model("ocean", ["{monsoon}", "toy", "ocean"], dict(sea_temperature="level", fresh_water="store"), min_step="1h")
+steady = basin("sky", "out=rain=$((last / 36))", flows={"rain": "water"}, step="6h")
 describe_basin("toys", "2d", [steady, river, ocean], "sky rain river 3", "sky rain ocean 1", "river runoff ocean")
 assert run("toys").stdout == """\
 Finished at 2d.

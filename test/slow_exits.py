@@ -7,7 +7,8 @@ import sys
 import time
 from pathlib import Path
 
-from common import PROGRAM, describe, living_models, started
+from common import PROGRAM, living_models, started
+from descriptions import describe
 
 PTRACE_SEIZE = 0x4206
 

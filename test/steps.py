@@ -2,13 +2,15 @@
 """The steps that real models are given, and the seasons that can have none."""
 from pathlib import Path
 
-from common import check_refused, check_water, describe, describe_counting, run, summary, toy
+from common import check_refused, check_water, run
+from descriptions import counting_summary, describe, describe_counting
+from models import toy
 
 PICKY = "if [ $verb = step ] && { [ $last -gt 40 ] || [ $last -lt 30 ]; }; then exit 1; fi"
 for name, window, step, min_step, quirks, expected in [
-    ("even", "103s", "34s", "10s", "", summary("1m43s", 4, 156)),
-    ("cut short", "100s", "30s", "10s", "", summary("1m40s", 4, 180)),
-    ("fewer", "100s", "50s", "30s", PICKY, summary("1m40s", 3, 101)),
+    ("even", "103s", "34s", "10s", "", counting_summary("1m43s", 4, 156)),
+    ("cut short", "100s", "30s", "10s", "", counting_summary("1m40s", 4, 180)),
+    ("fewer", "100s", "50s", "30s", PICKY, counting_summary("1m40s", 3, 101)),
 ]:
     describe_counting(name, window, step, min_step, quirks)
     assert run(name).stdout == expected, name

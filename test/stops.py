@@ -6,15 +6,8 @@ import signal
 import time
 from pathlib import Path
 
-from common import SHELL_MODEL, describe, living_models, results, run, started, wait_until
-
-
-def describe_wordy(name, length, step, quirks=""):
-    """A lone model, with 100 KB of rows in each step, and a checkpoint each day."""
-    script = "levels=$(printf 'heat_%01000d=1 ' $(seq 100))" + SHELL_MODEL.replace("QUIRKS", f"out=$levels; {quirks}")
-    levels = [dict(name=f"heat_{cell:01000}", kind="level", min=0, max=9) for cell in range(1, 101)]
-    sky = dict(name="sky", command=["sh", "-c", script], step=step, memory="64M", timeout="1m", outputs=levels)
-    describe(name, length=length, checkpoint_every="1d", models=[sky], exchanges=[])
+from common import living_models, results, run, started, wait_until
+from descriptions import describe_wordy
 
 
 def checkpoints(name):
