@@ -30,6 +30,15 @@ pub fn total(rows: Str, columns: Str) -> Int {
   rows.lines().filter_map(row => row.cut_text(",{columns},").1?.to_int()).sum()
 }
 
+// Where a folder that a request names is on the disk. The tests' runs are all in run/.
+fn in_run(name: Str) -> Path {
+  top: Path = "run"
+  top.inside(name) else panic("a folder outside the run's")
+}
+
+// Where a fake model keeps its state, when it's asked to save in `folder` or restore from it.
+pub fn state_file(folder: Str) -> Path { in_run("{folder}/state") }
+
 // Unlike real pipes, these keep their lines from one attempt to the next.
 pub type FakeModels {
   pub mischief: Map<Part, Mischief>,
@@ -78,8 +87,7 @@ pub FakeModels is Models {
     }
 
     if request is :save(_, folder) and @deletes_its_save == @parts[model] {
-      top: Path = "run"
-      io.remove_tree(top.inside(folder) else never) catch _ { panic("it can't be deleted") }
+      io.remove_tree(in_run(folder)) catch _ { panic("it can't be deleted") }
     }
 
     @running[model].last_action = action

@@ -4,11 +4,12 @@ import io
 import json { Json }
 import system { FakeDisk, FakeLog }
 import ./coupler
+import ./helpers { state_file }
 import ./models { Models }
 import ./protocol { Request, Values }
+import ./random_helpers { ExchangeSketch, ModelSketch, OutputSketch, SeasonSketch }
 import ./run_folder { RunFolder }
 import ./season { Season }
-import ./season_file
 import ./times { Seconds }
 
 with Fs, Disk, FileInfo, FileControl = FakeDisk.new(), Log = FakeLog.new()
@@ -30,23 +31,23 @@ fn describe(lakes: [Lake], retries: Size) -> Season {
     ("mist", "loss"),
     ("flow", "water"),
   ]
-  outputs =
-    kinds.map(((name, kind)) => "\{\"name\":\"{name}\",\"kind\":\"{kind}\",\"min\":0,\"max\":9e18}")
-  var models = List<Text>(), exchanges = List<Text>()
+  outputs = kinds.map(((name, kind)) => OutputSketch { name, kind, max: 9_000_000_000_000_000_000 })
+  var models = List<ModelSketch>(), exchanges = List<ExchangeSketch>()
   for place, Lake { step, tolerance } in lakes {
-    models.push("""
-      \{"name":"m{place}","command":["none"],"memory":"1M","timeout":"1s","step":"{step}s",
-      "tolerance":{tolerance},"outputs":[{outputs.join(",")}]}
-      """)
+    models.push(ModelSketch { name: "m{place}", step: "{step}s", tolerance, outputs })
     for field in ["flow", "deep"] {
-      exchanges.push("\{\"from\":\"m{place}\",\"field\":\"{field}\",\"to\":\"m{(place + 1) % 3}\"}")
+      exchanges.push(ExchangeSketch { from: "m{place}", field, to: "m{(place + 1) % 3}" })
     }
   }
 
-  season_file.parse("""
-    \{"length":"60s","window":"12s","checkpoint_every":"24s","retries":{retries},
-    "models":[{models.join(",")}],"exchanges":[{exchanges.join(",")}]}
-    """)
+  SeasonSketch {
+    length: "60s",
+    window: "12s",
+    checkpoint_every: "24s",
+    retries,
+    models,
+    exchanges,
+  }.parse()
 }
 
 // `slipped` is the total of its slips, and `clean_at` is when that was last 0.
@@ -109,11 +110,6 @@ fn Leakers.obey(edit self, model: Size, request: Request) -> Values {
   values["deep"] = "{state.deep}"
   values["ice"] = "{state.ice}"
   values
-}
-
-fn state_file(folder: Str) -> Path {
-  top: Path = "run"
-  top.inside("{folder}/state") else panic("a folder outside the run's")
 }
 
 // The summary's line for a model, from a sum of the results. No step there is beyond its tolerance.

@@ -4,11 +4,12 @@ import io
 import system { FakeDisk, FakeLog }
 import tasks
 import ./coupler
+import ./helpers { state_file }
 import ./models { Models }
 import ./protocol
+import ./random_helpers { ModelSketch, OutputSketch, SeasonSketch }
 import ./run_folder { RunFolder }
 import ./season { Season }
-import ./season_file
 import ./times { Seconds }
 
 with Fs, Disk, FileInfo, FileControl = FakeDisk.new(), Log = FakeLog.new()
@@ -40,10 +41,7 @@ Sleepers is Models {
       :start => @wake(model, tag, 0)
       :restore(time, _) => @wake(model, tag, time)
       :step(_, _, _) => if @mishap?.model == model { @answers[model] = :exited(1) }
-      :save(_, folder) => {
-        top: Path = "run"
-        io.save(top.inside("{folder}/state") else never, "") catch _ { panic("its disk failed") }
-      }
+      :save(_, folder) => io.save(state_file(folder), "") catch _ { panic("its disk failed") }
     }
 
     :sent
@@ -77,14 +75,15 @@ fn Sleepers.wake(edit self, model: Size, tag: protocol.Tag, time: Seconds) {
 
 // It has a checkpoint each second.
 fn describe(length: Seconds, retries: Size) -> Season {
-  model = """
-    "command":["none"],"step":"1s","memory":"1M","timeout":"10s",
-    "outputs":[\{"name":"depth","kind":"level","min":0,"max":9}]
-    """
-  season_file.parse("""
-    \{"length":"{length}s","window":"1s","checkpoint_every":"1s","retries":{retries},
-    "models":[\{"name":"a",{model}},\{"name":"b",{model}}],"exchanges":[]}
-    """)
+  outputs = [OutputSketch { name: "depth", kind: "level", max: 9 }]
+  models = ["a", "b"].map(name => ModelSketch { name, step: "1s", timeout: "10s", outputs })
+  SeasonSketch {
+    length: "{length}s",
+    window: "1s",
+    checkpoint_every: "1s",
+    retries,
+    models,
+  }.parse()
 }
 
 // Returns whether it finished, and where each attempt started.

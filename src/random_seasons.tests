@@ -6,8 +6,10 @@ import io
 import json { Json }
 import system { FakeDisk, FakeLog }
 import ./coupler
+import ./helpers { state_file }
 import ./models { Models }
 import ./protocol { Request, Tag, Values }
+import ./random_helpers { ExchangeSketch, ModelSketch, OutputSketch, SeasonSketch }
 import ./run_folder { RunFolder }
 import ./season { Season }
 import ./season_file
@@ -41,34 +43,38 @@ type Mishaps = List<Mishap> where it.size <= 6
 
 // Model m0 is the first, and the link at position 0 carries the field f0. The first fork's is w0.
 fn describe(paces: [Pace], links: [Link], checkpoint_every: Windows, forks: [Fork] = []) -> Season {
-  var models = List<Text>(), exchanges = List<Text>()
+  var models = List<ModelSketch>(), exchanges = List<ExchangeSketch>()
   for place, Pace { step, min_step } in paces {
-    var outputs = List<Text>()
+    name = "m{place}"
+    var outputs = List<OutputSketch>()
     for index, link in links {
       if link.from != place { continue }
       kind = if link.is_water { "water" } else { "level" }
-      outputs.push("\{\"name\":\"f{index}\",\"kind\":\"{kind}\",\"min\":0,\"max\":1e9}")
-      exchanges.push("\{\"from\":\"m{place}\",\"field\":\"f{index}\",\"to\":\"m{link.to}\"}")
+      outputs.push(OutputSketch { name: "f{index}", kind, max: 1_000_000_000 })
+      exchanges.push(ExchangeSketch { from: name, field: "f{index}", to: "m{link.to}" })
     }
 
     for index, fork in forks {
       if fork.from != place { continue }
-      outputs.push("\{\"name\":\"w{index}\",\"kind\":\"water\",\"min\":0,\"max\":1e9}")
+      outputs.push(OutputSketch { name: "w{index}", kind: "water", max: 1_000_000_000 })
       for (to, share) in fork.receivers() {
-        route = "\"from\":\"m{place}\",\"field\":\"w{index}\",\"to\":\"m{to}\""
-        exchanges.push("\{{route},\"share\":{share}}")
+        exchanges.push(ExchangeSketch { from: name, field: "w{index}", to: "m{to}", share })
       }
     }
 
-    limits = `"command":["none"],"memory":"1M","timeout":"1s"`
-    pace = "\"step\":\"{step}s\",\"min_step\":\"{min_step}s\""
-    models.push("\{\"name\":\"m{place}\",{pace},{limits},\"outputs\":[{outputs.join(",")}]}")
+    models.push(ModelSketch { name, step: "{step}s", min_step: "{min_step}s", outputs })
   }
 
-  season_file.parse("""
-    \{"length":"{length}s","window":"{window}s","checkpoint_every":"{checkpoint_every * window}s",
-    "retries":{retries},"models":[{models.join(",")}],"exchanges":[{exchanges.join(",")}]}
-    """)
+  sketch = SeasonSketch {
+    length: "{length}s",
+    window: "{window}s",
+    checkpoint_every: "{checkpoint_every * window}s",
+    retries,
+    models,
+    exchanges,
+  }
+
+  sketch.parse()
 }
 
 data Entry is Json { start: Int, end: Int, inputs: Values, outputs: Values }
@@ -121,8 +127,8 @@ fn Diarists.obey(edit self, model: Size, request: Request) -> Values {
   edit diary = @diaries[model]
   match request {
     :start => {}
-    :save(_, folder) => io.save(diary_file(folder), json.encode(diary))
-    :restore(_, folder) => diary = json.decode<List<Entry>>(io.read(diary_file(folder)))
+    :save(_, folder) => io.save(state_file(folder), json.encode(diary))
+    :restore(_, folder) => diary = json.decode<List<Entry>>(io.read(state_file(folder)))
     :step(start, seconds, inputs) => {
       expect start == (diary.last()?.end else 0)
       var outputs = Values()
@@ -153,11 +159,6 @@ fn Diarists.obey(edit self, model: Size, request: Request) -> Values {
   }
 
   levels
-}
-
-fn diary_file(folder: Str) -> Path {
-  top: Path = "run"
-  top.inside("{folder}/diary") else panic("a folder outside the run's")
 }
 
 fn level_at(diary: [Entry], field: Str, time: Int) -> Text {
