@@ -1,5 +1,6 @@
 import file_details
 import system { FakeDisk }
+import ./coupler_helpers { top }
 import ./helpers { new_world, no_stores, short_season }
 import ./journal { Journal }
 import ./retries { Streak }
@@ -10,8 +11,6 @@ with Fs, Disk, FileInfo, FileControl = FakeDisk.new()
 
 // The first day of the example, with its models in reverse order.
 const golden = embed "golden/"
-
-fn top() -> RunFolder { RunFolder.open("run") }
 
 fn below(folder: Path, name: Str) -> Path { folder.inside(name) else never }
 
@@ -47,6 +46,13 @@ fn layout_with_share(text: Str) -> List<Text> {
   to_river = `"to": "river"`
   layout_of(short_season([(to_river, "{to_river}, \"share\": {text}")]))
 }
+
+fn reopened_time() -> Seconds? {
+  var checkpoints = Checkpoints.open(top(), short_season())
+  checkpoints.latest_sound()?.world.time
+}
+
+type Tampering = add_file | add_deep_file | add_folder | add_link | remove_folder | swap_for_link
 
 test "the results have the rows of each checkpoint, and none of a draft's" {
   checkpoints = committed(2)
@@ -96,9 +102,41 @@ test "so does one that put a link or a file in place of its folder" {
   expect checkpoints.commit(draft, world_at(day)) fails BadSave { model: "river", .. }
 }
 
-fn reopened_time() -> Seconds? {
-  var checkpoints = Checkpoints.open(top(), short_season())
-  checkpoints.latest_sound()?.world.time
+test "wherever the power fails, a checkpoint and its rows count together or not at all" {
+  var checkpoints = committed(1)
+  draft = saved_draft(2 * day)
+  changes = each(0..25)
+  Disk.power_loss_after = changes
+  was_committed = {
+    checkpoints.commit(draft, world_at(2 * day))
+    true
+  } catch _ {
+    false
+  }
+
+  expect was_committed or changes < 24  // So every point of the commit has been tried.
+  Disk.restart(each(0..6))
+
+  time = reopened_time()
+  expect time == 2 * day or (time == day and not was_committed)
+  expect rows() == if time == day { "rows until 1d\n" } else { "rows until 1d\nrows until 2d\n" }
+  expect not io.exists("run/set-aside")
+}
+
+test "wherever the power fails as checkpoints are replaced, the results have no mixture" {
+  var checkpoints = committed(3), draft = saved_draft(2 * day)
+  for _ in 0..2 { checkpoints.pass_over_latest("it was refused") }
+  draft.record("again\n")
+  changes = each(0..50)
+  Disk.power_loss_after = changes
+  checkpoints.commit(draft, world_at(2 * day)) catch _ { expect changes < 49 }
+  Disk.restart(each(0..6))
+
+  time = reopened_time() else panic("the first checkpoint was lost")
+  as_before = List.filled_by(time / day, index => "rows until {index + 1}d\n").join("")
+  is_replaced = time == 2 * day and rows() == as_before + "again\n"
+  was_committed = checkpoints.time() == 2 * day
+  expect is_replaced or (rows() == as_before and not was_committed)
 }
 
 test "a new run finds the latest checkpoint, and mends the results" {
@@ -108,6 +146,47 @@ test "a new run finds the latest checkpoint, and mends the results" {
   expect reopened_time() == 11 * day and rows() == expected
 }
 
+test "a checkpoint keeps every digit of a level" (drawn: F64) {
+  level = each(drawn, -0.0, 1e300, 5e-324)
+  if not level.is_finite() { return }
+  var checkpoints = committed(0), world = world_at(day)
+  world.levels["ocean"]["sea_temperature"] = level
+  checkpoints.commit(saved_draft(day), world)
+  expect checkpoints.latest_sound()?.world == world
+}
+
+test "a checkpoint keeps every unit of a store" (drawn: water.Amount) {
+  var checkpoints = committed(0), world = world_at(day)
+  world.stores["ocean"] = Map.of_pairs([("fresh_water", each(drawn, 0, Int.max_value()))])
+  checkpoints.commit(saved_draft(day), world)
+  expect checkpoints.latest_sound()?.world == world
+}
+
+// A build that encoded a manifest in another way would take every checkpoint for a damaged one.
+test "a checkpoint that an earlier build wrote is still sound" {
+  _ = committed(0)
+  for model in short_season().models { io.make_folders("run/checkpoints/1d/models/{model.name}") }
+  for (name, contents) in golden { io.save(below("run/checkpoints/1d", name), contents) }
+
+  var plan = short_season(no_stores)
+  plan.models.reverse()
+  var checkpoints = Checkpoints.open(top(), plan)
+  checkpoint = checkpoints.latest_sound() else panic("it was set aside")
+  expect checkpoint.world.channels["atmosphere.rain"].in_transit() == 1_314_496_219
+}
+
+test "steps and ranges may change between runs, but not what's exchanged" {
+  _ = committed(1)
+  expect Checkpoints.open(top(), short_season([("3h", "2h"), ("2e9", "3e9")])).time() == day
+  expect Checkpoints.open(top(), short_season([("vapor", "mist")])) fails OtherSeason {}
+}
+
+test "a checkpoint depends on a share's value, and not on how it's written" {
+  expect layout_with_share("3") == layout_with_share("3.0")
+  expect layout_with_share("3") != layout_with_share("4")
+  expect layout_with_share("1") != layout_of(short_season())
+}
+
 test "a checkpoint with a changed or missing file is set aside, with its rows" {
   _ = committed(2)
   file = below("run/checkpoints/2d", each("models/river/state", "rows.csv", "manifest.json"))
@@ -115,8 +194,6 @@ test "a checkpoint with a changed or missing file is set aside, with its rows" {
   expect reopened_time() == day and rows() == "rows until 1d\n"
   expect io.list_names("run/set-aside") == ["2d.1"]
 }
-
-type Tampering = add_file | add_deep_file | add_folder | add_link | remove_folder | swap_for_link
 
 test "a checkpoint is set aside if a model's folder isn't just as the model left it" {
   var checkpoints = committed(1)
@@ -198,82 +275,4 @@ test "a file that can't be read isn't taken for a damaged one" {
   _ = committed(1)
   Fs.denied = ["run/checkpoints/1d/manifest.json"]
   expect reopened_time() fails io.Error { reason: :denied, .. }
-}
-
-test "steps and ranges may change between runs, but not what's exchanged" {
-  _ = committed(1)
-  expect Checkpoints.open(top(), short_season([("3h", "2h"), ("2e9", "3e9")])).time() == day
-  expect Checkpoints.open(top(), short_season([("vapor", "mist")])) fails OtherSeason {}
-}
-
-test "a checkpoint depends on a share's value, and not on how it's written" {
-  expect layout_with_share("3") == layout_with_share("3.0")
-  expect layout_with_share("3") != layout_with_share("4")
-  expect layout_with_share("1") != layout_of(short_season())
-}
-
-test "wherever the power fails, a checkpoint and its rows count together or not at all" {
-  var checkpoints = committed(1)
-  draft = saved_draft(2 * day)
-  changes = each(0..25)
-  Disk.power_loss_after = changes
-  was_committed = {
-    checkpoints.commit(draft, world_at(2 * day))
-    true
-  } catch _ {
-    false
-  }
-
-  expect was_committed or changes < 24  // So every point of the commit has been tried.
-  Disk.restart(each(0..6))
-
-  time = reopened_time()
-  expect time == 2 * day or (time == day and not was_committed)
-  expect rows() == if time == day { "rows until 1d\n" } else { "rows until 1d\nrows until 2d\n" }
-  expect not io.exists("run/set-aside")
-}
-
-test "wherever the power fails as checkpoints are replaced, the results have no mixture" {
-  var checkpoints = committed(3), draft = saved_draft(2 * day)
-  for _ in 0..2 { checkpoints.pass_over_latest("it was refused") }
-  draft.record("again\n")
-  changes = each(0..50)
-  Disk.power_loss_after = changes
-  checkpoints.commit(draft, world_at(2 * day)) catch _ { expect changes < 49 }
-  Disk.restart(each(0..6))
-
-  time = reopened_time() else panic("the first checkpoint was lost")
-  as_before = List.filled_by(time / day, index => "rows until {index + 1}d\n").join("")
-  is_replaced = time == 2 * day and rows() == as_before + "again\n"
-  was_committed = checkpoints.time() == 2 * day
-  expect is_replaced or (rows() == as_before and not was_committed)
-}
-
-test "a checkpoint keeps every digit of a level" (drawn: F64) {
-  level = each(drawn, -0.0, 1e300, 5e-324)
-  if not level.is_finite() { return }
-  var checkpoints = committed(0), world = world_at(day)
-  world.levels["ocean"]["sea_temperature"] = level
-  checkpoints.commit(saved_draft(day), world)
-  expect checkpoints.latest_sound()?.world == world
-}
-
-test "a checkpoint keeps every unit of a store" (drawn: water.Amount) {
-  var checkpoints = committed(0), world = world_at(day)
-  world.stores["ocean"] = Map.of_pairs([("fresh_water", each(drawn, 0, Int.max_value()))])
-  checkpoints.commit(saved_draft(day), world)
-  expect checkpoints.latest_sound()?.world == world
-}
-
-// A build that encoded a manifest in another way would take every checkpoint for a damaged one.
-test "a checkpoint that an earlier build wrote is still sound" {
-  _ = committed(0)
-  for model in short_season().models { io.make_folders("run/checkpoints/1d/models/{model.name}") }
-  for (name, contents) in golden { io.save(below("run/checkpoints/1d", name), contents) }
-
-  var plan = short_season(no_stores)
-  plan.models.reverse()
-  var checkpoints = Checkpoints.open(top(), plan)
-  checkpoint = checkpoints.latest_sound() else panic("it was set aside")
-  expect checkpoint.world.channels["atmosphere.rain"].in_transit() == 1_314_496_219
 }

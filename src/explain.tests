@@ -7,6 +7,8 @@ fn in_river(attempt: Size, time: Seconds, cause: Cause) -> Trouble {
   Trouble { attempt, model: "river", time, task, cause }
 }
 
+const rain_to_river = `{ "from": "atmosphere", "field": "rain", "to": "river" }`
+
 test "the report leads with the earliest trouble, whichever attempt met it" {
   troubles = [
     in_river(4, 3 * day, :rejected(:impossible("runoff", "NaN", "a whole number from 0 to 9"))),
@@ -32,18 +34,6 @@ test "the report leads with the earliest trouble, whichever attempt met it" {
     """
 }
 
-test "the summary accounts for all the water" {
-  var world = World { ..new_world(), time: day }
-  world.channels["atmosphere.rain"].send(0, 10, 100)
-  _ = world.channels["atmosphere.rain"].receive(4)
-  expect finishing(short_season(), world) == """
-    Finished at 1d.
-    atmosphere.rain: 100 sent, 40 received, 60 still on its way
-    river.runoff: 0 sent, 0 received
-
-    """
-}
-
 test "of two troubles at the same time, it's the first that was met" {
   expect origin([
     in_river(1, 2 * day, :exited(1)),
@@ -65,7 +55,17 @@ test "the report says when a budget last balanced, if that's where the trouble b
     .contains("balanced")
 }
 
-const rain_to_river = `{ "from": "atmosphere", "field": "rain", "to": "river" }`
+test "the summary accounts for all the water" {
+  var world = World { ..new_world(), time: day }
+  world.channels["atmosphere.rain"].send(0, 10, 100)
+  _ = world.channels["atmosphere.rain"].receive(4)
+  expect finishing(short_season(), world) == """
+    Finished at 1d.
+    atmosphere.rain: 100 sent, 40 received, 60 still on its way
+    river.runoff: 0 sent, 0 received
+
+    """
+}
 
 test "an output with several receivers has a line for each, in the models' order" {
   to_river = rain_to_river.replace(" }", `, "share": 3 }`)

@@ -17,6 +17,31 @@ fn run_windows(plan: Season, steps: [Length], count: Int) -> (Attempt, Text) {
 
 type StepLength = Int where 3600 <= it <= 86_400
 
+const usual_steps: List<Length> = [18_000, 10_800, 86_400]
+
+fn make_save_folders() {
+  for part in Models.parts { io.make_folders("run/saved/{part.name}") }
+}
+
+fn saved_after_a_day() -> Attempt {
+  make_save_folders()
+  var attempt = run_windows(short_season(), usual_steps, 1).0
+  attempt.save("saved")
+  attempt
+}
+
+fn restored(world: World) -> Attempt {
+  _ = Models.stop()
+  _ = Models.launch(2)
+  Attempt.restore(short_season(), 2, world, "saved")
+}
+
+fn next_rows(edit attempt: Attempt) -> Text {
+  var rows = ""
+  attempt.run_window(usual_steps, more => rows.add(more))
+  rows
+}
+
 test "whatever the steps, the water that's sent is the water that's received" (
   steps: [StepLength; 3],
 ) {
@@ -47,6 +72,24 @@ test "a model that runs earlier gets its water a window later, and levels are th
   expect rows.lines().has("0,86400,atmosphere,in,sea_temperature,29")
 }
 
+test "another model is given a store as it was at the start of the window" {
+  exchange = `{ "from": "river", "field": "storage", "to": "ocean" }`
+  plan = short_season([(`"exchanges": [`, "\"exchanges\": [{exchange},")])
+  (attempt, rows) = run_windows(plan, [86_400, 86_400, 43_200], 2)
+  held = total(rows, "86400,river,out,storage")
+  given = rows.lines().filter_map(row => row.cut_text(",ocean,in,storage,").1?.to_int())
+  expect held > 0 and given == [0, 0, held, held]
+  expect attempt.world.channels.keys() == ["atmosphere.rain", "river.runoff"]
+}
+
+test "a model that starts out of range is trouble too" {
+  expect run_windows(short_season([(`"max": 35`, `"max": 25`)]), [60, 60, 60], 1) fails Trouble {
+    model: "ocean",
+    task: :start,
+    ..,
+  }
+}
+
 test "an impossible value is blamed on its step, and goes no further" {
   Models.mischief[:river] = Mischief { fault: :spike, at: 50_000 }
   expect run_windows(short_season(), [86_400, 43_200, 86_400], 1) fails Trouble {
@@ -60,41 +103,17 @@ test "an impossible value is blamed on its step, and goes no further" {
   expect not Models.send.calls.any(call => call.args.line.contains("runoff="))
 }
 
-test "a model that starts out of range is trouble too" {
-  expect run_windows(short_season([(`"max": 35`, `"max": 25`)]), [60, 60, 60], 1) fails Trouble {
-    model: "ocean",
-    task: :start,
+test "a step beyond the tolerance is blamed on its model, and goes no further" {
+  Models.river_wakes_with[0] = "ok storage=4"  // It really starts with none.
+  expect run_windows(short_season(), usual_steps, 1) fails Trouble {
+    model: "river",
+    time: 0,
+    task: :step(10_800, _, _),
+    cause: :unbalanced(-4, 0, 0),
     ..,
   }
-}
 
-const usual_steps: List<Length> = [18_000, 10_800, 86_400]
-
-fn saved_after_a_day() -> Attempt {
-  for name in Models.parts { io.make_folders("run/saved/{name.name}") }
-  var attempt = run_windows(short_season(), usual_steps, 1).0
-  attempt.save("saved")
-  attempt
-}
-
-fn restored(world: World) -> Attempt {
-  _ = Models.stop()
-  _ = Models.launch(2)
-  Attempt.restore(short_season(), 2, world, "saved")
-}
-
-fn next_rows(edit attempt: Attempt) -> Text {
-  var rows = ""
-  attempt.run_window(usual_steps, more => rows.add(more))
-  rows
-}
-
-test "restored models go on exactly as the saved ones did" {
-  var first = saved_after_a_day()
-  world = copy first.world
-  expected = next_rows(edit first)
-  var second = restored(world)
-  expect next_rows(edit second) == expected
+  expect not Models.send.calls.any(call => call.args.line.contains("runoff="))
 }
 
 test "a save fails if any model's does" {
@@ -105,11 +124,19 @@ test "a save fails if any model's does" {
 }
 
 test "a save fails if a level moves in it" {
-  for name in Models.parts { io.make_folders("run/saved/{name.name}") }
+  make_save_folders()
   var attempt = run_windows(short_season(), usual_steps, 0).0
   Models.receive.answer_next(:line("1.4 ok vapor=2.5"))
   expect attempt.save("saved") fails Trouble { model: "atmosphere", task: :save, cause, .. }
     and cause == :changed("vapor", 45.0, 2.5)
+}
+
+test "restored models go on exactly as the saved ones did" {
+  var first = saved_after_a_day()
+  world = copy first.world
+  expected = next_rows(edit first)
+  var second = restored(world)
+  expect next_rows(edit second) == expected
 }
 
 test "a model that comes back in another state is caught" {
@@ -130,27 +157,4 @@ test "so is one that has no store" {
     cause: :changed("vapor", _, _),
     ..,
   }
-}
-
-test "another model is given a store as it was at the start of the window" {
-  exchange = `{ "from": "river", "field": "storage", "to": "ocean" }`
-  plan = short_season([(`"exchanges": [`, "\"exchanges\": [{exchange},")])
-  (attempt, rows) = run_windows(plan, [86_400, 86_400, 43_200], 2)
-  held = total(rows, "86400,river,out,storage")
-  given = rows.lines().filter_map(row => row.cut_text(",ocean,in,storage,").1?.to_int())
-  expect held > 0 and given == [0, 0, held, held]
-  expect attempt.world.channels.keys() == ["atmosphere.rain", "river.runoff"]
-}
-
-test "a step beyond the tolerance is blamed on its model, and goes no further" {
-  Models.river_wakes_with[0] = "ok storage=4"  // It really starts with none.
-  expect run_windows(short_season(), usual_steps, 1) fails Trouble {
-    model: "river",
-    time: 0,
-    task: :step(10_800, _, _),
-    cause: :unbalanced(-4, 0, 0),
-    ..,
-  }
-
-  expect not Models.send.calls.any(call => call.args.line.contains("runoff="))
 }

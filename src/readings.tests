@@ -14,12 +14,23 @@ fn outputs() -> List<Output> {
 
 fn reply(rain: Str, heat: Str) -> Values { Map.of_pairs([("heat", heat), ("rain", rain)]) }
 
+fn lake() -> List<Output> { [output("lake", :store, "10", "9e18")] }
+
+fn holding(amount: Str) -> Values { Map.of_pairs([("lake", amount)]) }
+
 test "plausible values are read, in the order of the outputs" {
   expect check(outputs(), reply("1000", "-2"), 3600) == [
     Reading { name: "rain", value: :water(1000) },
     Reading { name: "heat", value: :level(-2.0) },
   ]
   expect check(outputs(), reply("10", "3.5e1"), 3600)[1].value == :level(35.0)
+}
+
+test "a reply has the declared outputs and no others" {
+  only_heat: Values = Map.of_pairs([("heat", "20")])
+  expect check(outputs(), only_heat, 60) fails Rejection.missing("rain")
+  expect check_snapshot(outputs(), only_heat).levels.size == 1
+  expect check_snapshot(outputs(), reply("1", "20")) fails Rejection.undeclared("rain")
 }
 
 test "an impossible level is rejected" {
@@ -29,6 +40,10 @@ test "an impossible level is rejected" {
     _,
     "a number from -2 to 35",
   )
+}
+
+test "a level keeps every digit when it's passed on" (level: F64) {
+  if level.is_finite() { expect "{Value.level(level)}".to_float() == level }
 }
 
 test "impossible water is rejected" {
@@ -53,20 +68,17 @@ test "the range of water follows the step, and is rounded outward" {
   )
 }
 
-test "a reply has the declared outputs and no others" {
-  only_heat: Values = Map.of_pairs([("heat", "20")])
-  expect check(outputs(), only_heat, 60) fails Rejection.missing("rain")
-  expect check_snapshot(outputs(), only_heat).levels.size == 1
-  expect check_snapshot(outputs(), reply("1", "20")) fails Rejection.undeclared("rain")
+test "a gain or a loss is read and checked as water is" {
+  (kind, expected): (Kind, Value) = each((:gain, :gain(500)), (:loss, :loss(500)))
+  flow = [output("lake", kind, "10", "1000")]
+  expect check(flow, holding("500"), 1800)[0].value == expected
+  expect check(flow, holding(each("501", "4", "12.5")), 1800) fails Rejection.impossible(
+    "lake",
+    _,
+    "a whole number from 5 to 500",
+  )
+  expect check_snapshot(flow, holding("0")) fails Rejection.undeclared("lake")
 }
-
-test "a level keeps every digit when it's passed on" (level: F64) {
-  if level.is_finite() { expect "{Value.level(level)}".to_float() == level }
-}
-
-fn lake() -> List<Output> { [output("lake", :store, "10", "9e18")] }
-
-fn holding(amount: Str) -> Values { Map.of_pairs([("lake", amount)]) }
 
 test "a store keeps every unit, and has the same range in any step" {
   amount = each(10, 6_000_000_000_000_000_001, 9_000_000_000_000_000_000)
@@ -94,16 +106,4 @@ test "a store's range is exact, however large it is" (drawn: Amount) {
   expect check(fixed, holding("{i128(edge) + each(-1, 1)}"), 60) fails Rejection.impossible(
     _, _, expected,
   ) and expected == "a whole number from {edge} to {edge}"
-}
-
-test "a gain or a loss is read and checked as water is" {
-  (kind, expected): (Kind, Value) = each((:gain, :gain(500)), (:loss, :loss(500)))
-  flow = [output("lake", kind, "10", "1000")]
-  expect check(flow, holding("500"), 1800)[0].value == expected
-  expect check(flow, holding(each("501", "4", "12.5")), 1800) fails Rejection.impossible(
-    "lake",
-    _,
-    "a whole number from 5 to 500",
-  )
-  expect check_snapshot(flow, holding("0")) fails Rejection.undeclared("lake")
 }

@@ -6,6 +6,17 @@ fn refusal(old_text: Str, new_text: Str) -> Text {
   "accepted"
 }
 
+fn with_tolerance(text: Str) -> Season {
+  source = example.replace(`"vapor", "kind": "level"`, `"vapor", "kind": "store"`)
+  parse(source.replace(`"step": "25m"`, "\"tolerance\": {text}, \"step\": \"25m\""))
+}
+
+const to_river = `"to": "river"`
+
+fn with_share(text: Str) -> Season {
+  parse(example.replace(to_river, "{to_river}, \"share\": {text}"))
+}
+
 test "the example is read" {
   plan = parse(example)
   expect plan.length.seconds == 122 * 86_400 and plan.retries == 3
@@ -13,25 +24,10 @@ test "the example is read" {
   expect plan.models[0].memory.bytes == 256 << 20 and plan.models[0].timeout.duration == 10s
 }
 
-test "water goes to exactly one model, unless each of its exchanges has a share" {
-  rain = `{ "from": "atmosphere", "field": "rain", "to": "river" },`
-  expect refusal(rain, "") == "atmosphere.rain is water, so it must go to one model, not 0"
-
-  several = "atmosphere.rain is water, so it must go to one model, not 2, unless each has a share"
-  expect refusal(rain, rain + rain.replace("river", "ocean")) == several
-
-  shared = rain.replace(" }", `, "share": 3 }`)
-  expect refusal(rain, shared + rain.replace("river", "ocean")) == several
-  expect refusal(rain, rain + shared.replace("river", "ocean")) == several
-  expect refusal(rain, shared + shared.replace("river", "ocean")) == "accepted"
-  expect refusal(rain, shared + shared) == "river has two inputs named rain"
-}
-
-test "exchanges name models and outputs that exist" {
-  expect refusal(`"to": "river"`, `"to": "lake"`) == "no model is named lake"
-  expect refusal(`"to": "ocean"`, `"to": "river"`) == "river sends runoff to itself"
-  expect refusal(`"field": "sea_temperature"`, `"field": "salt"`)
-    == "ocean has no output named salt"
+test "a damaged file is read or refused" (position: u16, byte: u8) {
+  var source = copy example
+  source[Int(position) % source.size] = byte
+  _ = parse(source) catch _ { return }
 }
 
 test "names are plain and unambiguous" {
@@ -68,12 +64,6 @@ test "ranges and limits make sense" {
   expect refusal("retries", "retrys") == "line 5: the name at column 3 isn't allowed here"
 }
 
-test "a damaged file is read or refused" (position: u16, byte: u8) {
-  var source = copy example
-  source[Int(position) % source.size] = byte
-  _ = parse(source) catch _ { return }
-}
-
 test "the min of a store, a gain or a loss can't be negative" {
   kind = each("store", "gain", "loss")
   expect refusal(`"level", "min": 0, "max": 90`, "\"{kind}\", \"min\": -0.5, \"max\": 90")
@@ -87,20 +77,6 @@ test "only a model with a store has a gain or a loss" {
   expect refusal(vapor, flow) == "atmosphere.vapor is a {kind}, but atmosphere has no store"
   expect refusal(vapor, flow + `, { "name": "cloud", "kind": "store", "min": 0, "max": 9 }`)
     == "accepted"
-}
-
-test "a store may be given to another model, but a gain or a loss may not" {
-  kind = each("gain", "loss")
-  warmth = `"level", "min": 20, "max": 35 }`
-  ice = `, { "name": "ice", "kind": "store", "min": 0, "max": 9 }`
-  expect refusal(warmth, warmth.replace("level", "store")) == "accepted"
-  expect refusal(warmth, warmth.replace("level", kind) + ice)
-    == "ocean.sea_temperature is a {kind}, so it can't go to a model"
-}
-
-fn with_tolerance(text: Str) -> Season {
-  source = example.replace(`"vapor", "kind": "level"`, `"vapor", "kind": "store"`)
-  parse(source.replace(`"step": "25m"`, "\"tolerance\": {text}, \"step\": \"25m\""))
 }
 
 test "a tolerance is a whole number, and isn't negative" {
@@ -123,10 +99,34 @@ test "only a model with a store has a tolerance, even of 0" {
     == "atmosphere has a tolerance, but no store"
 }
 
-const to_river = `"to": "river"`
+test "exchanges name models and outputs that exist" {
+  expect refusal(`"to": "river"`, `"to": "lake"`) == "no model is named lake"
+  expect refusal(`"to": "ocean"`, `"to": "river"`) == "river sends runoff to itself"
+  expect refusal(`"field": "sea_temperature"`, `"field": "salt"`)
+    == "ocean has no output named salt"
+}
 
-fn with_share(text: Str) -> Season {
-  parse(example.replace(to_river, "{to_river}, \"share\": {text}"))
+test "a store may be given to another model, but a gain or a loss may not" {
+  kind = each("gain", "loss")
+  warmth = `"level", "min": 20, "max": 35 }`
+  ice = `, { "name": "ice", "kind": "store", "min": 0, "max": 9 }`
+  expect refusal(warmth, warmth.replace("level", "store")) == "accepted"
+  expect refusal(warmth, warmth.replace("level", kind) + ice)
+    == "ocean.sea_temperature is a {kind}, so it can't go to a model"
+}
+
+test "water goes to exactly one model, unless each of its exchanges has a share" {
+  rain = `{ "from": "atmosphere", "field": "rain", "to": "river" },`
+  expect refusal(rain, "") == "atmosphere.rain is water, so it must go to one model, not 0"
+
+  several = "atmosphere.rain is water, so it must go to one model, not 2, unless each has a share"
+  expect refusal(rain, rain + rain.replace("river", "ocean")) == several
+
+  shared = rain.replace(" }", `, "share": 3 }`)
+  expect refusal(rain, shared + rain.replace("river", "ocean")) == several
+  expect refusal(rain, rain + shared.replace("river", "ocean")) == several
+  expect refusal(rain, shared + shared.replace("river", "ocean")) == "accepted"
+  expect refusal(rain, shared + shared) == "river has two inputs named rain"
 }
 
 test "a share is a whole number from 1 to 1000000" {

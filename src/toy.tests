@@ -9,6 +9,14 @@ fn number(reply: Reply, name: Str) -> Int {
   values[name].to_int() else panic("that's a whole number")
 }
 
+type Names = runoff | rain | both
+
+const tag = Tag { attempt: 2, serial: 5 }
+
+fn dry_step(edit river: Toy, time: Seconds, length: times.Length) -> Action {
+  river.act(tag, :step(time, length, rain(0)))
+}
+
 test "the river passes on or keeps every unit" (showers: List<(u32, u16)>) {
   var river = Toy.new(:river, "run"), time = 0, held = 0
   for (amount, extra_length) in showers {
@@ -19,8 +27,6 @@ test "the river passes on or keeps every unit" (showers: List<(u32, u16)>) {
     expect number(reply, "storage") == held
   }
 }
-
-type Names = runoff | rain | both
 
 test "the ocean keeps every unit, and answers the same whether it's rain or runoff" (
   steps: List<(u32, u32, u16, Names)>,
@@ -69,12 +75,6 @@ test "a toy says why it can't obey" {
   expect river.answer(:step(0, 60, Map())) == :error("I need an input named rain")
   expect river.answer(:save(60, "../x")) == :error("../x is outside the run's folder")
   expect river.answer(:restore(0, "none")) is :error(_)
-}
-
-const tag = Tag { attempt: 2, serial: 5 }
-
-fn dry_step(edit river: Toy, time: Seconds, length: times.Length) -> Action {
-  river.act(tag, :step(time, length, rain(0)))
 }
 
 test "a fault strikes only at its time, and only in a long step" {
