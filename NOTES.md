@@ -65,8 +65,8 @@ Failures:
 - A reply is quoted up to its first 200 bytes, less any split character. A rejected value or an
   undeclared name that was longer then ends in `...`, and a refusal or nonsense has no mark.
 - An abandoned model gets SIGTERM, and SIGKILL a second later. At the end of a season, the models
-  first have the longest `timeout` to exit by themselves. A run waits five minutes for killed models
-  to go, or 30 seconds if it has been asked to stop, and then stops without a retry.
+  first have the longest `timeout` to exit by themselves. A retry waits for the killed models to go.
+  The run stops if one is still there after five minutes, or 30 seconds if it had been asked to stop.
 
 The run's folder:
 - A run refuses a folder that another run is using, or that has files in it and isn't a run's.

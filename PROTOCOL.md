@@ -9,7 +9,8 @@ working folder, with these variables. Whatever it prints goes to its log.
 | `MONSOON_FOLDER` | the run's folder. A request's FOLDER is relative to it |
 
 The pipes can be opened in either order. When the requests end, the model should exit. It also
-inherits descriptor 3, which holds the folder's lock and needs no attention.
+inherits descriptor 3, which holds the folder's lock and needs no attention. Any helpers that it
+started are killed as it exits, so it should first wait for those that are still writing.
 
 ## Requests
 Words are separated by spaces, and times are whole seconds since the season began.
@@ -48,4 +49,5 @@ the attempt's number, a dot and the request's number. A line from another attemp
   beyond the model's `tolerance` is a failure.
 - The levels and stores in a reply to `save` have to be those of the last step, and so do those in a
   later reply to `restore`. That's how the coupler knows that it has the same state back.
-- A save has at least one file, and nothing but plain files and folders.
+- A save has at least one file, and nothing but plain files and folders. Don't save a hard link to a
+  working file, since that checkpoint is set aside once the linked file changes.
