@@ -296,6 +296,10 @@ fn Attempt.step(
 
   // The model is asked once, with the inputs that are recorded.
   claim models.send.calls.size <= 1
+  claim before models.send(asked, _, request, _) {
+    asked == index and request is :step(from, seconds, _) and from == time and seconds == length
+  }
+
   claim if succeeds {
     any models.send(asked, _, request, _) returned _ {
       asked == index and identical(request, :step(time, length, result.inputs))
